@@ -1,0 +1,71 @@
+// One bedroom's night: the sheep jump one after another, until the client sleeps or they stall.
+import ./sheep { Height, Sheep, may_jump }
+import ./tally { Tally }
+
+pub data Run { height: Height, goal: Int, tally: Tally, waiting: List<Sheep> }
+
+pub fn Run.new(flock: [Sheep], height: Height, goal: Size) -> Run {
+  spec jumpers = result.tally.jumpers
+
+  claim result.height == height and result.goal == goal
+
+  // A sheep jumps only once her conditions are met by those who went before her.
+  claim every turn, jumper in jumpers { may_jump(jumper.nature, height, jumpers[..turn]) }
+
+  // Every sheep either jumps once or is left waiting, and no others appear.
+  claim is_permutation(jumpers + result.waiting, flock)
+
+  // The count is the number of jumps, and it stops short only if nobody is willing to go.
+  claim result.tally.count == jumpers.size <= goal
+  claim if jumpers.size < goal {
+    every other in result.waiting { not may_jump(other.nature, height, jumpers) }
+  }
+
+  var tally = Tally(), waiting = flock.list()
+  while tally.count < goal {
+    next = next_to_go(waiting, tally, height) else break
+    tally.record(waiting.remove(next))
+  }
+
+  Run { height, goal, tally, waiting }
+}
+
+// The wariest sheep that's willing goes next, before she loses her nerve. That leaves the boldest
+// to spare, and they're the ones that another bedroom can use.
+fn next_to_go(waiting: [Sheep], tally: Tally, height: Height) -> Int? {
+  claim match result {
+    some(at) => 0 <= at < waiting.size and may_jump(waiting[at].nature, height, tally.jumpers)
+    none => every other in waiting { not may_jump(other.nature, height, tally.jumpers) }
+  }
+
+  var next: Int? = none, wariest = -1
+  for at, candidate in waiting {
+    invariant match next {
+      some(found) => 0 <= found < at and may_jump(waiting[found].nature, height, tally.jumpers)
+      none => wariest == -1
+        and every other in waiting[..at] { not may_jump(other.nature, height, tally.jumpers) }
+    }
+
+    if candidate.nature.wariness > wariest and tally.shortfall(candidate.nature, height) == 0 {
+      next = at
+      wariest = candidate.nature.wariness
+    }
+  }
+
+  next
+}
+
+pub fn Run.is_asleep(self) -> Bool { @tally.count >= @goal }
+
+pub fn Run.shortfall(self, waiter: Sheep) -> Int { @tally.shortfall(waiter.nature, @height) }
+
+// The sheep closest to going, if the run has stalled with any left.
+pub fn Run.closest(self) -> Sheep? {
+  claim (result is none) == (@tally.count >= @goal or @waiting.is_empty())
+  claim if result is some(closest) {
+    @waiting.has(closest) and every other in @waiting { @shortfall(closest) <= @shortfall(other) }
+  }
+
+  if @is_asleep() { return none }
+  @waiting.min_by(waiter => @shortfall(waiter))
+}
