@@ -1,5 +1,6 @@
 // Short ways to write a flock in a test.
 import ./sheep { Nature, Sheep, Wariness }
+import ./street { House }
 
 pub fn plain(wariness: Wariness) -> Nature { Nature { wariness, ribbon: :red } }
 
@@ -9,3 +10,20 @@ pub fn numbered(natures: [Nature]) -> List<Sheep> {
 }
 
 pub fn ids(flock: [Sheep]) -> List<Int> { flock.map(it => it.id) }
+
+// Natures that go one after another at the lowest fence: 0, 1, 2 and so on.
+pub fn ladder(size: Size) -> List<Nature> { List.filled_by(size, wariness => plain(wariness)) }
+
+pub fn leaders(size: Size) -> List<Nature> { List.filled(size, plain(0)) }
+
+// Sends each group to a bedroom of its own, from the first house along.
+pub fn housed(groups: [List<Nature>]) -> List<Sheep> {
+  var flock = List<Sheep>()
+  for at, group in groups {
+    for nature in group {
+      flock.push(Sheep { id: flock.size, nature, bedroom: House.all[at] })
+    }
+  }
+
+  flock
+}

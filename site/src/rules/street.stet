@@ -1,6 +1,8 @@
 // The houses of Lullaby Lane, and the people who can't sleep in them.
 import json { Json }
 
+import ./sheep { Height }
+
 pub type Rails = Int where 1 <= it <= 5
 
 // The houses are in the order in which they stand, which is also the order in which they sign on.
@@ -14,3 +16,46 @@ pub table House | client: Str     | goal: Int | fee: Int | rails: Rails {
 }
 
 pub House is Json
+
+// The fence of each client who has signed on, from the first house along.
+pub type Fences = List<Rails> where 1 <= it.size <= 6
+
+// What makes one night different from the last.
+pub type News = calm | full_moon | thunder | espresso(House) | cocoa(House)
+
+pub News is Json
+
+// Each rail above the first adds a fifth to what a sheep must see, and the weather a tenth either
+// way.
+pub fn height(rails: Rails, news: News) -> Height {
+  weather = match news {
+    :full_moon => -10
+    :thunder => 10
+    else => 0
+  }
+
+  100 + 20 * (rails - 1) + weather
+}
+
+// How many sheep the client must count tonight. A neighbour who's pacing the floor adds a quarter
+// of the usual number.
+pub fn House.goal_on(self, news: News, is_disturbed: Bool) -> Size {
+  claim result > 0
+
+  quarter = @goal.ceil_div(4)
+  drink = if news == :espresso(self) {
+    quarter
+  } else if news == :cocoa(self) {
+    -quarter
+  } else {
+    0
+  }
+
+  @goal + drink + (if is_disturbed { quarter } else { 0 })
+}
+
+pub fn House.fee_on(self, news: News) -> Size {
+  claim result > 0
+
+  if news == :espresso(self) { 2 * @fee } else { @fee }
+}

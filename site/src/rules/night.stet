@@ -1,0 +1,85 @@
+// A whole night on the street. Nothing in it is left to chance, so the same function gives the
+// forecast by day and the outcome at night.
+import ./run { Run }
+import ./sheep { Sheep, may_jump }
+import ./street { Fences, House, News, Rails }
+
+pub data Bedroom { key house: House, rails: Rails, is_disturbed: Bool, fee: Size, run: Run }
+
+// One bedroom for each client, from the first house along.
+pub data Night { bedrooms: List<Bedroom> }
+
+pub spec fn has_distinct_ids(flock: [Sheep]) -> Bool {
+  every later in 0..flock.size {
+    every earlier in 0..later { flock[earlier].id < flock[later].id }
+  }
+}
+
+// Who is where, and what the client asks, are all as the page says.
+spec fn is_true_to(bedroom: Bedroom, flock: [Sheep], news: News) -> Bool {
+  run = bedroom.run
+  jumpers = run.tally.jumpers
+  run.height == street.height(bedroom.rails, news)
+    and run.goal == bedroom.house.goal_on(news, bedroom.is_disturbed)
+    and bedroom.fee == bedroom.house.fee_on(news)
+    and is_permutation(jumpers + run.waiting, flock.filter(it => it.bedroom == bedroom.house))
+    and every turn, jumper in jumpers { may_jump(jumper.nature, run.height, jumpers[..turn]) }
+}
+
+pub fn Bedroom.new(
+  house: House,
+  flock: [Sheep],
+  rails: Rails,
+  news: News,
+  is_disturbed: Bool,
+) -> Bedroom {
+  claim result.house == house and result.rails == rails and result.is_disturbed == is_disturbed
+  claim is_true_to(result, flock, news)
+
+  here = flock.filter(it => it.bedroom == house)
+  run = Run(here, street.height(rails, news), house.goal_on(news, is_disturbed))
+  Bedroom { house, rails, is_disturbed, fee: house.fee_on(news), run }
+}
+
+// A client pays in full on falling asleep, and otherwise nothing.
+pub fn Bedroom.payment(self) -> Size {
+  claim result == if @run.tally.jumpers.size >= @run.goal { @fee } else { 0 }
+
+  if @run.is_asleep() { @fee } else { 0 }
+}
+
+pub fn Night.new(flock: [Sheep], fences: Fences, news: News) -> Night {
+  claim result.bedrooms.size == fences.size
+  claim every at, bedroom in result.bedrooms {
+    Int(bedroom.house) == at and bedroom.rails == fences[at] and is_true_to(bedroom, flock, news)
+  }
+
+  // Whoever lies awake disturbs the next house along, and nobody else does.
+  claim every at, bedroom in result.bedrooms {
+    bedroom.is_disturbed == (at > 0 and not result.bedrooms[at - 1].run.is_asleep())
+  }
+
+  var bedrooms = List<Bedroom>()
+  for at, rails in fences {
+    is_disturbed = at > 0 and not bedrooms[at - 1].run.is_asleep()
+    bedrooms.push(Bedroom(House.all[at], flock, rails, news, is_disturbed))
+  }
+
+  Night { bedrooms }
+}
+
+pub fn Night.takings(self) -> Int { @bedrooms.sum(it => it.payment()) }
+
+pub fn Night.sleepers(self) -> Int { @bedrooms.count(it => it.run.is_asleep()) }
+
+pub fn Night.jumps(self) -> Int { @bedrooms.sum(it => it.run.tally.count) }
+
+// A sheep that jumps in two of a night's bedrooms would be paid for twice.
+pub proof fn one_bedroom_a_night(flock: [Sheep], fences: Fences, news: News, a: Int, b: Int) {
+  require has_distinct_ids(flock), 0 <= a < b < fences.size
+
+  spec bedrooms = Night(flock, fences, news).bedrooms
+  claim every one in bedrooms[a].run.tally.jumpers {
+    every other in bedrooms[b].run.tally.jumpers { one.id != other.id }
+  }
+}
