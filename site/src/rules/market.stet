@@ -1,0 +1,93 @@
+// The lots that are for sale each day.
+import json { Json }
+import random { Rng }
+
+import ./prices { resale }
+import ./sheep { Nature, Quirk, Ribbon, Wariness }
+
+// The markup is what the dealer adds to the resale price, in percent. Awkward sheep go cheap.
+pub table Breed | markup: Size {
+  leader        | 100
+  black_leader  | 30
+  keen          | 90
+  followers     | 70
+  family        | 10
+  superstitious | 25
+  timid         | 15
+}
+
+pub type Lot {
+  pub readonly breed: Breed,
+  pub readonly sheep: List<Nature>,
+  pub readonly price: Int,
+}
+  // Nobody gets rich by selling a lot straight back.
+  claim @price >= @sheep.sum(resale)
+
+pub Breed is Json
+pub Lot is Json
+
+// How many sheep the most demanding client usually counts. The lots grow to suit it.
+pub type Scale = Int where 8 <= it <= 300
+
+pub fn stock(edit rng: Rng, scale: Scale) -> List<Lot> {
+  awkward: Breed = if rng.chance(0.5) { :family } else { :superstitious }
+  breeds: [Breed; 6] = [:leader, :black_leader, :keen, :followers, awkward, :timid]
+  var lots = List<Lot>()
+  for breed in breeds { lots.push(Lot.of(breed, raise(edit rng, breed, scale))) }
+  lots
+}
+
+pub fn Lot.of(breed: Breed, take sheep: List<Nature>) -> Lot {
+  sheep.sort_by(nature => nature.wariness)
+  worth = sheep.sum(resale)
+  Lot { breed, sheep, price: worth + (worth * breed.markup).ceil_div(100) }
+}
+
+fn raise(edit rng: Rng, breed: Breed, scale: Scale) -> List<Nature> {
+  match breed {
+    :leader => herd(edit rng, 1, 0, 0)
+    :black_leader =>
+      herd(edit rng, 1 + scale / 100, 0, 0).map(it => Nature { ..it, is_black: true })
+    :keen => herd(edit rng, 2 + scale / 12, 1, 2 + scale / 10)
+    :followers => {
+      least = 2 + scale / 16 + rng.below(scale / 6)
+      with_black_sheep(herd(edit rng, 3 + scale / 5, least, least + scale / 4), every_nth: 7)
+    }
+    :family => family(edit rng, 3 + scale / 6)
+    :superstitious => herd(edit rng, 3 + scale / 6, 1, 2 + scale / 3, quirk: :superstitious)
+    :timid => {
+      least = scale / 4 + rng.below(scale / 6)
+      with_black_sheep(herd(edit rng, 2 + scale / 2, least, least + scale / 2), every_nth: 5)
+    }
+  }
+}
+
+fn herd(
+  edit rng: Rng,
+  size: Int,
+  least: Wariness,
+  most: Wariness,
+  quirk: Quirk = :plain,
+) -> List<Nature> {
+  var sheep = List<Nature>()
+  for _ in 0..size {
+    wariness = least + rng.below(most - least + 1)
+    sheep.push(Nature { wariness, ribbon: any_ribbon(edit rng), quirk })
+  }
+
+  sheep
+}
+
+// A family shares a ribbon, and at a low fence one friend is enough to set them all off.
+fn family(edit rng: Rng, size: Size) -> List<Nature> {
+  ribbon = any_ribbon(edit rng)
+  List.filled_by(size, at => Nature { wariness: 1 + at * 2 / 3, ribbon, quirk: :loyal })
+}
+
+fn with_black_sheep(take sheep: List<Nature>, every_nth: Int = 1) -> List<Nature> {
+  for at in every_nth - 1..sheep.size by every_nth { sheep[at].is_black = true }
+  sheep
+}
+
+fn any_ribbon(edit rng: Rng) -> Ribbon { Ribbon.all[rng.below(Ribbon.all.size)] }
