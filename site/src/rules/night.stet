@@ -9,7 +9,8 @@ pub data Bedroom { key house: House, rails: Rails, is_disturbed: Bool, fee: Size
 // One bedroom for each client, from the first house along.
 pub data Night { bedrooms: List<Bedroom> }
 
-pub spec fn has_distinct_ids(flock: [Sheep]) -> Bool {
+// A flock is kept in this order, so no two sheep have the same id.
+pub fn is_in_id_order(flock: [Sheep]) -> Bool {
   every later in 0..flock.size {
     every earlier in 0..later { flock[earlier].id < flock[later].id }
   }
@@ -76,7 +77,7 @@ pub fn Night.jumps(self) -> Int { @bedrooms.sum(it => it.run.tally.count) }
 
 // A sheep that jumps in two of a night's bedrooms would be paid for twice.
 pub proof fn one_bedroom_a_night(flock: [Sheep], fences: Fences, news: News, a: Int, b: Int) {
-  require has_distinct_ids(flock), 0 <= a < b < fences.size
+  require is_in_id_order(flock), 0 <= a < b < fences.size
 
   spec bedrooms = Night(flock, fences, news).bedrooms
   claim every one in bedrooms[a].run.tally.jumpers {

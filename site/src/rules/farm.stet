@@ -1,0 +1,154 @@
+// All that a game remembers, and the deals that change it by day.
+import json { Json }
+import random
+
+import ./market { Breed, Lot }
+import ./night { Night, is_in_id_order }
+import ./prices { lesson_price, resale, trained }
+import ./sheep { Nature, Ribbon, Sheep, Wariness }
+import ./street { Fences, House, News }
+
+pub const most_sheep = 999
+const starting_coins = 45
+
+// The first flock stalls after three, and one lesson or one sheep releases the rest.
+const starting_wariness: [Wariness; 8] = [0, 1, 2, 4, 4, 5, 6, 7]
+
+pub type Refusal = too_dear | sold_out | too_many_sheep | not_a_client | lowest_fence
+
+pub type Farm {
+  pub readonly seed: u32,
+  pub readonly coins: Int,
+  pub readonly flock: List<Sheep>,
+  pub readonly fences: Fences,
+  pub readonly news: News,
+  pub readonly market: List<Lot>,
+  next_id: Int,
+}
+  claim @coins >= 0
+  claim @flock.size <= most_sheep
+  claim is_in_id_order(@flock)
+  claim every member in @flock { member.id < @next_id }
+
+  // No sheep is sent to a house whose owner isn't a client, where the page wouldn't show her.
+  claim every member in @flock { is_open(member.bedroom, @fences) }
+
+pub Farm is Json
+
+fn is_open(bedroom: House?, fences: Fences) -> Bool {
+  house = bedroom else return true
+  Int(house) < fences.size
+}
+
+pub fn Farm.new(seed: u32) -> Farm {
+  var rng = random.stream(seed, 1)
+  flock = List.filled_by(starting_wariness.size, id => Sheep {
+    id,
+    nature: Nature { wariness: starting_wariness[id], ribbon: Ribbon.all[id % 4] },
+    bedroom: House.baker,
+  })
+
+  Farm {
+    seed,
+    coins: starting_coins,
+    flock,
+    fences: [House.baker.rails],
+    news: :calm,
+    market: market.stock(edit rng, House.baker.goal),
+    next_id: flock.size,
+  }
+}
+
+pub fn Farm.tonight(self) -> Night { Night(@flock, @fences, @news) }
+
+pub fn Farm.pick(self, ids: [Int]) -> List<Sheep> { @flock.filter(it => ids.has(it.id)) }
+
+pub fn sale_price(flock: [Sheep]) -> Int { flock.sum(it => resale(it.nature)) }
+
+pub fn training_price(flock: [Sheep]) -> Int { flock.sum(it => lesson_price(it.nature)) }
+
+pub fn rail_price(house: House) -> Int { house.fee / 2 }
+
+// What the player would have after selling every sheep.
+spec fn Farm.worth(self) -> Int { @coins + @flock.sum(it => resale(it.nature)) }
+
+pub type Deal =
+  | buy(breed: Breed, to: House?)
+  | sell(ids: List<Int>)
+  | train(ids: List<Int>)
+  | move(ids: List<Int>, to: House?)
+  | lower_fence(house: House)
+
+pub fn Farm.make(edit self, deal: Deal) {
+  // A deal that's refused changes nothing.
+  claim if fails { identical(self, old self) }
+
+  // No run of deals makes money out of nothing, so only sleepers make the player richer.
+  claim @worth() <= old @worth()
+
+  match deal {
+    :buy(breed, to) => @buy(breed, to)
+    :sell(ids) => @sell(ids)
+    :train(ids) => @train(ids)
+    :move(ids, to) => @move(ids, to)
+    :lower_fence(house) => @lower_fence(house)
+  }
+}
+
+fn Farm.buy(edit self, breed: Breed, to: House?) {
+  claim if fails { identical(self, old self) }
+  claim @worth() <= old @worth()
+
+  stall = @market.find_where(lot => lot.breed == breed) else fail Refusal.sold_out
+  if not is_open(to, @fences) { fail Refusal.not_a_client }
+  if @market[stall].price > @coins { fail Refusal.too_dear }
+  if @flock.size + @market[stall].sheep.size > most_sheep { fail Refusal.too_many_sheep }
+
+  lot = @market.remove(stall)
+  @coins -= lot.price
+  for at, nature in lot.sheep {
+    invariant @flock.sum(it => resale(it.nature))
+      == (old @flock).sum(it => resale(it.nature)) + lot.sheep[..at].sum(resale)
+
+    @flock.push(Sheep { id: @next_id, nature, bedroom: to })
+    @next_id += 1
+  }
+}
+
+fn Farm.sell(edit self, ids: [Int]) {
+  claim @flock == (old @flock).filter(it => not ids.has(it.id))
+  claim @worth() == old @worth()
+
+  @coins += sale_price(@pick(ids))
+  @flock.retain(it => not ids.has(it.id))
+}
+
+fn Farm.train(edit self, ids: [Int]) {
+  claim if fails { identical(self, old self) }
+  claim @worth() <= old @worth()
+
+  price = training_price(@pick(ids))
+  if price > @coins { fail Refusal.too_dear }
+  @coins -= price
+  @flock =
+    @flock.map(it => if ids.has(it.id) { Sheep { ..it, nature: trained(it.nature) } } else { it })
+}
+
+fn Farm.move(edit self, ids: [Int], to: House?) {
+  claim if fails { identical(self, old self) }
+  claim @worth() == old @worth()
+
+  if not is_open(to, @fences) { fail Refusal.not_a_client }
+  @flock = @flock.map(it => if ids.has(it.id) { Sheep { ..it, bedroom: to } } else { it })
+}
+
+fn Farm.lower_fence(edit self, house: House) {
+  claim if fails { identical(self, old self) }
+  claim @worth() <= old @worth()
+
+  rails = @fences.get(Int(house)) else fail Refusal.not_a_client
+  if rails == 1 { fail Refusal.lowest_fence }
+  if rail_price(house) > @coins { fail Refusal.too_dear }
+  @coins -= rail_price(house)
+  @fences[Int(house)] = rails - 1
+}
