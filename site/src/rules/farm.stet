@@ -1,4 +1,4 @@
-// All that a game remembers, and the deals that change it by day.
+// All that a game remembers. Deals change it by day, and `pass_night` turns the page.
 import json { Json }
 import random
 
@@ -10,6 +10,11 @@ import ./street { Fences, House, News }
 
 pub const most_sheep = 999
 const starting_coins = 45
+const calm_nights = 3
+pub const sheep_per_bale = 10
+
+// Gran sends this after a night when nobody paid, so that no game is ever lost for good.
+pub const allowance = 15
 
 // The first flock stalls after three, and one lesson or one sheep releases the rest.
 const starting_wariness: [Wariness; 8] = [0, 1, 2, 4, 4, 5, 6, 7]
@@ -18,14 +23,16 @@ pub type Refusal = too_dear | sold_out | too_many_sheep | not_a_client | lowest_
 
 pub type Farm {
   pub readonly seed: u32,
+  pub readonly night: Int,
   pub readonly coins: Int,
   pub readonly flock: List<Sheep>,
   pub readonly fences: Fences,
   pub readonly news: News,
   pub readonly market: List<Lot>,
+  pub readonly won_on: Int?,
   next_id: Int,
 }
-  claim @coins >= 0
+  claim @night >= 1 and @coins >= 0
   claim @flock.size <= most_sheep
   claim is_in_id_order(@flock)
   claim every member in @flock { member.id < @next_id }
@@ -50,11 +57,13 @@ pub fn Farm.new(seed: u32) -> Farm {
 
   Farm {
     seed,
+    night: 1,
     coins: starting_coins,
     flock,
     fences: [House.baker.rails],
     news: :calm,
     market: market.stock(edit rng, House.baker.goal),
+    won_on: none,
     next_id: flock.size,
   }
 }
@@ -151,4 +160,53 @@ fn Farm.lower_fence(edit self, house: House) {
   if rail_price(house) > @coins { fail Refusal.too_dear }
   @coins -= rail_price(house)
   @fences[Int(house)] = rails - 1
+}
+
+// The night's accounts. A bale of hay costs a coin, and the merchant forgives what can't be paid.
+pub data Accounts { fees: Int, hay: Int, gift: Int }
+
+pub fn Accounts.net(self) -> Int { @fees - @hay + @gift }
+
+pub fn Farm.accounts(self, night: Night) -> Accounts {
+  claim result.fees == night.bedrooms.sum(it => if it.run.is_asleep() { it.fee } else { 0 })
+  claim 0 <= result.hay <= @coins + result.fees
+  claim result.gift == if result.fees == 0 { allowance } else { 0 }
+
+  fees = night.takings()
+  Accounts {
+    fees,
+    hay: min(@flock.size / sheep_per_bale, @coins + fees),
+    gift: if fees == 0 { allowance } else { 0 },
+  }
+}
+
+// The next house signs on once the newest client has had a night's sleep.
+pub fn newcomer(night: Night) -> House? {
+  if (try night.bedrooms.last()).run.is_asleep() {
+    House.all.get(night.bedrooms.size)
+  } else {
+    none
+  }
+}
+
+pub fn is_a_win(night: Night) -> Bool { night.sleepers() == House.all.size }
+
+pub fn Farm.pass_night(edit self) {
+  spec before = old self
+
+  claim @night == before.night + 1 and @flock == before.flock
+  claim @coins == before.coins + before.accounts(before.tonight()).net()
+  claim (@won_on is not none) == (before.won_on is not none or is_a_win(before.tonight()))
+
+  tonight = @tonight()
+  @coins += @accounts(tonight).net()
+  if @won_on is none and is_a_win(tonight) { @won_on = @night }
+  if newcomer(tonight) is some(house) { @fences.push(house.rails) }
+  @night += 1
+
+  // Each day has a stream of its own, so reloading the page or undoing a deal can't change it.
+  var rng = random.stream(@seed, @night)
+  clients = House.all[..@fences.size]
+  @market = market.stock(edit rng, clients[clients.size - 1].goal)
+  @news = if @night <= calm_nights { :calm } else { street.any_news(edit rng, clients) }
 }

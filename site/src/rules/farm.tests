@@ -67,3 +67,51 @@ test "a fence comes down a rail at a time, as far as the last" {
   expect farm.make(:lower_fence(:nurse)) fails Refusal.too_dear
   expect farm.make(:lower_fence(:judge)) fails Refusal.not_a_client
 }
+
+test "a night pays the fees, less the hay, and the next house signs on" {
+  var farm = farm_with([ladder(29)], [1])
+  farm.pass_night()
+  expect farm.night == 2 and farm.coins == 158 and farm.fences == [1, 2]
+
+  // The first client's sleep isn't enough to bring in a third.
+  farm.pass_night()
+  expect farm.coins == 216 and farm.fences == [1, 2]
+}
+
+test "a player with nothing gets Gran's allowance, and owes nothing for hay" {
+  var farm = farm_with([ladder(51)[1..].list()], [1], coins: 2)
+  expect farm.accounts(farm.tonight()) == Accounts { fees: 0, hay: 2, gift: 15 }
+  farm.pass_night()
+  expect farm.coins == 15 and farm.fences == [1]
+}
+
+test "the game is won on the first night that all six sleep" {
+  groups = House.all.map(house => leaders(house.goal + house.goal / 2))
+  var almost = farm_with([List<Nature>()] + groups[1..], [1, 1, 1, 1, 1, 1])
+  almost.pass_night()
+  expect almost.won_on is none
+
+  var farm = farm_with(groups, [1, 1, 1, 1, 1, 1])
+  farm.pass_night()
+  farm.pass_night()
+  expect farm.won_on == 1 and farm.fences.size == 6
+}
+
+test "a day's market doesn't depend on what was bought the day before" (seed: u32) {
+  var frugal = Farm(seed), lavish = Farm(seed)
+  lavish.make(:buy(:leader, none))
+  frugal.pass_night()
+  lavish.pass_night()
+  expect frugal.market == lavish.market and frugal.market != Farm(seed).market
+}
+
+test "a farm reads back as it was saved" (seed: u32) {
+  var farm = Farm(seed)
+  for _ in 0..5 { farm.pass_night() }
+  expect json.try_decode<Farm>(json.encode(farm)) == farm
+}
+
+test "a save in which a sheep appears twice is refused" {
+  saved = json.encode(Farm(1))
+  expect json.try_decode<Farm>(saved.replace(`"id":1,`, `"id":0,`)) is none
+}

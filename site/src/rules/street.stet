@@ -1,5 +1,6 @@
 // The houses of Lullaby Lane, and the people who can't sleep in them.
 import json { Json }
+import random { Rng }
 
 import ./sheep { Height }
 
@@ -24,6 +25,17 @@ pub type Fences = List<Rails> where 1 <= it.size <= 6
 pub type News = calm | full_moon | thunder | espresso(House) | cocoa(House)
 
 pub News is Json
+
+pub fn any_news(edit rng: Rng, clients: [House]) -> News {
+  house = rng.choice(clients) else return :calm
+  match rng.below(8) {
+    0 => :full_moon
+    1 => :thunder
+    2 | 3 | 4 => :espresso(house)
+    5 => :cocoa(house)
+    else => :calm
+  }
+}
 
 // Each rail above the first adds a fifth to what a sheep must see, and the weather a tenth either
 // way.
