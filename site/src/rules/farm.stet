@@ -70,6 +70,9 @@ pub fn Farm.new(seed: u32) -> Farm {
 
 pub fn Farm.tonight(self) -> Night { Night(@flock, @fences, @news) }
 
+// A copy that can afford anything, on which to try a deal out.
+pub fn Farm.with_credit(self) -> Farm { Farm { ..self, coins: 1_000_000 } }
+
 pub fn Farm.pick(self, ids: [Int]) -> List<Sheep> { @flock.filter(it => ids.has(it.id)) }
 
 pub fn sale_price(flock: [Sheep]) -> Int { flock.sum(it => resale(it.nature)) }

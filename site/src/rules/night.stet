@@ -69,6 +69,8 @@ pub fn Night.new(flock: [Sheep], fences: Fences, news: News) -> Night {
   Night { bedrooms }
 }
 
+pub fn Night.bedroom(self, house: House) -> read Bedroom? { @bedrooms.get(Int(house)) }
+
 pub fn Night.takings(self) -> Int { @bedrooms.sum(it => it.payment()) }
 
 pub fn Night.sleepers(self) -> Int { @bedrooms.count(it => it.run.is_asleep()) }

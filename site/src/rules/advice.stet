@@ -1,0 +1,29 @@
+// What a deal would do, and what the sheepdog would do, before the player commits to either.
+import ./farm { Deal, Farm }
+import ./night { Bedroom, Night }
+import ./run { Run }
+import ./street { House }
+
+// The night that would follow a deal, whether or not the player can afford it yet. It's none if the
+// deal is refused for another reason.
+pub fn night_after(farm: Farm, deal: Deal) -> Night? {
+  var trial = farm.with_credit()
+  trial.make(deal) catch _ { return none }
+  trial.tonight()
+}
+
+// The clients who sleep on one night and not on the other.
+pub fn woken(before: Night, after: Night) -> List<House> {
+  before.bedrooms
+    .filter(it => it.run.is_asleep() and after.bedroom(it.house)?.run.is_asleep() == false)
+    .map(it => it.house)
+}
+
+// The dog tries the whole pasture in a bedroom, and fetches just the sheep that would jump there.
+// He fetches none unless the count would rise.
+pub fn worth_fetching(farm: Farm, bedroom: Bedroom) -> List<Int> {
+  candidates = farm.flock.filter(it => it.bedroom is none or it.bedroom == bedroom.house)
+  trial = Run(candidates, bedroom.run.height, bedroom.run.goal)
+  if trial.tally.count <= bedroom.run.tally.count { return [] }
+  trial.tally.jumpers.filter(it => it.bedroom is none).map(it => it.id)
+}

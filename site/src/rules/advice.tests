@@ -1,0 +1,113 @@
+import random
+
+import ./farm { farm_with, rail_price, training_price }
+import ./helpers { ids, ladder, leaders }
+import ./market { Scale }
+
+test "a deal can be tried out before it can be afforded" {
+  farm = farm_with([ladder(8)[1..].list()], [1], coins: 0)
+  expect night_after(farm, :buy(:leader, House.baker))?.takings() == 60
+  expect night_after(farm, :lower_fence(:baker)) is none
+}
+
+test "selling a leader wakes her client and the neighbours, up to one with sheep to spare" {
+  farm = farm_with([ladder(8), ladder(16), ladder(38)], [1, 1, 1])
+  after = night_after(farm, :sell([0])) else panic("a sale is never refused")
+  expect woken(farm.tonight(), after) == [House.baker, House.student]
+  expect woken(after, farm.tonight()).is_empty()
+}
+
+test "the dog fetches only from the pasture, and only sheep that will jump" {
+  var farm = farm_with([ladder(12), leaders(3)], [1, 1])
+  farm.make(:move([2, 3, 11], none))
+  expect worth_fetching(farm, farm.tonight().bedrooms[0]) == [2, 3]
+}
+
+// A farm whose one bedroom and pasture hold a day's market between them.
+fn mixed_farm(seed: u32, scale: Scale) -> Farm {
+  var rng = random.new(seed)
+  var farm = farm_with([[], market.stock(edit rng, scale).flat_map(lot => lot.sheep)], [1, 1])
+  var strays = List<Int>()
+  for member in farm.flock {
+    if rng.chance(0.5) { strays.push(member.id) }
+  }
+
+  farm.make(:move(strays, none)) catch _ { panic("the pasture is always open") }
+  farm
+}
+
+test "whatever the dog fetches jumps, and raises the count" (seed: u32) {
+  var farm = mixed_farm(seed, 16)
+  before = farm.tonight().bedrooms[1]
+  fetched = worth_fetching(farm, before)
+  farm.make(:move(fetched, House.student))
+  after = farm.tonight().bedrooms[1].run.tally
+  expect fetched.is_empty() or after.count > before.run.tally.count
+  expect fetched.all(id => ids(after.jumpers).has(id))
+}
+
+test "sending out the sheep that don't jump leaves the run as it was" (seed: u32) {
+  var farm = mixed_farm(seed, 30)
+  before = farm.tonight().bedrooms[1].run
+  farm.make(:move(ids(before.waiting), none))
+  expect farm.tonight().bedrooms[1].run.tally.jumpers == before.tally.jumpers
+}
+
+// A plain player, who takes the bedrooms in order and makes whichever deal adds most jumps for the
+// money. With none that adds any, she buys followers while the bedroom is short of sheep.
+fn play_a_day(edit farm: Farm) {
+  for house in House.all[..farm.fences.size] {
+    loop {
+      farm.make(:move(worth_fetching(farm, farm.tonight().bedrooms[Int(house)]), house))
+      bedroom = farm.tonight().bedrooms[Int(house)]
+      if bedroom.run.is_asleep() {
+        farm.make(:move(ids(bedroom.run.waiting), none))
+        break
+      }
+
+      farm.make(best_deal(farm, bedroom) else break)
+    }
+  }
+}
+
+fn best_deal(farm: Farm, bedroom: Bedroom) -> Deal? {
+  house = bedroom.house
+  run = bedroom.run
+  var offers: List<(Deal, Int)> = farm.market.map(lot => (Deal.buy(lot.breed, house), lot.price))
+  if bedroom.rails > 1 { offers.push((:lower_fence(house), rail_price(house))) }
+  if run.closest() is some(closest) {
+    offers.push((:train([closest.id]), training_price([closest])))
+  }
+
+  offers.retain(((_, price)) => 0 < price <= farm.coins)
+  helpful = offers.filter(((deal, _)) => gain(farm, bedroom, deal) > 0)
+  if helpful.max_by(((deal, price)) => gain(farm, bedroom, deal) * 1000 / price)
+      is some((deal, _)) {
+    return deal
+  }
+
+  if run.tally.count + run.waiting.size >= run.goal { return none }
+  offers.first_where(((deal, _)) => deal is :buy(:timid | :followers, _))?.0
+}
+
+fn gain(farm: Farm, bedroom: Bedroom, deal: Deal) -> Int {
+  after = night_after(farm, deal) else return 0
+  after.bedrooms[Int(bedroom.house)].run.tally.count - bedroom.run.tally.count
+}
+
+// Plays until the game is won or `night` begins.
+pub fn played_until(seed: u32, night: Int) -> Farm {
+  var farm = Farm(seed)
+  while farm.won_on is none and farm.night < night {
+    play_a_day(edit farm)
+    farm.pass_night()
+  }
+
+  farm
+}
+
+test "a plain player wins within a month, and not within a week" {
+  set_time_limit(120s)
+  won_on = played_until(each(1, 2, 3), 32).won_on else panic("the game wasn't won")
+  expect won_on > 7
+}
