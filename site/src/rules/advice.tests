@@ -6,7 +6,7 @@ import ./market { Scale }
 
 test "a deal can be tried out before it can be afforded" {
   farm = farm_with([ladder(8)[1..].list()], [1], coins: 0)
-  expect night_after(farm, :buy(:leader, House.baker))?.takings() == 60
+  expect night_after(farm, :buy(:leader, House.baker))?.takings() == 45
   expect night_after(farm, :lower_fence(:baker)) is none
 }
 

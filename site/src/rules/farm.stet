@@ -79,7 +79,7 @@ pub fn sale_price(flock: [Sheep]) -> Int { flock.sum(it => resale(it.nature)) }
 
 pub fn training_price(flock: [Sheep]) -> Int { flock.sum(it => lesson_price(it.nature)) }
 
-pub fn rail_price(house: House) -> Int { house.fee / 2 }
+pub fn rail_price(house: House) -> Int { 20 + house.goal / 2 }
 
 // What the player would have after selling every sheep.
 spec fn Farm.worth(self) -> Int { @coins + @flock.sum(it => resale(it.nature)) }

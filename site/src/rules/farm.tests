@@ -59,10 +59,10 @@ test "a sheep that moves leaves her old bedroom" {
 }
 
 test "a fence comes down a rail at a time, as far as the last" {
-  var farm = farm_with([], [1, 3, 3], coins: 100)
+  var farm = farm_with([], [1, 3, 3], coins: 80)
   farm.make(:lower_fence(:student))
   farm.make(:lower_fence(:student))
-  expect farm.fences == [1, 1, 3] and farm.coins == 20
+  expect farm.fences == [1, 1, 3] and farm.coins == 24
   expect farm.make(:lower_fence(:student)) fails Refusal.lowest_fence
   expect farm.make(:lower_fence(:nurse)) fails Refusal.too_dear
   expect farm.make(:lower_fence(:judge)) fails Refusal.not_a_client
@@ -71,11 +71,11 @@ test "a fence comes down a rail at a time, as far as the last" {
 test "a night pays the fees, less the hay, and the next house signs on" {
   var farm = farm_with([ladder(29)], [1])
   farm.pass_night()
-  expect farm.night == 2 and farm.coins == 158 and farm.fences == [1, 2]
+  expect farm.night == 2 and farm.coins == 143 and farm.fences == [1, 2]
 
   // The first client's sleep isn't enough to bring in a third.
   farm.pass_night()
-  expect farm.coins == 216 and farm.fences == [1, 2]
+  expect farm.coins == 186 and farm.fences == [1, 2]
 }
 
 test "a player with nothing gets Gran's allowance, and owes nothing for hay" {

@@ -7,7 +7,7 @@ fn counts(night: Night) -> List<(Int, Int)> {
 test "only a client who falls asleep pays" {
   night = Night(housed([ladder(8), ladder(15)]), [1, 1], :calm)
   expect counts(night) == [(8, 8), (15, 16)]
-  expect night.takings() == 60 and night.sleepers() == 1 and night.jumps() == 23
+  expect night.takings() == 45 and night.sleepers() == 1 and night.jumps() == 23
 }
 
 test "a sheep in the pasture or next door is no help" {
@@ -19,7 +19,7 @@ test "a sheep in the pasture or next door is no help" {
 test "losing the wrong ewe leaves the whole street awake" {
   var flock = housed(House.all.map(house => ladder(house.goal)))
   fences: Fences = [1, 1, 1, 1, 1, 1]
-  expect Night(flock, fences, :calm).takings() == 1150
+  expect Night(flock, fences, :calm).takings() == 605
 
   _ = flock.remove(0)
   night = Night(flock, fences, :calm)
@@ -35,9 +35,9 @@ test "spare sheep next door stop the wakefulness from spreading" {
 test "a drink changes one client's night" {
   flock = housed([ladder(10), ladder(16)])
   espresso = Night(flock, [1, 1], :espresso(:baker))
-  expect counts(espresso) == [(10, 10), (16, 16)] and espresso.takings() == 200
+  expect counts(espresso) == [(10, 10), (16, 16)] and espresso.takings() == 140
   cocoa = Night(flock, [1, 1], :cocoa(:student))
-  expect counts(cocoa) == [(8, 8), (12, 12)] and cocoa.takings() == 140
+  expect counts(cocoa) == [(8, 8), (12, 12)] and cocoa.takings() == 95
 }
 
 test "the rails and the weather set the height of every fence" {
