@@ -2,13 +2,14 @@
 import ./rules/run { Run }
 import ./rules/sheep { Height, Nature, Sheep }
 
-const names = """
-  Agnes Bramble Clover Mabel Dolly Edith Fern Gertie Hazel Ivy Juniper Kitty Lettie Maud Nettle Olive
-  Pearl Quince Rosie Sorrel Tansy Una Violet Winnie Yarrow Zelda Barbara Crumpet Dot Enid Flossie
-  Gwen Hattie Iris Joan Lavender Muffin Nora Opal Poppy Ruth Sybil Thistle Ursula Vera Willow Biscuit
-  Cotton Daphne Eunice Fleecia Gladys Heather Ida Jemima Lambeth Merino Nutmeg Ottilie Prudence
-  """.words()
-  .map(name => "{name}")
+const name_list = """
+  Agnes Bramble Clover Mabel Dolly Edith Fern Gertie Hazel Ivy Juniper Kitty Lettie Maud Nettle
+  Olive Pearl Quince Rosie Sorrel Tansy Una Violet Winnie Yarrow Zelda Barbara Crumpet Dot Enid
+  Flossie Gwen Hattie Iris Joan Lavender Muffin Nora Opal Poppy Ruth Sybil Thistle Ursula Vera
+  Willow Biscuit Cotton Daphne Eunice Fleecia Gladys Heather Ida Jemima Merino Nutmeg Prudence
+  """
+
+const names = name_list.words().map(name => "{name}")
 
 // Once the names run out they come round again, as in "Mabel 2".
 pub fn name(member: Sheep) -> Text {

@@ -1,0 +1,69 @@
+// Where each sheep stands. Nothing here draws, so the pointer can use it too.
+import ./pen { Point, scatter }
+import ../rules/run { Run }
+import ../rules/sheep { Sheep }
+
+pub const stage_width = 960.0
+pub const stage_height = 600.0
+
+pub type Mood = willing | balking | closest | resting
+
+// `at` is the ground under her, and `size` is her length from nose to tail.
+pub data Figure { sheep: Sheep, need: Int, mood: Mood, at: Point, size: F64 }
+
+data Area { left: F64, top: F64, width: F64, height: F64 }
+
+const before_fence = Area { left: 16.0, top: 408.0, width: 480.0, height: 184.0 }
+const largest_sheep = 96.0
+
+// Rows are closer than columns, since the floor is seen at a slant.
+const row_spacing = 0.62
+
+data Grid { area: Area, rows: Int, columns: Int, size: F64 }
+
+fn Grid.new(area: Area, count: Int) -> Grid {
+  room_each = (area.width * area.height / row_spacing / F64(max(count, 1))).sqrt()
+  rows = (area.height / (min(room_each, 130.0) * row_spacing)).round().to_int_clamped(1, 99)
+  columns = max(count.ceil_div(rows), 4)
+  size = min(area.width / F64(columns), area.height / F64(rows) / row_spacing)
+
+  // In a crowd, they stand close enough to overlap.
+  Grid {
+    area,
+    rows,
+    columns,
+    size: min(size * (if count > 100 { 1.25 } else { 0.92 }), largest_sheep),
+  }
+}
+
+// Places are numbered down each column, starting from the right.
+fn Grid.place(self, index: Int) -> Point {
+  row = index % @rows
+  across = F64(index / @rows) + 0.35 + 0.3 * F64(row % 2) + 0.16 * (scatter(index) - 0.5)
+  down = F64(row) + 0.65 + 0.2 * scatter(-index)
+  Point {
+    x: @area.left + @area.width * (1.0 - across / F64(@columns)),
+    y: @area.top + @area.height * down / F64(@rows),
+  }
+}
+
+// A bedroom's sheep before any has jumped, with the boldest nearest the fence.
+pub fn lined_up(run: Run) -> List<Figure> {
+  closest = run.closest()
+  left_behind: Mood = if run.is_asleep() { :resting } else { :balking }
+  var members = run.tally.jumpers.map(it => (it, Mood.willing))
+    + run.waiting.map(it => (it, if closest?.id == it.id { Mood.closest } else { left_behind }))
+  members.sort_by(((member, _)) => (member.nature.wariness, member.id))
+
+  grid = Grid(before_fence, members.size)
+  List.filled_by(members.size, index => {
+    (member, mood) = members[index]
+    Figure {
+      sheep: member,
+      need: member.nature.need(run.height),
+      mood,
+      at: grid.place(index),
+      size: grid.size,
+    }
+  })
+}

@@ -1,0 +1,38 @@
+// The canvas, and the loop that paints it.
+import browser
+
+import ../game
+import ../picture/crowd { stage_height, stage_width }
+import ../picture/stage { draw_stage }
+import ../words
+
+pub view Stage() {
+  <div class="stage">
+    <canvas
+      role="img"
+      aria-label="{game.bedroom.house.client}’s bedroom. {words.headline(game.bedroom.run)}."
+      on.mount={await paint(element)}
+    ></canvas>
+  </div>
+}
+
+fn paint(canvas: HTMLCanvasElement) {
+  pen = canvas.get_context("2d") else return
+  loop {
+    now = await Window.next_frame()
+    fit(canvas, pen)
+    draw_stage(pen, game.bedroom, game.farm.news, now / 1000.0)
+  }
+}
+
+// Gives the canvas a pixel for each of the screen's, and scales the pen to the stage's own units.
+fn fit(canvas: HTMLCanvasElement, pen: CanvasRenderingContext2D) {
+  width = (F64(canvas.client_width) * window.device_pixel_ratio).to_int_clamped(1, 2400)
+  scale = F64(width) / stage_width
+  if canvas.width != width {
+    canvas.width = width
+    canvas.height = (stage_height * scale).to_int_clamped(1, 2400)
+  }
+
+  pen.set_transform(scale, 0, 0, scale, 0, 0)
+}
