@@ -1,6 +1,57 @@
 @import "stet/look";
 
-@palette { color: #6f63d9 }
+@palette { color: #f2b84b }
 
-.stage { max-width: 860px }
+:root {
+  --font-size: 15px;
+  --font-heading: "Iowan Old Style", Palatino, Georgia, serif;
+  --radius: 10px;
+  --night: #0e0d22;
+  --panel: #1a1936;
+  --edge: #302e58;
+  --lamp: #ffd678;
+  --willing: #7fe0b0;
+  --balking: #ff9db0;
+}
+
+body { background: var(--night) }
+
+/* The look's grays, tinted to suit a night sky. */
+:root, .game {
+  --background: var(--night);
+  --card: var(--panel);
+  --popover: var(--panel);
+  --border: var(--edge);
+  --muted: #24224a;
+  --accent: #2b2957;
+  --secondary: #2b2957;
+  --muted-foreground: #b0aed3;
+}
+
+.game { max-width: 1320px; margin: auto; padding: 0 20px 40px }
+
+.top { display: flex; flex-wrap: wrap; align-items: center; gap: 8px 24px; padding: 10px 0 }
+.top h1 { margin: 0 auto 0 0; font-size: 1.6rem; color: #fbf6ea }
+
+.figures { display: flex; gap: 20px; margin: 0 }
+.figures div { display: flex; align-items: baseline; gap: 6px }
+.figures dt { color: var(--muted-foreground) }
+.figures dd { margin: 0; font-size: 1.25rem; font-weight: 700; font-variant-numeric: tabular-nums }
+.figures .coins { color: var(--lamp) }
+
+.board { display: grid; grid-template-columns: minmax(0, 1fr) 370px; gap: 16px; align-items: start }
+
+.theatre { overflow: hidden; border: 1px solid var(--edge); border-radius: 14px; background: var(--panel) }
+.stage { position: relative; container-type: inline-size }
 .stage canvas { display: block; width: 100%; aspect-ratio: 960 / 600 }
+
+.verdict { padding: 12px 18px 14px }
+.verdict h2 { margin: 0; font-size: 1.4rem }
+.verdict h2.sleeps { color: var(--willing) }
+.verdict p { margin: 2px 0 0 }
+.verdict .terms { font-size: 0.9rem }
+
+@media (width < 980px) {
+  .game { padding-inline: 10px }
+  .board { grid-template-columns: minmax(0, 1fr) }
+}

@@ -1,6 +1,8 @@
 // The sentences in which the page describes sheep and bedrooms.
+import ./rules/night { Bedroom }
 import ./rules/run { Run }
 import ./rules/sheep { Height, Nature, Sheep }
+import ./rules/street { House, lowest_height }
 
 const name_list = """
   Agnes Bramble Clover Mabel Dolly Edith Fern Gertie Hazel Ivy Juniper Kitty Lettie Maud Nettle
@@ -65,4 +67,35 @@ pub fn explanation(run: Run) -> Text {
 
   if run.waiting.is_empty() { return "Every sheep here is needed." }
   "{run.waiting.size.with_noun("sheep isn’t", "sheep aren’t")} needed here."
+}
+
+pub fn coins(amount: Int) -> Text { amount.with_noun("coin", "coins") }
+
+pub fn place(bedroom: House?) -> Text {
+  house = bedroom else return "The pasture"
+  "{house.client}’s bedroom"
+}
+
+// What the client asks and pays tonight, and what the fence does to the sheep.
+pub fn terms(bedroom: Bedroom) -> Text {
+  house = bedroom.house
+  offer = "{house.client} pays {coins(bedroom.fee)} for a run of {bedroom.run.goal}"
+  pacing = if bedroom.is_disturbed {
+    neighbour = House.all[Int(house) - 1]
+    ", which is {house.quarter()} more because {neighbour.client} is pacing next door"
+  } else {
+    ""
+  }
+
+  "{offer}{pacing}. {fence(bedroom)}"
+}
+
+fn fence(bedroom: Bedroom) -> Text {
+  extra = bedroom.run.height - lowest_height
+  if extra == 0 { return "The fence is as low as it goes." }
+
+  is_weather = bedroom.run.height != street.height(bedroom.rails, :calm)
+  cause =
+    "{bedroom.rails.with_noun("rail", "rails")}{if is_weather { " and this weather" } else { "" }}"
+  "With {cause}, sheep are {extra.abs()}% {if extra > 0 { "warier" } else { "bolder" }}."
 }

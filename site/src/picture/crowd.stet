@@ -1,7 +1,8 @@
 // Where each sheep stands. Nothing here draws, so the pointer can use it too.
 import ./pen { Point, scatter }
 import ../rules/run { Run }
-import ../rules/sheep { Sheep }
+import ../rules/sheep { Height, Sheep }
+import ../rules/street
 
 pub const stage_width = 960.0
 pub const stage_height = 600.0
@@ -14,6 +15,7 @@ pub data Figure { sheep: Sheep, need: Int, mood: Mood, at: Point, size: F64 }
 data Area { left: F64, top: F64, width: F64, height: F64 }
 
 const before_fence = Area { left: 16.0, top: 408.0, width: 480.0, height: 184.0 }
+const pasture = Area { left: 20.0, top: 296.0, width: 910.0, height: 294.0 }
 const largest_sheep = 96.0
 
 // Rows are closer than columns, since the floor is seen at a slant.
@@ -24,7 +26,7 @@ data Grid { area: Area, rows: Int, columns: Int, size: F64 }
 fn Grid.new(area: Area, count: Int) -> Grid {
   room_each = (area.width * area.height / row_spacing / F64(max(count, 1))).sqrt()
   rows = (area.height / (min(room_each, 130.0) * row_spacing)).round().to_int_clamped(1, 99)
-  columns = max(count.ceil_div(rows), 4)
+  columns = max(count.ceil_div(rows), (area.width / 120.0).to_int_clamped(1, 99))
   size = min(area.width / F64(columns), area.height / F64(rows) / row_spacing)
 
   // In a crowd, they stand close enough to overlap.
@@ -51,16 +53,23 @@ fn Grid.place(self, index: Int) -> Point {
 pub fn lined_up(run: Run) -> List<Figure> {
   closest = run.closest()
   left_behind: Mood = if run.is_asleep() { :resting } else { :balking }
-  var members = run.tally.jumpers.map(it => (it, Mood.willing))
+  members = run.tally.jumpers.map(it => (it, Mood.willing))
     + run.waiting.map(it => (it, if closest?.id == it.id { Mood.closest } else { left_behind }))
-  members.sort_by(((member, _)) => (member.nature.wariness, member.id))
+  arranged(members, before_fence, run.height)
+}
 
-  grid = Grid(before_fence, members.size)
+pub fn put_to_grass(flock: [Sheep]) -> List<Figure> {
+  arranged(flock.map(it => (it, Mood.resting)), pasture, street.lowest_height)
+}
+
+fn arranged(take members: List<(Sheep, Mood)>, area: Area, height: Height) -> List<Figure> {
+  members.sort_by(((member, _)) => (member.nature.wariness, member.id))
+  grid = Grid(area, members.size)
   List.filled_by(members.size, index => {
     (member, mood) = members[index]
     Figure {
       sheep: member,
-      need: member.nature.need(run.height),
+      need: member.nature.need(height),
       mood,
       at: grid.place(index),
       size: grid.size,

@@ -6,7 +6,7 @@ import ./pen { Pen, box, disc, label, line, oval, polygon, puffs }
 import ../rules/sheep { Nature, Ribbon }
 
 // Below this size, a number or an eye would only be a smudge.
-const smallest_detailed = 27.0
+const smallest_detailed = 36.0
 
 const fleece: [(F64, F64, F64); 8] = [
   (-8.0, -40.0, 24.0),
@@ -90,9 +90,7 @@ fn draw_tag(pen: Pen, figure: Figure, is_detailed: Bool) {
   if not is_detailed { return disc(pen, color, -10.0, -44.0, 11.0) }
 
   text = "{figure.need}"
-  swell = if figure.size < 56.0 { 1.25 } else { 1.0 }
-  width = (16.0 + 14.0 * F64(text.size)) * swell
-  height = 30.0 * swell
-  box(pen, color, -12.0 - width / 2.0, -43.0 - height / 2.0, width, height, corner: height / 2.0)
-  label(pen, "white", text, -12.0, -42.0, 23.0 * swell)
+  width = 16.0 + 14.0 * F64(text.size)
+  box(pen, color, -11.0 - width / 2.0, -57.0, width, 30.0, corner: 15.0)
+  label(pen, "white", text, -11.0, -41.0, 23.0)
 }

@@ -1,12 +1,13 @@
-// Draws a bedroom, whose floor has turned to meadow.
+// Draws a bedroom, whose floor has turned to meadow, or the real meadow outside.
 import ./crowd { stage_height, stage_width }
 import ./pen { Pen, box, disc, line, mix, oval, polygon, scatter, wash }
 import ../rules/street { House, News, Rails }
 
 pub const ceiling = 170.0
-pub const skirting = 392.0
+const skirting = 392.0
+const horizon = 270.0
 
-table wallpaper(house: House) -> Str {
+pub table wallpaper(house: House) -> Str {
   :baker    => "#6d4a6b"
   :student  => "#3f5b7d"
   :nurse    => "#3d6a6c"
@@ -24,15 +25,24 @@ pub fn draw_room(pen: Pen, house: House, news: News) {
   wash(pen, "rgb(12 10 32 / 0.55)", "rgb(12 10 32 / 0)", 0.0, ceiling, stage_width, 90.0)
   draw_window(pen, news)
   box(pen, "#cdbfb0", 0.0, skirting - 12.0, stage_width, 12.0)
-  draw_meadow(pen)
+  draw_meadow(pen, skirting)
 }
 
-pub fn draw_meadow(pen: Pen) {
-  depth = stage_height - skirting
-  wash(pen, "#35665c", "#4f8f68", 0.0, skirting, stage_width, depth)
+pub fn draw_pasture(pen: Pen) {
+  wash(pen, "#232659", "#6a558a", 0.0, ceiling, stage_width, horizon - ceiling)
+  for hill in 0..4 {
+    oval(pen, "#2c4f58", 60.0 + 290.0 * F64(hill), horizon, 240.0, 30.0 + 36.0 * scatter(hill + 7))
+  }
+
+  draw_meadow(pen, horizon)
+}
+
+fn draw_meadow(pen: Pen, top: F64) {
+  depth = stage_height - top
+  wash(pen, "#35665c", "#4f8f68", 0.0, top, stage_width, depth)
   for tuft in 0..60 {
     x = stage_width * scatter(tuft)
-    y = skirting + 12.0 + (depth - 14.0) * scatter(tuft + 100)
+    y = top + 12.0 + (depth - 14.0) * scatter(tuft + 100)
     line(pen, "rgb(160 220 160 / 0.3)", 1.5, [(x - 4.0, y - 6.0), (x, y), (x + 3.0, y - 8.0)])
     if tuft % 5 == 0 { disc(pen, "#f3e9c6", x + 3.0, y - 9.0, 2.2) }
   }

@@ -37,6 +37,8 @@ pub fn any_news(edit rng: Rng, clients: [House]) -> News {
   }
 }
 
+pub const lowest_height = 100
+
 // Each rail above the first adds a fifth to what a sheep must see, and the weather a tenth either
 // way.
 pub fn height(rails: Rails, news: News) -> Height {
@@ -46,15 +48,17 @@ pub fn height(rails: Rails, news: News) -> Height {
     else => 0
   }
 
-  100 + 20 * (rails - 1) + weather
+  lowest_height + 20 * (rails - 1) + weather
 }
+
+pub fn House.quarter(self) -> Int { @goal.ceil_div(4) }
 
 // How many sheep the client must count tonight. A neighbour who's pacing the floor adds a quarter
 // of the usual number.
 pub fn House.goal_on(self, news: News, is_disturbed: Bool) -> Size {
   claim result > 0
 
-  quarter = @goal.ceil_div(4)
+  quarter = @quarter()
   drink = if news == :espresso(self) {
     quarter
   } else if news == :cocoa(self) {

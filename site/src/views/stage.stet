@@ -3,16 +3,18 @@ import browser
 
 import ../game
 import ../picture/crowd { stage_height, stage_width }
-import ../picture/stage { draw_stage }
+import ../picture/stage { Scene, draw_stage }
+import ./street { Street }
 import ../words
 
 pub view Stage() {
   <div class="stage">
     <canvas
       role="img"
-      aria-label="{game.bedroom.house.client}’s bedroom. {words.headline(game.bedroom.run)}."
+      aria-label={words.place(game.shown)}
       on.mount={await paint(element)}
     ></canvas>
+    <Street/>
   </div>
 }
 
@@ -21,7 +23,13 @@ fn paint(canvas: HTMLCanvasElement) {
   loop {
     now = await Window.next_frame()
     fit(canvas, pen)
-    draw_stage(pen, game.bedroom, game.farm.news, now / 1000.0)
+    draw_stage(pen, Scene {
+      night: game.night,
+      news: game.farm.news,
+      bedroom: game.bedroom,
+      figures: game.figures,
+      seconds: now / 1000.0,
+    })
   }
 }
 

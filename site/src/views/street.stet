@@ -1,0 +1,41 @@
+// The buttons that lie over the street, one for the pasture and one for each house.
+import ../game
+import ../rules/night { Bedroom }
+import ../rules/street { House }
+
+pub view Street() {
+  <nav class="street" aria-label="Lullaby Lane">
+    <button class="plot plain" aria-pressed={game.shown is none} on.click={game.show(none)}>
+      <span class="sign">
+        <span class="who">"Pasture"</span>
+        <b>{game.grazing.size}</b>
+      </span>
+    </button>
+    for house in House.all {
+      if game.night.bedroom(house) is some(bedroom) {
+        <Client bedroom={bedroom}/>
+      } else {
+        <div class="plot stranger">
+          <span class="sign">
+            <span class="who">{house.client}</span><b>"needs {house.goal}"</b>
+          </span>
+        </div>
+      }
+    }
+  </nav>
+}
+
+view Client(bedroom: Bedroom) {
+  <button
+    class="plot plain"
+    class.sleeps={bedroom.run.is_asleep()}
+    class.wakes={not bedroom.run.is_asleep()}
+    aria-pressed={game.shown == bedroom.house}
+    on.click={game.show(bedroom.house)}
+  >
+    <span class="sign">
+      <span class="who">{bedroom.house.client}</span>
+      <b>"{bedroom.run.tally.count}/{bedroom.run.goal}"</b>
+    </span>
+  </button>
+}

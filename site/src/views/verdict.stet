@@ -1,0 +1,23 @@
+// What tonight holds for the place that's on the stage.
+import ../game
+import ../rules/night { Bedroom }
+import ../words
+
+pub view Verdict() {
+  <section class="verdict" aria-label="Forecast">
+    if game.bedroom is some(bedroom) {
+      <BedroomVerdict bedroom={bedroom}/>
+    } else {
+      <h2>"{game.grazing.size} sheep in the pasture"</h2>
+      <p>"They eat hay and earn nothing. Their numbers are for the lowest fence."</p>
+    }
+  </section>
+}
+
+view BedroomVerdict(bedroom: Bedroom) {
+  <div role="status">
+    <h2 class.sleeps={bedroom.run.is_asleep()}>{words.headline(bedroom.run)}</h2>
+    <p class="explanation">{words.explanation(bedroom.run)}</p>
+  </div>
+  <p class="terms muted">{words.terms(bedroom)}</p>
+}
