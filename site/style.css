@@ -45,8 +45,11 @@ body { background: var(--night) }
 .stage { position: relative; container-type: inline-size }
 .stage canvas { display: block; width: 100%; aspect-ratio: 960 / 600 }
 
+.panel { padding: 14px 16px; border: 1px solid var(--edge); border-radius: 14px; background: var(--panel) }
+h2 { margin: 0; font: 700 1.25rem / 1.3 var(--font-heading) }
+
 .verdict { padding: 12px 18px 14px }
-.verdict h2 { margin: 0; font-size: 1.4rem }
+.verdict h2 { font-size: 1.5rem }
 .verdict h2.sleeps { color: var(--willing) }
 .verdict p { margin: 2px 0 0 }
 .verdict .terms { font-size: 0.9rem }

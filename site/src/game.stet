@@ -2,16 +2,28 @@
 import storage
 
 import ./picture/crowd
-import ./rules/farm { Farm }
+import ./rules/farm { Farm, newcomer }
 import ./rules/street { House }
+import ./rules/timing { end_of_night }
 
 var first_seed = u32(Random.below(1_000_000_000))
 
 live saved = storage.slot("farm", Farm(@first_seed))
 
-pub live farm = @saved.value
+// A night is settled and saved at lights out, so nothing that happens as it plays can change it.
+// Meanwhile the page shows the farm as it was that evening.
+var evening: Farm? = none
+var played_ms = 0
+
+pub live farm = @evening else @saved.value
 pub live night = @farm.tonight()
 pub live grazing = @farm.flock.filter(it => it.bedroom is none)
+
+pub live is_day = @evening is none
+pub live elapsed: Int? = if @is_day { none } else { @played_ms }
+live night_ms = end_of_night(@night)
+pub live is_morning = not @is_day and @played_ms >= @night_ms
+pub live coins = @farm.coins + (if @is_morning { @farm.accounts(@night).net() } else { 0 })
 
 // The house that the player last chose to look at, or none for the pasture.
 var chosen: House? = House.baker
@@ -27,3 +39,38 @@ pub live figures = if @bedroom is some(bedroom) {
 }
 
 pub fn show(place: House?) { @chosen = place }
+
+pub fn lights_out() {
+  if not @is_day { return }
+
+  @played_ms = 0
+  @evening = @saved.change(it => {
+    before = copy it
+    it.pass_night()
+    before
+  })
+
+  // There's nothing to watch in the pasture.
+  if @shown is none { @chosen = @night.bedrooms.last()?.house }
+}
+
+// A hidden tab gets no frames, so a long gap between two counts as a short one.
+const longest_frame = 250
+
+task play_night {
+  run while not @is_day and not @is_morning
+
+  var last_frame = await Window.next_frame()
+  loop {
+    now = await Window.next_frame()
+    @played_ms += (now - last_frame).round().to_int_clamped(0, longest_frame)
+    last_frame = now
+  }
+}
+
+pub fn skip_to_morning() { @played_ms = @night_ms }
+
+pub fn begin_day() {
+  if newcomer(@night) is some(house) { @chosen = house }
+  @evening = none
+}

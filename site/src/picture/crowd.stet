@@ -9,40 +9,53 @@ pub const stage_height = 600.0
 
 pub type Mood = willing | balking | closest | resting
 
-// `at` is the ground under her, and `size` is her length from nose to tail.
-pub data Figure { sheep: Sheep, need: Int, mood: Mood, at: Point, size: F64 }
+// `at` is the ground under her, and `size` is her length from nose to tail. The last three are for
+// a sheep on the move: how high she is, how she's pitched, and how far her legs are spread.
+pub data Figure {
+  sheep: Sheep,
+  need: Int,
+  mood: Mood,
+  at: Point,
+  size: F64,
+  lift: F64 = 0.0,
+  tilt: F64 = 0.0,
+  stride: F64 = 0.0,
+}
 
-data Area { left: F64, top: F64, width: F64, height: F64 }
+pub data Area { left: F64, top: F64, width: F64, height: F64 }
 
 const before_fence = Area { left: 16.0, top: 408.0, width: 480.0, height: 184.0 }
+pub const beyond_fence = Area { left: 630.0, top: 462.0, width: 318.0, height: 132.0 }
 const pasture = Area { left: 20.0, top: 296.0, width: 910.0, height: 294.0 }
 const largest_sheep = 96.0
 
 // Rows are closer than columns, since the floor is seen at a slant.
 const row_spacing = 0.62
 
-data Grid { area: Area, rows: Int, columns: Int, size: F64 }
+pub data Grid { area: Area, rows: Int, columns: Int, size: F64, jostle: F64 }
 
-fn Grid.new(area: Area, count: Int) -> Grid {
+pub fn Grid.new(area: Area, count: Int) -> Grid {
   room_each = (area.width * area.height / row_spacing / F64(max(count, 1))).sqrt()
   rows = (area.height / (min(room_each, 130.0) * row_spacing)).round().to_int_clamped(1, 99)
-  columns = max(count.ceil_div(rows), (area.width / 120.0).to_int_clamped(1, 99))
+  columns = max(count.ceil_div(rows), (area.width / 105.0).to_int_clamped(1, 99))
   size = min(area.width / F64(columns), area.height / F64(rows) / row_spacing)
 
-  // In a crowd, they stand close enough to overlap.
+  // In a crowd, they stand close enough to overlap, and keep no lines.
+  is_crowd = count > 100
   Grid {
     area,
     rows,
     columns,
-    size: min(size * (if count > 100 { 1.25 } else { 0.92 }), largest_sheep),
+    size: min(size * (if is_crowd { 1.2 } else { 0.92 }), largest_sheep),
+    jostle: if is_crowd { 0.55 } else { 0.18 },
   }
 }
 
 // Places are numbered down each column, starting from the right.
-fn Grid.place(self, index: Int) -> Point {
+pub fn Grid.place(self, index: Int) -> Point {
   row = index % @rows
-  across = F64(index / @rows) + 0.35 + 0.3 * F64(row % 2) + 0.16 * (scatter(index) - 0.5)
-  down = F64(row) + 0.65 + 0.2 * scatter(-index)
+  across = F64(index / @rows) + 0.35 + 0.3 * F64(row % 2) + @jostle * (scatter(index) - 0.5)
+  down = F64(row) + 0.75 + @jostle * (scatter(-index) - 0.5)
   Point {
     x: @area.left + @area.width * (1.0 - across / F64(@columns)),
     y: @area.top + @area.height * down / F64(@rows),

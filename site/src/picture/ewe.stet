@@ -40,7 +40,14 @@ pub fn draw_sheep(pen: Pen, figure: Figure, seconds: F64) {
   pen.translate(figure.at.x, figure.at.y)
   pen.scale(figure.size / 100.0, figure.size / 100.0)
   oval(pen, "rgb(10 20 30 / 0.28)", -4.0, 0.0, 40.0, 8.0)
-  for x in [-22.0, 10.0] { line(pen, "#2b2535", 7.0, [(x, -20.0), (x, -3.0)]) }
+  pen.translate(0, -figure.lift * 100.0 / figure.size)
+  pen.rotate(figure.tilt)
+  for (x, outward) in [(-22.0, -16.0), (10.0, 16.0)] {
+    line(pen, "#2b2535", 7.0, [
+      (x, -20.0),
+      (x + outward * figure.stride, -3.0 - 5.0 * figure.stride.abs()),
+    ])
+  }
 
   pen.translate(0, 1.2 * (seconds * 2.0 + F64(figure.sheep.id)).sin())
   puffs(pen, if nature.is_black { "#7b7494" } else { "#b9b2c8" }, fleece, swell: 2.0)

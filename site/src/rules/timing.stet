@@ -1,6 +1,7 @@
 // When each jump happens as a night is played back, in milliseconds after lights out. The picture
 // and the count both go by these times, so the count ticks just as a sheep clears the fence.
 import ./night { Night }
+import ./run { Run }
 
 const first_jump = 1200
 
@@ -46,4 +47,15 @@ pub fn end_of_night(night: Night) -> Int {
   claim every bedroom in night.bedrooms { result > end_of_run(bedroom.run.tally.count) }
 
   (night.bedrooms.map(it => end_of_run(it.run.tally.count)).max() else 0) + closing_pause
+}
+
+pub type State = counting | asleep | awake
+
+// How one bedroom stands partway through the night.
+pub data Progress { count: Int, state: State }
+
+pub fn Progress.new(run: Run, elapsed: Int) -> Progress {
+  count = count_at(elapsed, run.tally.count)
+  if count >= run.goal { return Progress { count, state: :asleep } }
+  Progress { count, state: if elapsed >= end_of_run(run.tally.count) { :awake } else { :counting } }
 }

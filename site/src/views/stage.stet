@@ -28,6 +28,7 @@ fn paint(canvas: HTMLCanvasElement) {
       news: game.farm.news,
       bedroom: game.bedroom,
       figures: game.figures,
+      elapsed: game.elapsed,
       seconds: now / 1000.0,
     })
   }

@@ -2,6 +2,7 @@
 import ../game
 import ../rules/night { Bedroom }
 import ../rules/street { House }
+import ../rules/timing { Progress }
 
 pub view Street() {
   <nav class="street" aria-label="Lullaby Lane">
@@ -26,16 +27,19 @@ pub view Street() {
 }
 
 view Client(bedroom: Bedroom) {
+  // By day, the sign shows how the night would end.
+  live progress = Progress(bedroom.run, game.elapsed else Int.max_value())
+
   <button
     class="plot plain"
-    class.sleeps={bedroom.run.is_asleep()}
-    class.wakes={not bedroom.run.is_asleep()}
+    class.sleeps={@progress.state == :asleep}
+    class.wakes={@progress.state == :awake}
     aria-pressed={game.shown == bedroom.house}
     on.click={game.show(bedroom.house)}
   >
     <span class="sign">
       <span class="who">{bedroom.house.client}</span>
-      <b>"{bedroom.run.tally.count}/{bedroom.run.goal}"</b>
+      <b>"{@progress.count}/{bedroom.run.goal}"</b>
     </span>
   </button>
 }

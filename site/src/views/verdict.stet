@@ -1,6 +1,7 @@
 // What tonight holds for the place that's on the stage.
 import ../game
 import ../rules/night { Bedroom }
+import ../rules/timing { Progress }
 import ../words
 
 pub view Verdict() {
@@ -15,9 +16,17 @@ pub view Verdict() {
 }
 
 view BedroomVerdict(bedroom: Bedroom) {
+  live is_counting =
+    game.elapsed is some(elapsed) and Progress(bedroom.run, elapsed).state == :counting
+
   <div role="status">
-    <h2 class.sleeps={bedroom.run.is_asleep()}>{words.headline(bedroom.run)}</h2>
-    <p class="explanation">{words.explanation(bedroom.run)}</p>
+    if @is_counting {
+      <h2>"Counting sheep…"</h2>
+      <p class="explanation">"Choose another house to look in on it."</p>
+    } else {
+      <h2 class.sleeps={bedroom.run.is_asleep()}>{words.headline(bedroom.run)}</h2>
+      <p class="explanation">{words.explanation(bedroom.run)}</p>
+    }
   </div>
   <p class="terms muted">{words.terms(bedroom)}</p>
 }

@@ -1,0 +1,58 @@
+// The night's counts as they rise, and then the morning's accounts.
+import ../game
+import ../rules/farm { newcomer }
+import ../rules/night { Bedroom }
+import ../rules/timing { Progress }
+import ../words
+
+pub view Report(elapsed: Int) {
+  <section class="panel report" aria-label="Tonight">
+    <h2>
+      if game.is_morning { "The morning after" } else { "Lights out on Lullaby Lane" }
+    </h2>
+    <ul>
+      for bedroom in game.night.bedrooms {
+        <Line bedroom={bedroom} progress={Progress(bedroom.run, elapsed)}/>
+      }
+    </ul>
+    if game.is_morning {
+      <Accounts/>
+    } else {
+      <button autofocus on.click={game.skip_to_morning()}>"Skip to morning"</button>
+    }
+  </section>
+}
+
+view Line(bedroom: Bedroom, progress: Progress) {
+  <li class="state-{progress.state.name}">
+    <b>{bedroom.house.client}</b>
+    <span class="outcome">
+      match progress.state {
+        :counting => "{progress.count} of {bedroom.run.goal}"
+        :asleep => "Asleep, and pays {bedroom.payment()}"
+        :awake => "Awake at {progress.count} of {bedroom.run.goal}"
+      }
+    </span>
+    <div class="bar"><div style.width="{100 * progress.count / bedroom.run.goal}%"></div></div>
+    if progress.state == :awake { <small>{words.explanation(bedroom.run)}</small> }
+  </li>
+}
+
+view Accounts() {
+  live accounts = game.farm.accounts(game.night)
+
+  <dl class="accounts">
+    <div><dt>"Fees"</dt><dd>"+{@accounts.fees}"</dd></div>
+    if @accounts.hay > 0 { <div><dt>"Hay"</dt><dd>"−{@accounts.hay}"</dd></div> }
+    if @accounts.gift > 0 {
+      <div><dt>"Gran takes pity on you"</dt><dd>"+{@accounts.gift}"</dd></div>
+    }
+    <div class="total"><dt>"In your purse"</dt><dd>{game.coins.with_commas()}</dd></div>
+  </dl>
+  if newcomer(game.night) is some(house) {
+    <p class="newcomer">
+      "Word gets round. {house.client} signs on, and needs about {house.goal} sheep a night."
+    </p>
+  }
+  <button class="primary" autofocus on.click={game.begin_day()}>"Start the next day"</button>
+}

@@ -1,0 +1,56 @@
+import test_tabs { css, wait }
+
+import ../player { figures, open_farm, signs, verdict }
+import ../rules/farm { farm_with }
+import ../rules/helpers { ladder }
+
+with test_tabs
+
+test "the count rises a jump at a time, and the client pays in the morning" {
+  tab = open_farm(farm_with([ladder(12)], [1]))
+  set_time_limit(120s)
+  tab.click("Lights out")
+  var seen = List<Text>()
+  while not tab.is_visible("Start the next day") {
+    expect figures(tab) == ["1", "12", "100"]
+    if seen.last() != signs(tab)[1] { seen.push(signs(tab)[1]) }
+    wait(200ms)
+  }
+
+  expect seen == List.filled_by(9, count => "{count}/8")
+  expect tab.texts(css(".outcome")) == ["Asleep, and pays 45"]
+  expect tab.texts(css(".accounts dd")) == ["+45", "−1", "144"]
+  expect tab.has_text(css(".newcomer"), "Young Tobias signs on")
+
+  tab.click("Start the next day")
+  expect figures(tab) == ["2", "12", "144"] and signs(tab) == ["0", "8/8", "0/16"]
+  expect verdict(tab) == ["No sheep to count", "It will take 16 more sheep."]
+}
+
+test "a stalled night names the closest sheep, and pays only Gran's allowance" {
+  tab = open_farm(farm_with([ladder(9)[1..].list()], [1]))
+  tab.click("Lights out")
+  tab.click("Skip to morning")
+  expect tab.texts(css(".report li"))
+    == ["Mrs Crumb Awake at 0 of 8 Agnes is closest to going. She must see 1 jump, and sees none."]
+  expect tab.texts(css(".accounts dd")) == ["+0", "+15", "115"]
+  expect tab.count(css(".newcomer")) == 0
+}
+
+test "a night is paid once, whether it's started twice or cut short by a reload" {
+  tab = open_farm(farm_with([ladder(8)], [1]))
+  tab.double_click("Lights out")
+  wait(2s)
+  tab.reload()
+  expect figures(tab) == ["2", "8", "145"]
+}
+
+test "a hidden tab's night waits for the player" {
+  tab = open_farm(farm_with([ladder(8)], [1]))
+  tab.click("Lights out")
+  tab.hide()
+  wait(1m)
+  tab.show()
+  wait(400ms)
+  expect signs(tab)[1] == "0/8"
+}
