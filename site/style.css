@@ -30,8 +30,10 @@ body { background: var(--night) }
 
 .game { max-width: 1320px; margin: auto; padding: 0 20px 40px }
 
-.top { display: flex; flex-wrap: wrap; align-items: center; gap: 8px 24px; padding: 10px 0 }
-.top h1 { margin: 0 auto 0 0; font-size: 1.6rem; color: #fbf6ea }
+.top { display: flex; flex-wrap: wrap; align-items: center; gap: 8px 18px; padding: 10px 0 }
+.top h1 { margin: 0; font-size: 1.6rem; color: #fbf6ea }
+.news { flex: 1 1 16rem; margin: 0; color: var(--lamp); font-size: 0.93rem; line-height: 1.2 }
+.news.calm { color: var(--muted-foreground) }
 
 .figures { display: flex; gap: 20px; margin: 0 }
 .figures div { display: flex; align-items: baseline; gap: 6px }
@@ -47,6 +49,14 @@ body { background: var(--night) }
 
 .panel { padding: 14px 16px; border: 1px solid var(--edge); border-radius: 14px; background: var(--panel) }
 h2 { margin: 0; font: 700 1.25rem / 1.3 var(--font-heading) }
+
+aside { display: grid; gap: 12px }
+
+.price { color: var(--lamp); font-weight: 700; font-variant-numeric: tabular-nums }
+.effect { color: var(--muted-foreground) }
+.effect.better { color: var(--willing); font-weight: 700 }
+.effect.worse { color: var(--balking); font-weight: 700 }
+.portrait { width: 100%; aspect-ratio: 1; border-radius: 10px; background: #3f7a62 }
 
 .verdict { padding: 12px 18px 14px }
 .verdict h2 { font-size: 1.5rem }

@@ -1,14 +1,20 @@
 // The state of the page.
 import storage
+import extra/undo
+import widgets/toasts
 
 import ./picture/crowd
-import ./rules/farm { Farm, newcomer }
-import ./rules/street { House }
+import ./rules/farm { Deal, Farm, newcomer }
+import ./rules/street { House, lowest_height }
 import ./rules/timing { end_of_night }
+import ./words
 
 var first_seed = u32(Random.below(1_000_000_000))
 
-live saved = storage.slot("farm", Farm(@first_seed))
+// Today's deals. Once another tab has made one, undoing these would erase it.
+var history = undo.History<Farm>.new(max_steps: 100)
+
+live saved = storage.slot("farm", Farm(@first_seed), on.outside_change: @history.clear())
 
 // A night is settled and saved at lights out, so nothing that happens as it plays can change it.
 // Meanwhile the page shows the farm as it was that evening.
@@ -31,6 +37,7 @@ var chosen: House? = House.baker
 // Another tab can start a new game, in which that house hasn't signed on.
 pub live bedroom = @chosen.map(house => @night.bedroom(house) else @night.bedrooms[0])
 pub live shown = @bedroom?.house
+pub live height = @bedroom?.run.height else lowest_height
 
 pub live figures = if @bedroom is some(bedroom) {
   crowd.lined_up(bedroom.run)
@@ -40,9 +47,31 @@ pub live figures = if @bedroom is some(bedroom) {
 
 pub fn show(place: House?) { @chosen = place }
 
+pub fn make(deal: Deal) {
+  if not @is_day { return }
+
+  before = @saved.change(it => {
+    earlier = copy it
+    it.make(deal)
+    earlier
+  }) catch why {
+    return toasts.show(words.refusal(why), kind: :warning)
+  }
+
+  if before != @farm { @history.record(before) }
+}
+
+pub live can_undo = @history.can_undo()
+
+pub fn undo_deal() {
+  var restored = copy @farm
+  if @history.undo(edit restored) { @saved.set(restored) }
+}
+
 pub fn lights_out() {
   if not @is_day { return }
 
+  @history.clear()
   @played_ms = 0
   @evening = @saved.change(it => {
     before = copy it

@@ -1,8 +1,10 @@
 // The sentences in which the page describes sheep and bedrooms.
+import ./rules/farm { Refusal }
+import ./rules/market { Lot }
 import ./rules/night { Bedroom }
 import ./rules/run { Run }
 import ./rules/sheep { Height, Nature, Sheep }
-import ./rules/street { House, lowest_height }
+import ./rules/street { House, News, lowest_height }
 
 const name_list = """
   Agnes Bramble Clover Mabel Dolly Edith Fern Gertie Hazel Ivy Juniper Kitty Lettie Maud Nettle
@@ -98,4 +100,52 @@ fn fence(bedroom: Bedroom) -> Text {
   cause =
     "{bedroom.rails.with_noun("rail", "rails")}{if is_weather { " and this weather" } else { "" }}"
   "With {cause}, sheep are {extra.abs()}% {if extra > 0 { "warier" } else { "bolder" }}."
+}
+
+pub fn destination(bedroom: House?) -> Text { bedroom?.client else "the pasture" }
+
+pub fn lot_title(lot: Lot) -> Text {
+  size = lot.sheep.size
+  match lot.breed {
+    :leader => "A bold leader"
+    :black_leader => if size == 1 { "A black leader" } else { "{size} black leaders" }
+    :keen => "{size} keen sheep"
+    :followers => "{size} followers"
+    :family => "A family of {size}"
+    :superstitious => "{size} superstitious sheep"
+    :timid => "{size} timid sheep"
+  }
+}
+
+pub fn lot_conditions(lot: Lot, height: Height) -> Text {
+  needs = lot.sheep.map(it => it.need(height))
+  (least, most) = (needs.min() else 0, needs.max() else 0)
+  must_see = if least == most { "Must see {least}" } else { "Must see {least}–{most}" }
+  black = lot.sheep.count(it => it.is_black)
+  match lot.breed {
+    :leader => "Goes first, at any fence"
+    :black_leader => "Spooks the superstitious"
+    :family => "{must_see} with {lot.sheep.first()?.ribbon.name else "matching"} ribbons"
+    :superstitious => "{must_see}, not after black"
+    else => if black == 0 { must_see } else { "{must_see} · {black} black" }
+  }
+}
+
+pub table refusal(why: Refusal) -> Str {
+  :too_dear       => "You can’t afford that."
+  :sold_out       => "That lot has gone."
+  :too_many_sheep => "There’s no room for so many sheep."
+  :not_a_client   => "That house hasn’t signed on yet."
+  :lowest_fence   => "That fence is as low as it goes."
+}
+
+pub fn tidings(news: News) -> Text {
+  match news {
+    :calm => "A calm night."
+    :full_moon => "A full moon makes every sheep bolder tonight."
+    :thunder => "Thunder makes every sheep warier tonight."
+    :espresso(house) =>
+      "{house.client} had an espresso: {house.quarter()} more sheep tonight, for double the fee."
+    :cocoa(house) => "{house.client} had cocoa: {house.quarter()} fewer sheep will do tonight."
+  }
 }

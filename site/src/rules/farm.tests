@@ -6,6 +6,8 @@ pub fn farm_with(groups: [List<Nature>], fences: Fences, coins: Size = 100) -> F
   Farm { ..Farm(1), flock, fences, coins, next_id: flock.size }
 }
 
+pub fn stocked(farm: Farm, market: List<Lot>) -> Farm { Farm { ..farm, market } }
+
 fn first_count(farm: Farm) -> Int { farm.tonight().bedrooms[0].run.tally.count }
 
 test "the first flock stalls at three, and one lesson releases it" {

@@ -1,0 +1,49 @@
+// The day's lots, each with what it would do for the place that's on the stage.
+import ../game
+import ../rules/farm { Deal, most_sheep }
+import ../rules/market { Lot }
+import ../words
+import ./effect { Effect }
+import ./portrait { Portrait }
+
+pub view Market() {
+  <section class="panel market" aria-label="Market" tabindex="-1">
+    <header>
+      <h2>"Market"</h2>
+      <small class="muted">"Delivers to {words.destination(game.shown)}"</small>
+    </header>
+    if game.farm.market.is_empty() {
+      <p class="muted">"Sold out. The dealer is back tomorrow."</p>
+    }
+    <ul>
+      for lot in game.farm.market key lot.breed { <Stall lot={lot}/> }
+    </ul>
+  </section>
+}
+
+view Stall(lot: Lot) {
+  live deal = Deal.buy(lot.breed, game.shown)
+  live has_room = game.farm.flock.size + lot.sheep.size <= most_sheep
+  live title = words.lot_title(lot)
+
+  <li>
+    if lot.sheep.first() is some(nature) { <Portrait nature={nature} height={game.height}/> }
+    <div>
+      <b>{@title}</b>
+      <small class="about">{words.lot_conditions(lot, game.height)}</small>
+      if @has_room {
+        <Effect deal={@deal}/>
+      } else {
+        <small>"A flock can’t pass {most_sheep}."</small>
+      }
+    </div>
+    <button
+      aria-label="Buy {@title}"
+      aria-description={words.coins(lot.price)}
+      disabled={lot.price > game.farm.coins or not @has_room}
+      on.click={game.make(@deal)}
+    >
+      "Buy" <span class="price">{lot.price}</span>
+    </button>
+  </li>
+}

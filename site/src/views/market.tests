@@ -1,0 +1,80 @@
+import test_tabs { css }
+
+import ../player { figures, go_to, open_farm, signs }
+import ../rules/farm { Farm, farm_with, stocked }
+import ../rules/helpers { ladder, leaders, plain }
+import ../rules/market { Lot }
+import ../rules/sheep { Nature }
+
+with test_tabs
+
+const family =
+  Lot.of(:family, [1, 4].map(wariness => Nature { wariness, ribbon: :blue, quirk: :loyal }))
+
+// Mrs Crumb's sheep lack only a leader, and Young Tobias has none, behind a fence of three rails.
+fn shopper(coins: Size) -> Farm {
+  farm = farm_with([ladder(8)[1..].list(), []], [1, 3], coins)
+  stocked(farm, [Lot.of(:leader, [plain(0)]), Lot.of(:timid, [plain(20), plain(50)]), family])
+}
+
+test "each lot shows its conditions at this fence, its effect and its price" {
+  tab = open_farm(shopper(100))
+  expect tab.texts(css(".market b")) == ["A bold leader", "2 timid sheep", "A family of 2"]
+  expect tab.texts(css(".market .price")) == ["40", "6", "14"]
+  expect tab.texts(css(".market .about"))
+    == ["Goes first, at any fence", "Must see 20–50", "Must see 1–4 with blue ribbons"]
+  expect tab.texts(css(".market .effect"))
+    == ["Count 0 → 8, asleep", "Count stays at 0", "Count stays at 0"]
+
+  go_to(tab, "Young Tobias")
+  expect tab.texts(css(".market .about"))[1] == "Must see 28–70"
+  expect tab.texts(css(".market .effect"))[0] == "Count 0 → 1"
+}
+
+test "a purchase goes to the place on the stage, and outlasts a reload" {
+  tab = open_farm(shopper(46))
+  tab.click("Buy A bold leader")
+  expect figures(tab) == ["1", "8", "6"] and signs(tab) == ["0", "8/8", "0/16"]
+  expect tab.is_disabled("Buy A family of 2")
+
+  go_to(tab, "Pasture")
+  tab.click("Buy 2 timid sheep")
+  tab.reload()
+  expect figures(tab) == ["1", "10", "0"] and signs(tab)[0] == "2"
+  expect tab.texts(css(".market b")) == ["A family of 2"]
+}
+
+test "a double click doesn't buy the lot that slides under the pointer" {
+  tab = open_farm(shopper(100))
+  tab.double_click("Buy A bold leader")
+  expect figures(tab) == ["1", "8", "60"]
+}
+
+test "a full flock can't be added to" {
+  tab = open_farm(stocked(farm_with([leaders(998)], [1]), [family]))
+  expect tab.is_disabled("Buy A family of 2") and tab.is_visible("A flock can’t pass 999.")
+}
+
+test "Undo takes back today's deals, and not last night's" {
+  tab = open_farm(shopper(100))
+  expect tab.is_disabled("Undo")
+  tab.click("Buy A bold leader")
+  tab.click("Buy 2 timid sheep")
+  tab.click("Undo")
+  expect figures(tab) == ["1", "8", "60"] and tab.is_visible("2 timid sheep")
+
+  tab.click("Lights out")
+  expect tab.count(css(".market")) == 0
+  tab.click("Skip to morning")
+  tab.click("Start the next day")
+  expect tab.is_disabled("Undo")
+}
+
+test "two tabs share one farm, and neither can undo the other's deal" {
+  first = open_farm(shopper(100))
+  second = test_tabs.open_tab("/")
+  first.click("Buy 2 timid sheep")
+  second.click("Buy A bold leader")
+  expect figures(first) == ["1", "10", "54"] and figures(second) == figures(first)
+  expect first.is_disabled("Undo")
+}
