@@ -53,6 +53,15 @@ h2 { margin: 0; font: 700 1.25rem / 1.3 var(--font-heading) }
 aside { display: grid; gap: 12px }
 
 .price { color: var(--lamp); font-weight: 700; font-variant-numeric: tabular-nums }
+.price::before {
+  content: "";
+  display: inline-block;
+  width: 0.75em;
+  height: 0.75em;
+  margin: 0 0.25em 0 0.15em;
+  border-radius: 50%;
+  background: radial-gradient(#ffd678 35%, #d99a2b 45%, #ffd678 70%);
+}
 .effect { color: var(--muted-foreground) }
 .effect.better { color: var(--willing); font-weight: 700 }
 .effect.worse { color: var(--balking); font-weight: 700 }

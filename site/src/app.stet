@@ -3,6 +3,7 @@ import icons { Icon }
 import widgets/toasts
 
 import ./game
+import ./views/card { Card }
 import ./views/market { Market }
 import ./views/report { Report }
 import ./views/stage { Stage }
@@ -15,7 +16,7 @@ view Page() {
     <main class="board">
       <div class="theatre"><Stage/><Verdict/></div>
       <aside>
-        if game.elapsed is some(elapsed) { <Report elapsed={elapsed}/> } else { <Market/> }
+        if game.elapsed is some(elapsed) { <Report elapsed={elapsed}/> } else { <Card/><Market/> }
       </aside>
     </main>
     <toasts.ToastList/>

@@ -4,7 +4,9 @@ import extra/undo
 import widgets/toasts
 
 import ./picture/crowd
+import ./rules/advice { woken }
 import ./rules/farm { Deal, Farm, newcomer }
+import ./rules/sheep { Sheep }
 import ./rules/street { House, lowest_height }
 import ./rules/timing { end_of_night }
 import ./words
@@ -45,7 +47,18 @@ pub live figures = if @bedroom is some(bedroom) {
   crowd.put_to_grass(@grazing)
 }
 
+var picked: Int? = none
+
+// The sheep on the card: the one that's picked while she's on the stage, or else the closest.
+pub live featured: Sheep? = if @figures.first_where(it => it.sheep.id == @picked) is some(figure) {
+  figure.sheep
+} else {
+  @bedroom?.run.closest()
+}
+
 pub fn show(place: House?) { @chosen = place }
+
+pub fn pick(id: Int?) { @picked = id }
 
 pub fn make(deal: Deal) {
   if not @is_day { return }
@@ -59,6 +72,14 @@ pub fn make(deal: Deal) {
   }
 
   if before != @farm { @history.record(before) }
+}
+
+pub fn sell(ids: List<Int>) {
+  sold = @farm.pick(ids)
+  before = copy @night
+  make(:sell(ids))
+  wakes = woken(before, @night).size
+  toasts.show(words.sale(sold, wakes), kind: if wakes > 0 { :warning } else { :info })
 }
 
 pub live can_undo = @history.can_undo()
@@ -101,5 +122,6 @@ pub fn skip_to_morning() { @played_ms = @night_ms }
 
 pub fn begin_day() {
   if newcomer(@night) is some(house) { @chosen = house }
+  @picked = none
   @evening = none
 }

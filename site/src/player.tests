@@ -2,6 +2,8 @@
 import json
 import test_tabs { BrowserTab, css, open_blank_tab }
 
+import ./picture/crowd { lined_up, stage_width }
+import ./picture/pen { Point }
 import ./rules/farm { Farm }
 
 // Opens the page with this game saved. Few frames are drawn, to keep the tests quick.
@@ -21,3 +23,25 @@ pub fn signs(tab: BrowserTab) -> List<Text> { tab.texts(css("button.plot b")) }
 pub fn verdict(tab: BrowserTab) -> List<Text> { tab.texts(css(".verdict h2, .explanation")) }
 
 pub fn go_to(tab: BrowserTab, name: Str) { tab.click(css("button.plot", showing: name)) }
+
+pub fn stage() -> Text { css(".stage canvas") }
+
+// Turns a point of the stage into pixels of the canvas.
+pub fn in_pixels(tab: BrowserTab, point: Point) -> Point {
+  scale = tab.bounding_box(stage()).width / stage_width
+  Point { x: point.x * scale, y: point.y * scale }
+}
+
+// Points at a sheep in the first bedroom.
+pub fn point_at_sheep(tab: BrowserTab, farm: Farm, id: Int) {
+  figure = lined_up(farm.tonight().bedrooms[0].run).first_where(it => it.sheep.id == id)
+    else panic("she isn't there")
+  at = in_pixels(tab, figure.middle())
+  tab.point_at(stage(), at.x, at.y)
+}
+
+pub fn click_sheep(tab: BrowserTab, farm: Farm, id: Int) {
+  point_at_sheep(tab, farm, id)
+  tab.pointer_down()
+  tab.pointer_up()
+}

@@ -1,5 +1,5 @@
 // The sentences in which the page describes sheep and bedrooms.
-import ./rules/farm { Refusal }
+import ./rules/farm { Refusal, sale_price }
 import ./rules/market { Lot }
 import ./rules/night { Bedroom }
 import ./rules/run { Run }
@@ -20,6 +20,10 @@ pub fn name(member: Sheep) -> Text {
   round = member.id.floor_div(names.size)
   given = names[member.id.floor_mod(names.size)]
   if round == 0 { given } else { "{given} {round + 1}" }
+}
+
+pub fn looks(nature: Nature) -> Text {
+  "{if nature.is_black { "black" } else { "white" }}, {nature.ribbon.name} ribbon"
 }
 
 pub fn conditions(nature: Nature, height: Height) -> Text {
@@ -49,6 +53,30 @@ pub fn holdup(waiter: Sheep, run: Run) -> Text {
 
   whom = if nature.quirk == :loyal { " with a {nature.ribbon.name} ribbon" } else { "" }
   "must see {need}{whom} jump, and sees {if seen == 0 { "none" } else { "only {seen}" }}"
+}
+
+// The same in her own words, short enough for a speech bubble.
+pub fn excuse(waiter: Sheep, run: Run) -> Text {
+  short = run.shortfall(waiter)
+  if run.tally.seen_by(waiter.nature) >= waiter.nature.need(run.height) {
+    return "Not after a black one!"
+  }
+
+  if waiter.nature.quirk == :loyal { return "{short} more {waiter.nature.ribbon.name} first!" }
+  if run.tally.count == 0 { "After you…" } else { "Just {short} more…" }
+}
+
+// What tonight holds for one sheep.
+pub fn prospect(member: Sheep, run: Run) -> Text {
+  if run.tally.jumpers.find(member) is some(turn) {
+    return "She jumps as number {turn + 1} tonight."
+  }
+
+  if run.is_asleep() {
+    "She isn’t needed here tonight."
+  } else {
+    "She’s {run.shortfall(member)} short tonight."
+  }
 }
 
 pub fn headline(run: Run) -> Text {
@@ -125,7 +153,7 @@ pub fn lot_conditions(lot: Lot, height: Height) -> Text {
   match lot.breed {
     :leader => "Goes first, at any fence"
     :black_leader => "Spooks the superstitious"
-    :family => "{must_see} with {lot.sheep.first()?.ribbon.name else "matching"} ribbons"
+    :family => "{must_see} {lot.sheep.first()?.ribbon.name else ""} friends"
     :superstitious => "{must_see}, not after black"
     else => if black == 0 { must_see } else { "{must_see} · {black} black" }
   }
@@ -147,5 +175,15 @@ pub fn tidings(news: News) -> Text {
     :espresso(house) =>
       "{house.client} had an espresso: {house.quarter()} more sheep tonight, for double the fee."
     :cocoa(house) => "{house.client} had cocoa: {house.quarter()} fewer sheep will do tonight."
+  }
+}
+
+pub fn sale(sold: [Sheep], woken: Int) -> Text {
+  whom = if sold is [only] { name(only) } else { "{sold.size} sheep" }
+  receipt = "Sold {whom} for {coins(sale_price(sold))}."
+  if woken == 0 {
+    receipt
+  } else {
+    "{receipt} That leaves {woken.with_noun("client", "clients")} awake."
   }
 }

@@ -30,6 +30,19 @@ test "a stall names the closest sheep, and says what holds her back" {
     == "Stalls at 1 of 8. Bramble is closest to going. She has seen enough, but the last to jump was a black sheep."
 }
 
+fn first_excuse(natures: [Nature]) -> Text {
+  run = Run(numbered(natures), 100, 8)
+  excuse(run.waiting[0], run)
+}
+
+test "a sheep's excuse fits her reason" {
+  expect first_excuse([plain(2)]) == "After you…"
+  expect first_excuse([plain(0), plain(3)]) == "Just 2 more…"
+  expect first_excuse([plain(0), loyal]) == "2 more blue first!"
+  expect first_excuse([Nature { ..plain(0), is_black: true }, superstitious])
+    == "Not after a black one!"
+}
+
 test "a run that doesn't stall says how many sheep are short or spare" {
   expect verdict([], 8) == "No sheep to count. It will take 8 more sheep."
   expect verdict(ladder(5), 8) == "Runs out of sheep at 5 of 8. It will take 3 more sheep."

@@ -76,7 +76,7 @@ fn draw_eye(pen: Pen, skin: Str, x: F64, y: F64, drowsiness: F64) {
 }
 
 pub fn draw_lamp(pen: Pen, is_lit: Bool) {
-  if is_lit { glow(pen, "255 210 130", 0.4, 900.0, 226.0, 110.0) }
+  if is_lit { glow(pen, "255 210 130", 0.4, 900.0, 250.0, 80.0) }
   line(pen, "#3a2a2f", 2.0, [(900.0, 171.0), (900.0, 200.0)])
   if is_lit { disc(pen, "#fff3c4", 900.0, 224.0, 8.0) }
   polygon(pen, if is_lit { "#ffd678" } else { "#6f6784" }, [

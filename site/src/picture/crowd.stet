@@ -89,3 +89,12 @@ fn arranged(take members: List<(Sheep, Mood)>, area: Area, height: Height) -> Li
     }
   })
 }
+
+// The middle of her fleece.
+pub fn Figure.middle(self) -> Point { Point { x: @at.x, y: @at.y - 0.4 * @size } }
+
+// The sheep that a press at this point is meant for.
+pub fn figure_at(figures: [Figure], point: Point) -> Figure? {
+  nearest = try figures.min_by(it => it.middle().distance(point).to_int_clamped(0, 9999))
+  if nearest.middle().distance(point) <= max(0.55 * nearest.size, 16.0) { nearest } else { none }
+}

@@ -66,9 +66,9 @@ fn draw_head(pen: Pen, nature: Nature, mood: Mood, is_detailed: Bool) {
   oval(pen, face, 21.0, -55.0, 9.0, 4.0, tilt: -0.6)
   disc(pen, if nature.is_black { "#26222f" } else { "#fbf6ea" }, 29.0, -63.0, 7.0)
   if nature.wariness == 0 { draw_crown(pen) }
+  if nature.quirk == :superstitious { draw_charm(pen) }
 
-  // A superstitious sheep wears a lucky charm, and a worried one looks back at the others.
-  if nature.quirk == :superstitious { label(pen, "#b48cff", "✦", 34.0, -78.0, 26.0) }
+  // A sheep that won't go looks back at the others.
   disc(pen, "white", 37.0, -53.0, 4.6)
   disc(pen, "#17131f", if mood is :balking | :closest { 35.0 } else { 38.6 }, -53.0, 2.4)
 }
@@ -82,6 +82,13 @@ fn draw_ribbon(pen: Pen, nature: Nature) {
   } else {
     polygon(pen, color, [(19.0, -40.0), (35.0, -27.0), (35.0, -39.0), (19.0, -28.0)])
   }
+}
+
+fn draw_charm(pen: Pen) {
+  line(pen, "#d9c2ff", 2.5, [(33.0, -68.0), (37.0, -78.0)])
+  puffs(pen, "#c59bff", [
+    (31.0, -84.0, 5.5), (45.0, -84.0, 5.5), (38.0, -91.0, 5.5), (38.0, -78.0, 5.0),
+  ])
 }
 
 fn draw_crown(pen: Pen) {

@@ -10,6 +10,8 @@ pub fn Point.toward(self, other: Point, part: F64) -> Point {
   Point { x: mix(@x, other.x, part), y: mix(@y, other.y, part) }
 }
 
+pub fn Point.distance(self, other: Point) -> F64 { (@x - other.x).hypot(@y - other.y) }
+
 pub fn mix(from: F64, to: F64, part: F64) -> F64 { from + (to - from) * part }
 
 // A number from 0 to 1 that looks random, but is always the same for the same `n`.

@@ -4,11 +4,13 @@ import ./crowd { Figure, stage_height, stage_width }
 import ./ewe { draw_sheep }
 import ./flight { in_flight }
 import ./lane { Occupant, draw_house, draw_lane }
+import ./marks { draw_ring, draw_speech }
 import ./pen { Pen, box }
 import ./room { ceiling, draw_fence, draw_pasture, draw_room }
 import ../rules/night { Bedroom, Night }
 import ../rules/street { House, News }
 import ../rules/timing { Progress }
+import ../words
 
 // All that one frame shows. With no bedroom, it's the pasture, and with no `elapsed`, it's before
 // lights out. `seconds` only drives the breathing and the twinkling.
@@ -17,6 +19,7 @@ pub data Scene {
   news: News,
   bedroom: read Bedroom?,
   figures: [Figure],
+  picked: Int?,
   elapsed: Int?,
   seconds: F64,
 }
@@ -27,7 +30,8 @@ pub fn draw_stage(pen: Pen, scene: Scene) {
 
   bedroom = scene.bedroom else {
     draw_pasture(pen)
-    return draw_flock(pen, scene.figures, scene.seconds)
+    draw_flock(pen, scene.figures, scene.seconds)
+    return draw_picked(pen, scene)
   }
 
   draw_room(pen, bedroom.house, scene.news)
@@ -50,6 +54,8 @@ fn draw_evening(pen: Pen, scene: Scene, bedroom: Bedroom) {
   draw_thought(pen, "{bedroom.run.goal}", "should do it")
   draw_fence(pen, bedroom.rails)
   draw_flock(pen, scene.figures, scene.seconds)
+  draw_picked(pen, scene)
+  draw_closest(pen, scene, bedroom)
 }
 
 fn draw_night(pen: Pen, scene: Scene, bedroom: Bedroom, elapsed: Int) {
@@ -70,8 +76,18 @@ fn draw_night(pen: Pen, scene: Scene, bedroom: Bedroom, elapsed: Int) {
   draw_thought(pen, "{progress.count}{if has_stalled { "?" } else { "" }}", "of {goal}")
   draw_fence(pen, bedroom.rails)
   draw_flock(pen, in_flight(scene.figures, bedroom.run, bedroom.rails, elapsed), scene.seconds)
+  if has_stalled { draw_closest(pen, scene, bedroom) }
 }
 
 fn draw_flock(pen: Pen, figures: [Figure], seconds: F64) {
   for figure in figures.sorted_by(it => it.at.y + it.lift) { draw_sheep(pen, figure, seconds) }
+}
+
+fn draw_picked(pen: Pen, scene: Scene) {
+  draw_ring(pen, scene.figures.first_where(it => it.sheep.id == scene.picked) else return)
+}
+
+fn draw_closest(pen: Pen, scene: Scene, bedroom: Bedroom) {
+  closest = scene.figures.first_where(it => it.mood == :closest) else return
+  draw_speech(pen, closest, words.excuse(closest.sheep, bedroom.run))
 }

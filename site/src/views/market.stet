@@ -5,6 +5,7 @@ import ../rules/market { Lot }
 import ../words
 import ./effect { Effect }
 import ./portrait { Portrait }
+import ./price { Price }
 
 pub view Market() {
   <section class="panel market" aria-label="Market" tabindex="-1">
@@ -43,7 +44,7 @@ view Stall(lot: Lot) {
       disabled={lot.price > game.farm.coins or not @has_room}
       on.click={game.make(@deal)}
     >
-      "Buy" <span class="price">{lot.price}</span>
+      "Buy" <Price coins={lot.price}/>
     </button>
   </li>
 }

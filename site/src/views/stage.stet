@@ -2,7 +2,8 @@
 import browser
 
 import ../game
-import ../picture/crowd { stage_height, stage_width }
+import ../picture/crowd { figure_at, stage_height, stage_width }
+import ../picture/pen { Point }
 import ../picture/stage { Scene, draw_stage }
 import ./street { Street }
 import ../words
@@ -12,10 +13,16 @@ pub view Stage() {
     <canvas
       role="img"
       aria-label={words.place(game.shown)}
+      on.pointerdown={game.pick(figure_at(game.figures, on_stage(event))?.sheep.id)}
       on.mount={await paint(element)}
     ></canvas>
     <Street/>
   </div>
+}
+
+fn on_stage(event: PointerEvent) -> Point {
+  scale = stage_width / event.width
+  Point { x: event.x * scale, y: event.y * scale }
 }
 
 fn paint(canvas: HTMLCanvasElement) {
@@ -28,6 +35,7 @@ fn paint(canvas: HTMLCanvasElement) {
       news: game.farm.news,
       bedroom: game.bedroom,
       figures: game.figures,
+      picked: if game.is_day { game.featured?.id } else { none },
       elapsed: game.elapsed,
       seconds: now / 1000.0,
     })

@@ -3,6 +3,7 @@ import ../game
 import ../rules/night { Bedroom }
 import ../rules/timing { Progress }
 import ../words
+import ./tools { Tools }
 
 pub view Verdict() {
   <section class="verdict" aria-label="Forecast">
@@ -29,4 +30,5 @@ view BedroomVerdict(bedroom: Bedroom) {
     }
   </div>
   <p class="terms muted">{words.terms(bedroom)}</p>
+  if game.is_day { <Tools bedroom={bedroom}/> }
 }

@@ -1,0 +1,76 @@
+import test_tabs { css, role }
+
+import ../player { click_sheep, figures, go_to, open_farm, signs, verdict }
+import ../rules/farm { Farm, farm_with }
+import ../rules/helpers { ladder, plain }
+
+with test_tabs
+
+test "the card starts on the closest sheep, and her lesson releases the rest" {
+  tab = open_farm(Farm(1))
+  expect tab.texts(css(".sheep-card h2, .conditions, .prospect"))
+    == ["Mabel white, green ribbon", "Must see 4 others jump.", "She’s 1 short tonight."]
+  expect tab.texts(css(".train, .sell")) == ["Train to 3 for 4", "Sell for +5"]
+  expect tab.texts(css(".sheep-card .effect")) == ["Count 3 → 8, asleep", "Count stays at 3"]
+
+  tab.click(css(".train"))
+  expect figures(tab) == ["1", "8", "41"] and verdict(tab)[0] == "Asleep after 8 sheep"
+}
+
+test "selling the wrong ewe leaves the whole street awake, as the card warns" {
+  farm = farm_with([ladder(8), ladder(16), ladder(30)], [1, 1, 1])
+  tab = open_farm(farm)
+  click_sheep(tab, farm, 1)
+  expect tab.texts(css(".prospect")) == ["She jumps as number 2 tonight."]
+  expect tab.texts(css(".sheep-card .effect"))[1] == "Count 8 → 1, wakes 3 clients"
+
+  tab.click(css(".sell"))
+  expect signs(tab) == ["0", "1/8", "16/20", "30/38"] and figures(tab) == ["1", "53", "107"]
+  expect tab.is_visible("Sold Bramble for 7 coins. That leaves 3 clients awake.")
+  tab.click("Undo")
+  expect signs(tab) == ["0", "8/8", "16/16", "30/30"]
+}
+
+test "a double click on Sell sells one sheep" {
+  tab = open_farm(Farm(1))
+  tab.double_click(css(".sell"))
+  expect figures(tab) == ["1", "7", "50"]
+}
+
+test "a lesson needs the coins, and something to learn" {
+  farm = farm_with([[plain(0), plain(4)]], [1], coins: 3)
+  tab = open_farm(farm)
+  expect tab.is_disabled(css(".train"))
+  click_sheep(tab, farm, 0)
+  expect tab.is_visible("She has nothing to learn.")
+}
+
+test "a sheep that's sent next door works there instead" {
+  farm = farm_with([ladder(8), []], [1, 2])
+  tab = open_farm(farm)
+  click_sheep(tab, farm, 0)
+  tab.click(css(".sheep-card .send"))
+  expect tab.texts(role(:menuitem)) == ["The pasture", "Young Tobias"]
+  tab.click(role(:menuitem, "Young Tobias"))
+  expect signs(tab) == ["0", "0/8", "1/20"]
+}
+
+test "spare sheep go out to pasture, and the dog fetches those that help" {
+  tab = open_farm(farm_with([ladder(12), ladder(8)], [1, 1]))
+  tab.click("Put 4 out to pasture")
+  expect signs(tab) == ["4", "8/8", "8/16"] and tab.is_disabled("Fetch from the pasture")
+
+  go_to(tab, "Young Tobias")
+  expect tab.texts(css(".fetch .effect")) == ["Count 8 → 12"]
+  tab.click("Fetch 4 from the pasture")
+  expect signs(tab) == ["0", "8/8", "12/16"]
+}
+
+test "one rail off the fence releases a cascade" {
+  tab = open_farm(farm_with([ladder(8), ladder(16)], [1, 2]))
+  go_to(tab, "Young Tobias")
+  expect tab.texts(css(".lower .price, .lower .effect")) == ["for 28", "Count 5 → 16, asleep"]
+  tab.click(css(".lower button"))
+  expect signs(tab)[2] == "16/16" and figures(tab)[2] == "72"
+  expect tab.is_disabled(css(".lower button"))
+}
