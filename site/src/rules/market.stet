@@ -51,14 +51,15 @@ fn raise(edit rng: Rng, breed: Breed, scale: Scale) -> List<Nature> {
       herd(edit rng, 1 + scale / 100, 0, 0).map(it => Nature { ..it, is_black: true })
     :keen => herd(edit rng, 2 + scale / 12, 1, 2 + scale / 10)
     :followers => {
-      least = 2 + scale / 16 + rng.below(scale / 6)
-      with_black_sheep(herd(edit rng, 3 + scale / 5, least, least + scale / 4), every_nth: 7)
+      least = 2 + scale / 8 + rng.below(scale / 5)
+      with_black_sheep(herd(edit rng, 3 + scale / 5, least, least + scale / 5), every_nth: 7)
     }
     :family => family(edit rng, 3 + scale / 6)
-    :superstitious => herd(edit rng, 3 + scale / 6, 1, 2 + scale / 3, quirk: :superstitious)
+    :superstitious =>
+      herd(edit rng, 3 + scale / 6, 1 + scale / 12, 2 + scale / 3, quirk: :superstitious)
     :timid => {
-      least = scale / 4 + rng.below(scale / 6)
-      with_black_sheep(herd(edit rng, 2 + scale / 2, least, least + scale / 2), every_nth: 5)
+      least = 1 + scale / 3 + rng.below(scale / 6)
+      with_black_sheep(herd(edit rng, 2 + scale * 2 / 3, least, least + scale / 3), every_nth: 5)
     }
   }
 }
@@ -82,7 +83,7 @@ fn herd(
 // A family shares a ribbon, and at a low fence one friend is enough to set them all off.
 fn family(edit rng: Rng, size: Size) -> List<Nature> {
   ribbon = any_ribbon(edit rng)
-  List.filled_by(size, at => Nature { wariness: 1 + at * 2 / 3, ribbon, quirk: :loyal })
+  List.filled_by(size, at => Nature { wariness: 1 + at * 5 / 6, ribbon, quirk: :loyal })
 }
 
 fn with_black_sheep(take sheep: List<Nature>, every_nth: Int = 1) -> List<Nature> {

@@ -1,4 +1,4 @@
-import ./helpers { numbered, plain }
+import ./helpers { leaders, numbered, plain }
 import ./run { Run }
 
 expect Lot.of(:leader, [plain(0)]).price == 40
@@ -24,4 +24,16 @@ test "one bold friend sets off a whole family" (seed: u32) {
   sheep = family(edit rng, 40)
   friend = Nature { wariness: 0, ribbon: sheep[0].ribbon }
   expect Run(numbered(sheep + [friend]), 100, 999).tally.count == 41
+}
+
+test "among a few days' cheap lots, one more leader releases a cascade of hundreds" {
+  var rng = random.new(each(1, 2, 3))
+  var sheep = List<Nature>()
+  for breed in [Breed.keen, :followers, :followers, :timid, :timid] {
+    sheep.append(raise(edit rng, breed, 300))
+  }
+
+  counts =
+    List.filled_by(80, bought => Run(numbered(sheep + leaders(bought)), 100, 999).tally.count)
+  expect List.filled_by(79, at => counts[at + 1] - counts[at]).any(gain => gain >= 200)
 }
