@@ -17,7 +17,7 @@
 body { background: var(--night) }
 
 /* The look's grays, tinted to suit a night sky. */
-:root, .game {
+.game {
   --background: var(--night);
   --card: var(--panel);
   --popover: var(--panel);

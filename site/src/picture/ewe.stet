@@ -5,9 +5,6 @@ import ./crowd { Figure, Mood }
 import ./pen { Pen, box, disc, label, line, oval, polygon, puffs }
 import ../rules/sheep { Nature, Ribbon }
 
-// Below this size, a number or an eye would only be a smudge.
-const smallest_detailed = 36.0
-
 const fleece: [(F64, F64, F64); 8] = [
   (-8.0, -40.0, 24.0),
   (-31.0, -38.0, 14.0),
@@ -33,9 +30,8 @@ pub table tag_color(mood: Mood) -> Str {
   :resting => "#5c6285"
 }
 
-pub fn draw_sheep(pen: Pen, figure: Figure, seconds: F64) {
+pub fn draw_sheep(pen: Pen, figure: Figure, seconds: F64, has_number: Bool = true) {
   nature = figure.sheep.nature
-  is_detailed = figure.size >= smallest_detailed
   pen.save()
   pen.translate(figure.at.x, figure.at.y)
   pen.scale(figure.size / 100.0, figure.size / 100.0)
@@ -52,17 +48,15 @@ pub fn draw_sheep(pen: Pen, figure: Figure, seconds: F64) {
   pen.translate(0, 1.2 * (seconds * 2.0 + F64(figure.sheep.id)).sin())
   puffs(pen, if nature.is_black { "#7b7494" } else { "#b9b2c8" }, fleece, swell: 2.0)
   puffs(pen, if nature.is_black { "#26222f" } else { "#fbf6ea" }, fleece)
-  draw_head(pen, nature, figure.mood, is_detailed)
-  draw_tag(pen, figure, is_detailed)
+  draw_head(pen, nature, figure.mood)
+  draw_tag(pen, figure, has_number)
   pen.restore()
 }
 
-fn draw_head(pen: Pen, nature: Nature, mood: Mood, is_detailed: Bool) {
+fn draw_head(pen: Pen, nature: Nature, mood: Mood) {
   face = if nature.is_black { "#5d5573" } else { "#3a3247" }
   oval(pen, face, 35.0, -50.0, 16.0, 12.5, tilt: 0.5)
   draw_ribbon(pen, nature)
-  if not is_detailed { return }
-
   oval(pen, face, 21.0, -55.0, 9.0, 4.0, tilt: -0.6)
   disc(pen, if nature.is_black { "#26222f" } else { "#fbf6ea" }, 29.0, -63.0, 7.0)
   if nature.wariness == 0 { draw_crown(pen) }
@@ -99,9 +93,9 @@ fn draw_crown(pen: Pen) {
 }
 
 // The tag says how many she must see, and its color says whether she will.
-fn draw_tag(pen: Pen, figure: Figure, is_detailed: Bool) {
+fn draw_tag(pen: Pen, figure: Figure, has_number: Bool) {
   color = tag_color(figure.mood)
-  if not is_detailed { return disc(pen, color, -10.0, -44.0, 11.0) }
+  if not has_number { return disc(pen, color, -10.0, -44.0, 11.0) }
 
   text = "{figure.need}"
   width = 16.0 + 14.0 * F64(text.size)

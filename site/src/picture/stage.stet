@@ -1,12 +1,12 @@
 // Puts the whole picture together.
 import ./bed { draw_bed, draw_lamp, draw_thought }
 import ./crowd { Figure, stage_height, stage_width }
-import ./ewe { draw_sheep }
 import ./flight { in_flight }
 import ./lane { Occupant, draw_house, draw_lane }
 import ./marks { draw_ring, draw_speech }
 import ./pen { Pen, box }
 import ./room { ceiling, draw_fence, draw_pasture, draw_room }
+import ./sprites { Sprites }
 import ../rules/night { Bedroom, Night }
 import ../rules/street { House, News }
 import ../rules/timing { Progress }
@@ -24,22 +24,19 @@ pub data Scene {
   seconds: F64,
 }
 
-pub fn draw_stage(pen: Pen, scene: Scene) {
+pub fn draw_stage(pen: Pen, scene: Scene, edit sprites: Sprites) {
   draw_lane(pen, scene.news, scene.seconds)
   for house in House.all { draw_house(pen, house, scene.occupant(house), scene.seconds) }
+  if scene.bedroom is some(bedroom) { draw_bedroom(pen, scene, bedroom) } else { draw_pasture(pen) }
 
-  bedroom = scene.bedroom else {
-    draw_pasture(pen)
-    draw_flock(pen, scene.figures, scene.seconds)
-    return draw_picked(pen, scene)
+  figures = scene.figures_now().sorted_by(it => it.at.y + it.lift)
+  for figure in figures { sprites.draw(pen, figure, scene.seconds) }
+  for figure in figures {
+    if figure.sheep.id == scene.picked { draw_ring(pen, figure) }
   }
 
-  draw_room(pen, bedroom.house, scene.news)
-  if scene.elapsed is some(elapsed) {
-    draw_night(pen, scene, bedroom, elapsed)
-  } else {
-    draw_evening(pen, scene, bedroom)
-  }
+  closest = figures.first_where(it => it.mood == :closest) else return
+  draw_speech(pen, closest, words.excuse(closest.sheep, scene.bedroom?.run else return))
 }
 
 fn Scene.occupant(self, house: House) -> Occupant {
@@ -48,46 +45,37 @@ fn Scene.occupant(self, house: House) -> Occupant {
   if Progress(bedroom.run, elapsed).state == :asleep { :asleep } else { :awake }
 }
 
-fn draw_evening(pen: Pen, scene: Scene, bedroom: Bedroom) {
-  draw_lamp(pen, true)
-  draw_bed(pen, bedroom.house, 0.0, scene.seconds)
-  draw_thought(pen, "{bedroom.run.goal}", "should do it")
-  draw_fence(pen, bedroom.rails)
-  draw_flock(pen, scene.figures, scene.seconds)
-  draw_picked(pen, scene)
-  draw_closest(pen, scene, bedroom)
+fn Scene.figures_now(self) -> List<Figure> {
+  if @bedroom is some(bedroom) and @elapsed is some(elapsed) {
+    in_flight(@figures, bedroom.run, bedroom.rails, elapsed)
+  } else {
+    @figures.list()
+  }
 }
 
-fn draw_night(pen: Pen, scene: Scene, bedroom: Bedroom, elapsed: Int) {
+fn draw_bedroom(pen: Pen, scene: Scene, bedroom: Bedroom) {
+  draw_room(pen, bedroom.house, scene.news)
+  if scene.elapsed is some(elapsed) {
+    draw_counting(pen, bedroom, elapsed, scene.seconds)
+  } else {
+    draw_lamp(pen, true)
+    draw_bed(pen, bedroom.house, 0.0, scene.seconds)
+    draw_thought(pen, "{bedroom.run.goal}", "should do it")
+  }
+
+  draw_fence(pen, bedroom.rails)
+}
+
+fn draw_counting(pen: Pen, bedroom: Bedroom, elapsed: Int, seconds: F64) {
   goal = bedroom.run.goal
   progress = Progress(bedroom.run, elapsed)
 
   // A stall jolts the client wide awake, and the lamp goes back on.
   has_stalled = progress.state == :awake
-  draw_bed(
-    pen,
-    bedroom.house,
-    if has_stalled { 0.0 } else { F64(progress.count) / F64(goal) },
-    scene.seconds,
-  )
+  drowsiness = if has_stalled { 0.0 } else { F64(progress.count) / F64(goal) }
   darkness = if has_stalled { 0.1 } else { min(F64(elapsed) / 1000.0, 0.36) }
+  draw_bed(pen, bedroom.house, drowsiness, seconds)
   box(pen, "rgb(8 10 44 / {darkness})", 0.0, ceiling, stage_width, stage_height - ceiling)
   draw_lamp(pen, has_stalled)
   draw_thought(pen, "{progress.count}{if has_stalled { "?" } else { "" }}", "of {goal}")
-  draw_fence(pen, bedroom.rails)
-  draw_flock(pen, in_flight(scene.figures, bedroom.run, bedroom.rails, elapsed), scene.seconds)
-  if has_stalled { draw_closest(pen, scene, bedroom) }
-}
-
-fn draw_flock(pen: Pen, figures: [Figure], seconds: F64) {
-  for figure in figures.sorted_by(it => it.at.y + it.lift) { draw_sheep(pen, figure, seconds) }
-}
-
-fn draw_picked(pen: Pen, scene: Scene) {
-  draw_ring(pen, scene.figures.first_where(it => it.sheep.id == scene.picked) else return)
-}
-
-fn draw_closest(pen: Pen, scene: Scene, bedroom: Bedroom) {
-  closest = scene.figures.first_where(it => it.mood == :closest) else return
-  draw_speech(pen, closest, words.excuse(closest.sheep, bedroom.run))
 }

@@ -4,6 +4,7 @@ import browser
 import ../game
 import ../picture/crowd { figure_at, stage_height, stage_width }
 import ../picture/pen { Point }
+import ../picture/sprites { Sprites }
 import ../picture/stage { Scene, draw_stage }
 import ./street { Street }
 import ../words
@@ -27,18 +28,23 @@ fn on_stage(event: PointerEvent) -> Point {
 
 fn paint(canvas: HTMLCanvasElement) {
   pen = canvas.get_context("2d") else return
+  var sprites = Sprites()
   loop {
     now = await Window.next_frame()
     fit(canvas, pen)
-    draw_stage(pen, Scene {
-      night: game.night,
-      news: game.farm.news,
-      bedroom: game.bedroom,
-      figures: game.figures,
-      picked: if game.is_day { game.featured?.id } else { none },
-      elapsed: game.elapsed,
-      seconds: now / 1000.0,
-    })
+    draw_stage(
+      pen,
+      Scene {
+        night: game.night,
+        news: game.farm.news,
+        bedroom: game.bedroom,
+        figures: game.figures,
+        picked: if game.is_day { game.featured?.id } else { none },
+        elapsed: game.elapsed,
+        seconds: now / 1000.0,
+      },
+      edit sprites,
+    )
   }
 }
 
