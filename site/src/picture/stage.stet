@@ -1,5 +1,6 @@
 // Puts the whole picture together.
 import ./bed { draw_bed, draw_lamp, draw_thought }
+import ./chalkboard { draw_chalkboard }
 import ./crowd { Figure, stage_height, stage_width }
 import ./flight { in_flight }
 import ./lane { Occupant, draw_house, draw_lane }
@@ -55,6 +56,7 @@ fn Scene.figures_now(self) -> List<Figure> {
 
 fn draw_bedroom(pen: Pen, scene: Scene, bedroom: Bedroom) {
   draw_room(pen, bedroom.house, scene.news)
+  draw_chalkboard(pen, scene.figures, bedroom.run.goal)
   if scene.elapsed is some(elapsed) {
     draw_counting(pen, bedroom, elapsed, scene.seconds)
   } else {
