@@ -3,6 +3,7 @@ import icons { Icon }
 import widgets/toasts
 
 import ./game
+import ./views/book { Book }
 import ./views/card { Card }
 import ./views/market { Market }
 import ./views/report { Report }
@@ -18,6 +19,7 @@ view Page() {
       <aside>
         if game.elapsed is some(elapsed) { <Report elapsed={elapsed}/> } else { <Card/><Market/> }
       </aside>
+      if game.is_day { <Book key={game.shown}/> }
     </main>
     <toasts.ToastList/>
   </div>

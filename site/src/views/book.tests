@@ -1,0 +1,47 @@
+import test_tabs { BrowserTab, css, in_row, role }
+
+import ../player { figures, go_to, open_farm, signs }
+import ../rules/farm { Farm, farm_with }
+import ../rules/helpers { ladder, plain }
+import ../rules/sheep { Nature }
+
+with test_tabs
+
+fn tick(tab: BrowserTab, name: Str) { tab.click(in_row(name, role(:checkbox))) }
+
+test "the book lists the bedroom's sheep, with their conditions at its fence" {
+  loyal = Nature { wariness: 10, ribbon: :blue, quirk: :loyal, is_black: true }
+  tab = open_farm(farm_with([[loyal, plain(0), plain(5)], ladder(2)], [3, 1]))
+  expect tab.texts(css(".book tbody tr")) == [
+    "Bramble 0 jumps plain white red 20",
+    "Clover 7 closest to going plain white red 5",
+    "Agnes 14 balks loyal black blue 4",
+  ]
+
+  go_to(tab, "Pasture")
+  expect tab.is_visible("There are no sheep here.")
+}
+
+test "ticked sheep are trained, and then sold, together" {
+  tab = open_farm(Farm(1))
+  expect tab.is_disabled(css(".sell-all")) and tab.is_disabled(css(".train-all"))
+  tick(tab, "Mabel")
+  tick(tab, "Gertie")
+  expect tab.texts(css(".train-all, .sell-all")) == ["Train each for 11", "Sell for +9"]
+  tab.click(css(".train-all"))
+  expect figures(tab) == ["1", "8", "34"] and signs(tab)[1] == "8/8"
+
+  tab.click(css(".sell-all"))
+  expect figures(tab) == ["1", "6", "44"] and tab.is_disabled(css(".sell-all"))
+}
+
+test "a tick doesn't follow a sheep to another bedroom" {
+  tab = open_farm(farm_with([ladder(8), []], [1, 1]))
+  tick(tab, "Agnes")
+  tab.click(css(".book .send"))
+  tab.click(role(:menuitem, "Young Tobias"))
+  expect signs(tab) == ["0", "0/8", "1/20"] and tab.is_disabled(css(".sell-all"))
+
+  go_to(tab, "Young Tobias")
+  expect tab.is_disabled(css(".sell-all"))
+}
