@@ -47,6 +47,8 @@ body { background: var(--night) }
 .stage { position: relative; container-type: inline-size }
 .stage canvas { display: block; width: 100%; aspect-ratio: 960 / 600 }
 
+.stage .over-sheep { cursor: grab }
+
 .panel { padding: 14px 16px; border: 1px solid var(--edge); border-radius: 14px; background: var(--panel) }
 h2 { margin: 0; font: 700 1.25rem / 1.3 var(--font-heading) }
 

@@ -22,7 +22,9 @@ pub fn name(member: Sheep) -> Text {
   if round == 0 { given } else { "{given} {round + 1}" }
 }
 
-pub fn coat(nature: Nature) -> Str { if nature.is_black { "black" } else { "white" } }
+pub fn coat(nature: Nature) -> Str {
+  if nature.is_black { "black" } else { "white" }
+}
 
 pub fn looks(nature: Nature) -> Text { "{coat(nature)}, {nature.ribbon.name} ribbon" }
 

@@ -1,10 +1,10 @@
 // Draws Lullaby Lane along the top of the stage: the pasture, and then the six houses.
 import ./crowd { stage_width }
-import ./pen { Pen, box, disc, glow, label, line, oval, polygon, puffs, scatter, wash }
+import ./pen { Pen, Point, box, disc, glow, label, line, oval, polygon, puffs, scatter, wash }
 import ./room { ceiling, draw_weather, wallpaper }
 import ../rules/street { House, News }
 
-pub const plot_width = stage_width / 7.0
+const plot_width = stage_width / 7.0
 
 // The page's buttons cover the pavement below this.
 const ground = 122.0
@@ -20,6 +20,14 @@ table build(house: House) -> (F64, F64, Int) {
   :captain  => (62.0, 72.0, 2)
   :judge    => (96.0, 68.0, 3)
   :countess => (120.0, 76.0, 5)
+}
+
+pub type Plot = pasture | house(House) | elsewhere
+
+pub fn plot_at(point: Point) -> Plot {
+  if not (0.0 <= point.x < stage_width and 0.0 <= point.y < ceiling) { return :elsewhere }
+  plot = (point.x / plot_width).floor().to_int_clamped(0, House.all.size)
+  if plot == 0 { :pasture } else { :house(House.all[plot - 1]) }
 }
 
 pub fn draw_lane(pen: Pen, news: News, seconds: F64) {

@@ -1,20 +1,34 @@
-// The canvas, and the loop that paints it.
+// The canvas, the loop that paints it, and the hand that picks sheep up from it.
 import browser
 
 import ../game
-import ../picture/crowd { figure_at, stage_height, stage_width }
-import ../picture/pen { Point }
+import ../picture/crowd { Figure, figure_at, stage_height, stage_width }
+import ../picture/lane { plot_at }
+import ../picture/pen { Pen, Point }
 import ../picture/sprites { Sprites }
 import ../picture/stage { Scene, draw_stage }
-import ./street { Street }
+import ../picture/stroll { Stroll }
 import ../words
+import ./street { Street }
+
+// A press becomes a drag once the pointer has moved this far.
+const slack = 8.0
+
+data Grip { id: Int, from: Point, at: Point }
+
+var grip: Grip? = none
+var is_over_sheep = false
 
 pub view Stage() {
   <div class="stage">
     <canvas
       role="img"
       aria-label={words.place(game.shown)}
-      on.pointerdown={game.pick(figure_at(game.figures, on_stage(event))?.sheep.id)}
+      class.over-sheep={@is_over_sheep and game.is_day}
+      on.pointerdown={take_hold(event)}
+      on.pointermove={follow(on_stage(event))}
+      on.pointerup={let_go(on_stage(event))}
+      on.pointercancel={@grip = none}
       on.mount={await paint(element)}
     ></canvas>
     <Street/>
@@ -26,30 +40,75 @@ fn on_stage(event: PointerEvent) -> Point {
   Point { x: event.x * scale, y: event.y * scale }
 }
 
+fn take_hold(event: PointerEvent) {
+  if not game.is_day or event.button != 0 { return }
+  at = on_stage(event)
+  found = figure_at(game.figures, at)?.sheep.id
+  game.pick(found)
+  @grip = found.map(id => Grip { id, from: at, at })
+}
+
+fn follow(at: Point) {
+  if edit @grip is some(held) { held.at = at }
+  @is_over_sheep = figure_at(game.figures, at) is not none
+}
+
+fn let_go(at: Point) {
+  held = @grip.take() else return
+  if not game.figures.any(it => it.sheep.id == held.id) { return }
+  match plot_at(at) {
+    :pasture => game.make(:move([held.id], none))
+    :house(house) => game.make(:move([held.id], house))
+    :elsewhere => {}
+  }
+}
+
+// Puts the sheep that's being dragged under the pointer.
+fn carried(figure: Figure) -> Figure {
+  held = @grip else return figure
+  if held.id != figure.sheep.id or held.from.distance(held.at) < slack or not game.is_day {
+    return figure
+  }
+
+  Figure {
+    ..figure,
+    at: Point { ..held.at, y: held.at.y + 34.0 },
+    size: 64.0,
+    lift: 10.0,
+    tilt: -0.2,
+    stride: 0.7,
+  }
+}
+
 fn paint(canvas: HTMLCanvasElement) {
   pen = canvas.get_context("2d") else return
-  var sprites = Sprites()
+  var sprites = Sprites(), stroll = Stroll(game.figures), place = game.shown
+  var last_frame = await Window.next_frame()
   loop {
     now = await Window.next_frame()
+    is_still = Window.matches_media("(prefers-reduced-motion: reduce)")
+    if is_still or place != game.shown { stroll = Stroll(game.figures) }
+    figures = stroll.advance(game.figures, (now - last_frame) / 1000.0).map(it => carried(it))
+    place = game.shown
+    last_frame = now
+
+    scene = Scene {
+      night: game.night,
+      news: game.farm.news,
+      bedroom: game.bedroom,
+      figures,
+      picked: if game.is_day { game.featured?.id } else { none },
+      elapsed: game.elapsed,
+      seconds: if is_still { 0.0 } else { now / 1000.0 },
+    }
+
     fit(canvas, pen)
-    draw_stage(
-      pen,
-      Scene {
-        night: game.night,
-        news: game.farm.news,
-        bedroom: game.bedroom,
-        figures: game.figures,
-        picked: if game.is_day { game.featured?.id } else { none },
-        elapsed: game.elapsed,
-        seconds: now / 1000.0,
-      },
-      edit sprites,
-    )
+    draw_stage(pen, scene, edit sprites)
   }
 }
 
 // Gives the canvas a pixel for each of the screen's, and scales the pen to the stage's own units.
-fn fit(canvas: HTMLCanvasElement, pen: CanvasRenderingContext2D) {
+fn fit(canvas: HTMLCanvasElement, pen: Pen) {
   width = (F64(canvas.client_width) * window.device_pixel_ratio).to_int_clamped(1, 2400)
   scale = F64(width) / stage_width
   if canvas.width != width {

@@ -2,7 +2,7 @@ import test_tabs { BrowserTab, wait }
 
 import ../picture/crowd { lined_up }
 import ../picture/pen { Point }
-import ../player { in_pixels, open_farm, stage }
+import ../player { in_pixels, open_farm, point_at_sheep, signs, stage }
 import ../rules/farm { Farm, farm_with }
 import ../rules/helpers { ladder }
 
@@ -47,4 +47,47 @@ test "by morning, only the wakeful have their windows lit" {
   tab.click("Skip to morning")
   wait(400ms)
   expect [color(tab, 188.0, 102.0), color(tab, 329.0, 103.0)] == ["#161736", "#ffd678"]
+}
+
+fn start_dragging_leader(tab: BrowserTab, farm: Farm, x: F64, y: F64) {
+  point_at_sheep(tab, farm, 0)
+  tab.pointer_down()
+  to = in_pixels(tab, Point { x, y })
+  tab.point_at(stage(), to.x, to.y)
+}
+
+test "a sheep that's dropped on a client's house or the pasture goes there" {
+  farm = farm_with([ladder(8), []], [1, 1])
+  tab = open_farm(farm)
+  start_dragging_leader(tab, farm, 340.0, 90.0)
+  tab.pointer_up()
+  expect signs(tab) == ["0", "0/8", "1/20"]
+
+  tab.click("Undo")
+  start_dragging_leader(tab, farm, 60.0, 90.0)
+  tab.pointer_up()
+  expect signs(tab) == ["1", "0/8", "0/20"]
+}
+
+test "a sheep that's dropped anywhere else stays where she was" {
+  farm = farm_with([ladder(8), []], [1, 1])
+  tab = open_farm(farm)
+  for (x, y) in [(340.0, 300.0), (340.0, -20.0), (200.0, 90.0), (480.0, 90.0)] {
+    start_dragging_leader(tab, farm, x, y)
+    tab.pointer_up()
+    expect signs(tab) == ["0", "8/8", "0/16"] and tab.is_disabled("Undo")
+  }
+
+  expect tab.is_visible("That house hasn’t signed on yet.")
+}
+
+test "a drag that's overtaken by lights out can't move a sheep in the night" {
+  farm = farm_with([ladder(8), []], [1, 1])
+  tab = open_farm(farm)
+  start_dragging_leader(tab, farm, 340.0, 90.0)
+  tab.press_in("Lights out", "enter")
+  tab.pointer_up()
+  tab.click("Skip to morning")
+  tab.click("Start the next day")
+  expect signs(tab) == ["0", "8/8", "0/16"]
 }
