@@ -30,17 +30,6 @@ body { background: var(--night) }
 
 .game { max-width: 1320px; margin: auto; padding: 0 20px 40px }
 
-.top { display: flex; flex-wrap: wrap; align-items: center; gap: 8px 18px; padding: 10px 0 }
-.top h1 { margin: 0; font-size: 1.6rem; color: #fbf6ea }
-.news { flex: 1 1 16rem; margin: 0; color: var(--lamp); font-size: 0.93rem; line-height: 1.2 }
-.news.calm { color: var(--muted-foreground) }
-
-.figures { display: flex; gap: 20px; margin: 0 }
-.figures div { display: flex; align-items: baseline; gap: 6px }
-.figures dt { color: var(--muted-foreground) }
-.figures dd { margin: 0; font-size: 1.25rem; font-weight: 700; font-variant-numeric: tabular-nums }
-.figures .coins { color: var(--lamp) }
-
 .board { display: grid; grid-template-columns: minmax(0, 1fr) 370px; gap: 16px; align-items: start }
 
 .theatre { overflow: hidden; border: 1px solid var(--edge); border-radius: 14px; background: var(--panel) }

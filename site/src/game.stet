@@ -11,12 +11,18 @@ import ./rules/street { House, lowest_height }
 import ./rules/timing { end_of_night }
 import ./words
 
-var first_seed = u32(Random.below(1_000_000_000))
+fn any_seed() -> u32 { u32(Random.below(1_000_000_000)) }
+
+var first_seed = any_seed()
 
 // Today's deals. Once another tab has made one, undoing these would erase it.
 var history = undo.History<Farm>.new(max_steps: 100)
 
 live saved = storage.slot("farm", Farm(@first_seed), on.outside_change: @history.clear())
+
+// The fewest nights in which a game has been won.
+live record = storage.slot<Int?>("best", none)
+pub live best = @record.value
 
 // A night is settled and saved at lights out, so nothing that happens as it plays can change it.
 // Meanwhile the page shows the farm as it was that evening.
@@ -100,6 +106,8 @@ pub fn lights_out() {
     before
   })
 
+  if @saved.value.won_on is some(nights) { @record.change(it => it = min(nights, it else nights)) }
+
   // There's nothing to watch in the pasture.
   if @shown is none { @chosen = @night.bedrooms.last()?.house }
 }
@@ -124,4 +132,12 @@ pub fn begin_day() {
   if newcomer(@night) is some(house) { @chosen = house }
   @picked = none
   @evening = none
+}
+
+pub fn start_over() {
+  @saved.set(Farm(any_seed()))
+  @history.clear()
+  @evening = none
+  @chosen = House.baker
+  @picked = none
 }

@@ -1,10 +1,10 @@
 // The sentences in which the page describes sheep and bedrooms.
-import ./rules/farm { Refusal, sale_price }
+import ./rules/farm { Farm, Refusal, sale_price }
 import ./rules/market { Lot }
 import ./rules/night { Bedroom }
 import ./rules/run { Run }
 import ./rules/sheep { Height, Nature, Sheep }
-import ./rules/street { House, News, lowest_height }
+import ./rules/street { House, lowest_height }
 
 const name_list = """
   Agnes Bramble Clover Mabel Dolly Edith Fern Gertie Hazel Ivy Juniper Kitty Lettie Maud Nettle
@@ -169,8 +169,13 @@ pub table refusal(why: Refusal) -> Str {
   :lowest_fence   => "That fence is as low as it goes."
 }
 
-pub fn tidings(news: News) -> Text {
-  match news {
+pub fn record(nights: Int) -> Text { "Your best is {nights.with_noun("night", "nights")}." }
+
+// The line at the top of the page. When there's no news, it says what to aim for.
+pub fn bulletin(farm: Farm) -> Text {
+  match farm.news {
+    :calm if farm.night == 1 => "A sheep jumps once she’s seen her number go first. Train or buy to fill the gap, then turn the lights out."
+    :calm if farm.won_on is none => "A calm night. Get all six houses asleep at once to win."
     :calm => "A calm night."
     :full_moon => "A full moon makes every sheep bolder tonight."
     :thunder => "Thunder makes every sheep warier tonight."

@@ -8,6 +8,8 @@ pub fn farm_with(groups: [List<Nature>], fences: Fences, coins: Size = 100) -> F
 
 pub fn stocked(farm: Farm, market: List<Lot>) -> Farm { Farm { ..farm, market } }
 
+pub fn with_news(farm: Farm, news: News) -> Farm { Farm { ..farm, news } }
+
 fn first_count(farm: Farm) -> Int { farm.tonight().bedrooms[0].run.tally.count }
 
 test "the first flock stalls at three, and one lesson releases it" {

@@ -16,3 +16,17 @@ small { color: var(--muted-foreground) }
 .total dd { color: var(--lamp) }
 
 .newcomer { margin: 0; padding: 10px 12px; border-radius: var(--radius); background: var(--accent) }
+
+.victory {
+  display: grid;
+  justify-items: center;
+  gap: 8px;
+  padding: 18px 16px;
+  border: 1px solid var(--lamp);
+  border-radius: var(--radius);
+  background: radial-gradient(at top, #5a4a8f, #272352);
+  text-align: center;
+}
+
+.victory h2 { color: var(--lamp); font-size: 1.7rem }
+.victory p { margin: 0 }

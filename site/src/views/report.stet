@@ -1,6 +1,6 @@
 // The night's counts as they rise, and then the morning's accounts.
 import ../game
-import ../rules/farm { newcomer }
+import ../rules/farm { is_a_win, newcomer }
 import ../rules/night { Bedroom }
 import ../rules/timing { Progress }
 import ../words
@@ -10,6 +10,7 @@ pub view Report(elapsed: Int) {
     <h2>
       if game.is_morning { "The morning after" } else { "Lights out on Lullaby Lane" }
     </h2>
+    if game.is_morning and game.farm.won_on is none and is_a_win(game.night) { <Victory/> }
     <ul>
       for bedroom in game.night.bedrooms {
         <Line bedroom={bedroom} progress={Progress(bedroom.run, elapsed)}/>
@@ -36,6 +37,18 @@ view Line(bedroom: Bedroom, progress: Progress) {
     <div class="bar"><div style.width="{100 * progress.count / bedroom.run.goal}%"></div></div>
     if progress.state == :awake { <small>{words.explanation(bedroom.run)}</small> }
   </li>
+}
+
+view Victory() {
+  <div class="victory" role="status">
+    <h2>"The whole lane slept!"</h2>
+    <p>
+      "You did it in {game.farm.night.with_noun("night", "nights")}, and {game.night.jumps()} sheep "
+      "jumped tonight. "
+      if game.best is some(nights) { {words.record(nights)} }
+    </p>
+    <button on.click={game.start_over()}>"Play again"</button>
+  </div>
 }
 
 view Accounts() {

@@ -1,0 +1,34 @@
+// The bar along the top: the news, the purse and the main buttons.
+import icons { Icon }
+
+import ../game
+import ../words
+import ./help { Help }
+
+pub view Top() {
+  var shows_help = false
+
+  <header class="top">
+    <h1>"Sheep for the Sleepless"</h1>
+    <p class="news" class.calm={game.farm.news == :calm and game.farm.night > 1}>
+      {words.bulletin(game.farm)}
+    </p>
+    <dl class="figures">
+      <div><dt>"Night"</dt><dd>{game.farm.night}</dd></div>
+      <div><dt>"Flock"</dt><dd>{game.farm.flock.size}</dd></div>
+      <div><dt>"Coins"</dt><dd class="coins">{game.coins.with_commas()}</dd></div>
+    </dl>
+    <div class="buttons">
+      <button class="ghost icon" aria-label="How to play" on.click={@shows_help = true}>
+        <Icon name={icons.circle_help}/>
+      </button>
+      <button class="ghost" disabled={not game.can_undo} on.click={game.undo_deal()}>
+        <Icon name={icons.undo_2}/>"Undo"
+      </button>
+      <button class="primary" disabled={not game.is_day} on.click={game.lights_out()}>
+        <Icon name={icons.moon}/>"Lights out"
+      </button>
+    </div>
+  </header>
+  if @shows_help { <Help on.close={@shows_help = false}/> }
+}

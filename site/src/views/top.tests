@@ -1,0 +1,53 @@
+import test_tabs { css, role }
+
+import ../player { figures, go_to, open_farm, signs }
+import ../rules/farm { farm_with, with_news }
+import ../rules/helpers { ladder }
+import ../rules/street { House }
+
+with test_tabs
+
+test "the news says what's different tonight, and the client's terms follow it" {
+  tab = open_farm(with_news(farm_with([ladder(10)], [1]), :espresso(:baker)))
+  expect tab.texts(css(".news"))
+    == ["Mrs Crumb had an espresso: 2 more sheep tonight, for double the fee."]
+  expect tab.texts(css(".terms"))
+    == ["Mrs Crumb pays 90 coins for a run of 10. The fence is as low as it goes."]
+}
+
+test "a new game is asked about first, and leaves nothing of the old one" {
+  tab = open_farm(farm_with([ladder(8), ladder(5)], [1, 1]))
+  go_to(tab, "Young Tobias")
+  tab.click("Buy A bold leader")
+  tab.click("How to play")
+  tab.click("New game")
+  tab.click("Cancel")
+  expect figures(tab) == ["1", "14", "60"]
+
+  tab.click("New game")
+  tab.click("Start over")
+  expect figures(tab) == ["1", "8", "45"] and signs(tab) == ["0", "3/8"]
+  expect tab.is_disabled("Undo") and tab.count(role(:dialog)) == 0
+}
+
+test "a quiet street wins the game once, and sets a record to beat" {
+  set_time_limit(120s)
+  tab = open_farm(farm_with(House.all.map(house => ladder(house.goal)), [1, 1, 1, 1, 1, 1]))
+  tab.click("Lights out")
+  expect tab.count(css(".victory")) == 0
+  tab.click("Skip to morning")
+  expect tab.texts(css(".victory p"))
+    == ["You did it in 1 night, and 534 sheep jumped tonight. Your best is 1 night."]
+
+  tab.click("Start the next day")
+  tab.click("Lights out")
+  tab.click("Skip to morning")
+  expect tab.count(css(".victory")) == 0
+
+  tab.click("How to play")
+  tab.click("New game")
+  tab.click("Start over")
+  expect tab.is_visible("Lights out") and figures(tab) == ["1", "8", "45"]
+  tab.click("How to play")
+  expect tab.is_visible("Your best is 1 night.")
+}
