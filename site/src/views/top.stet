@@ -2,6 +2,7 @@
 import icons { Icon }
 
 import ../game
+import ../music_box
 import ../words
 import ./help { Help }
 
@@ -19,6 +20,13 @@ pub view Top() {
       <div><dt>"Coins"</dt><dd class="coins">{game.coins.with_commas()}</dd></div>
     </dl>
     <div class="buttons">
+      <button
+        class="ghost icon"
+        aria-label={if music_box.is_muted { "Unmute" } else { "Mute" }}
+        on.click={music_box.toggle()}
+      >
+        <Icon name={if music_box.is_muted { icons.volume_x } else { icons.volume_2 }}/>
+      </button>
       <button class="ghost icon" aria-label="How to play" on.click={@shows_help = true}>
         <Icon name={icons.circle_help}/>
       </button>

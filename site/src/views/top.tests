@@ -51,3 +51,10 @@ test "a quiet street wins the game once, and sets a record to beat" {
   tab.click("How to play")
   expect tab.is_visible("Your best is 1 night.")
 }
+
+test "the page stays muted after a reload" {
+  tab = open_farm(farm_with([], [1]))
+  tab.click("Mute")
+  tab.reload()
+  expect tab.is_visible("Unmute")
+}
