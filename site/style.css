@@ -14,7 +14,7 @@
   --balking: #ff9db0;
 }
 
-body { background: var(--night) }
+html, body { background: var(--night) }
 
 /* The look's grays, tinted to suit a night sky. */
 .game {
@@ -24,17 +24,18 @@ body { background: var(--night) }
   --border: var(--edge);
   --muted: #24224a;
   --accent: #2b2957;
+  --selected: #35316b;
   --secondary: #2b2957;
   --muted-foreground: #b0aed3;
 }
 
 .game { max-width: 1320px; margin: auto; padding: 0 20px 40px }
 
-.board { display: grid; grid-template-columns: minmax(0, 1fr) 370px; gap: 16px; align-items: start }
+.board { display: grid; grid-template-columns: minmax(0, 1fr) 380px; gap: 16px; align-items: start }
 
 .theatre { overflow: hidden; border: 1px solid var(--edge); border-radius: 14px; background: var(--panel) }
 .stage { position: relative; container-type: inline-size }
-.stage canvas { display: block; width: 100%; aspect-ratio: 960 / 600 }
+.stage canvas { display: block; width: 100%; aspect-ratio: 960 / 600; touch-action: pinch-zoom }
 
 .stage .over-sheep { cursor: grab }
 
@@ -65,6 +66,12 @@ aside { display: grid; gap: 12px }
 .verdict .terms { font-size: 0.9rem }
 
 @media (width < 980px) {
-  .game { padding-inline: 10px }
+  .game { padding: 0 10px 76px }
   .board { grid-template-columns: minmax(0, 1fr) }
+  .toasts { --toasts-inset: auto 1rem 4.5rem auto }
+}
+
+/* A toast keeps to the left, clear of the market's buttons. */
+@media (width >= 980px) {
+  .toasts { --toasts-inset: auto auto 1rem 1.5rem }
 }

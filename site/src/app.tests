@@ -1,7 +1,8 @@
-import test_tabs { css, open_tab }
+import test_tabs { css, open_blank_tab, open_tab }
 
 import ./player { figures, go_to, open_farm, signs, verdict }
-import ./rules/farm { farm_with }
+import ./rules/advice { played_until }
+import ./rules/farm { Farm, farm_with }
 import ./rules/helpers { ladder }
 
 with test_tabs
@@ -29,4 +30,34 @@ test "the street has a forecast for each client, and leads to each bedroom" {
 
   go_to(tab, "Pasture")
   expect verdict(tab) == ["1 sheep in the pasture"]
+}
+
+test "the page fits a phone, with the main button in view" {
+  tab = open_farm(played_until(1, 12))
+  tab.resize(360, 740)
+  expect not tab.overflows_horizontally(css("html"))
+  button = tab.bounding_box("Lights out")
+  expect button.x + button.width <= 360.0 and button.y + button.height <= 740.0
+}
+
+test "a damaged save gives way to a new game" {
+  tab = open_blank_tab()
+  tab.store(:local, "farm", `{"coins":-5}`)
+  tab.visit("/")
+  expect figures(tab) == ["1", "8", "45"]
+}
+
+test "the game goes on when nothing can be saved" {
+  tab = open_farm(Farm(1))
+  tab.set_storage_full(true)
+  tab.click(css(".train"))
+  tab.click("Lights out")
+  tab.click("Skip to morning")
+  tab.click("Start the next day")
+  expect figures(tab) == ["2", "8", "86"]
+}
+
+test "random clicking breaks nothing" {
+  set_time_limit(180s)
+  open_farm(played_until(each(1, 2), 7)).run_random_steps(40)
 }

@@ -16,7 +16,7 @@ fn any_seed() -> u32 { u32(Random.below(1_000_000_000)) }
 var first_seed = any_seed()
 
 // Today's deals. Once another tab has made one, undoing these would erase it.
-var history = undo.History<Farm>.new(max_steps: 100)
+var history = undo.History<Farm>.new()
 
 live saved = storage.slot("farm", Farm(@first_seed), on.outside_change: @history.clear())
 

@@ -1,26 +1,11 @@
 // The sentences in which the page describes sheep and bedrooms.
+import ./names { name }
 import ./rules/farm { Farm, Refusal, sale_price }
 import ./rules/market { Lot }
 import ./rules/night { Bedroom }
 import ./rules/run { Run }
 import ./rules/sheep { Height, Nature, Sheep }
 import ./rules/street { House, lowest_height }
-
-const name_list = """
-  Agnes Bramble Clover Mabel Dolly Edith Fern Gertie Hazel Ivy Juniper Kitty Lettie Maud Nettle
-  Olive Pearl Quince Rosie Sorrel Tansy Una Violet Winnie Yarrow Zelda Barbara Crumpet Dot Enid
-  Flossie Gwen Hattie Iris Joan Lavender Muffin Nora Opal Poppy Ruth Sybil Thistle Ursula Vera
-  Willow Biscuit Cotton Daphne Eunice Fleecia Gladys Heather Ida Jemima Merino Nutmeg Prudence
-  """
-
-const names = name_list.words().map(name => "{name}")
-
-// Once the names run out they come round again, as in "Mabel 2".
-pub fn name(member: Sheep) -> Text {
-  round = member.id.floor_div(names.size)
-  given = names[member.id.floor_mod(names.size)]
-  if round == 0 { given } else { "{given} {round + 1}" }
-}
 
 pub fn coat(nature: Nature) -> Str {
   if nature.is_black { "black" } else { "white" }
@@ -177,8 +162,8 @@ pub fn bulletin(farm: Farm) -> Text {
     :calm if farm.night == 1 => "A sheep jumps once she’s seen her number go first. Train or buy to fill the gap, then turn the lights out."
     :calm if farm.won_on is none => "A calm night. Get all six houses asleep at once to win."
     :calm => "A calm night."
-    :full_moon => "A full moon makes every sheep bolder tonight."
-    :thunder => "Thunder makes every sheep warier tonight."
+    :full_moon => "A full moon makes the sheep bolder tonight."
+    :thunder => "Thunder makes the sheep warier tonight."
     :espresso(house) =>
       "{house.client} had an espresso: {house.quarter()} more sheep tonight, for double the fee."
     :cocoa(house) => "{house.client} had cocoa: {house.quarter()} fewer sheep will do tonight."

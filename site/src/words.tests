@@ -8,10 +8,6 @@ fn verdict(natures: [Nature], goal: Size) -> Text {
   "{headline(run)}. {explanation(run)}"
 }
 
-test "no two sheep have the same name" {
-  expect Set.of(numbered(ladder(999)).map(name)).size == 999
-}
-
 test "a sheep's conditions allow for the fence and her quirk" {
   expect conditions(plain(0), 180) == "Will go first."
   expect conditions(plain(1), 100) == "Must see 1 other jump."

@@ -1,5 +1,5 @@
 // Where each sheep stands. Nothing here draws, so the pointer can use it too.
-import ./pen { Point, scatter }
+import ./pen { Point, mix, scatter }
 import ../rules/run { Run }
 import ../rules/sheep { Height, Sheep }
 import ../rules/street
@@ -41,13 +41,13 @@ pub fn Grid.new(area: Area, count: Int) -> Grid {
   size = min(area.width / F64(columns), area.height / F64(rows) / row_spacing)
 
   // In a crowd, they stand close enough to overlap, and keep no lines.
-  is_crowd = count > 100
+  crowding = (1.0 - (size - 20.0) / 30.0).clamp(0.0, 1.0)
   Grid {
     area,
     rows,
     columns,
-    size: min(size * (if is_crowd { 1.2 } else { 0.92 }), largest_sheep),
-    jostle: if is_crowd { 0.55 } else { 0.18 },
+    size: min(size * mix(0.92, 1.35, crowding), largest_sheep),
+    jostle: mix(0.18, 0.6, crowding * crowding),
   }
 }
 

@@ -12,6 +12,7 @@ const trot = 600.0
 
 // Even a sheep from a crowd of hundreds is drawn this large in the air, so that she can be seen.
 const least_leaper = 50.0
+const least_lander = 26.0
 
 // Takes the sheep as they were lined up, and returns them as they are at this moment.
 pub fn in_flight(lined_up: [Figure], run: Run, rails: Int, elapsed: Int) -> List<Figure> {
@@ -25,7 +26,12 @@ pub fn in_flight(lined_up: [Figure], run: Run, rails: Int, elapsed: Int) -> List
     // The tags give nothing away until each sheep has gone, or the run is over.
     undecided = Figure { ..figure, mood: :resting }
     turn = turns.get(figure.sheep.id) else return if is_over { figure } else { undecided }
-    landed = Figure { ..figure, at: beds.place(turn), size: min(beds.size, figure.size) }
+    landed = Figure {
+      ..figure,
+      at: beds.place(turn),
+      size: min(max(beds.size, least_lander), figure.size),
+    }
+
     from = if turn < count { figure } else { undecided }
     on_the_way(from, landed, rails, F64(elapsed - jump_time(turn)))
   })

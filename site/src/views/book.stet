@@ -3,6 +3,7 @@ import fields
 import extra/data_table
 
 import ../game
+import ../names
 import ../picture/crowd { Figure, Mood }
 import ../rules/farm { sale_price, training_price }
 import ../words
@@ -34,7 +35,7 @@ fn entry(figure: Figure) -> Entry {
   nature = figure.sheep.nature
   Entry {
     id: figure.sheep.id,
-    name: words.name(figure.sheep),
+    name: names.name(figure.sheep),
     need: figure.need,
     temper: nature.quirk.name,
     coat: words.coat(nature),

@@ -1,5 +1,6 @@
 // The sheep that the player has picked, or else the one that's closest to going.
 import ../game
+import ../names
 import ../rules/farm { sale_price, training_price }
 import ../rules/prices { trained }
 import ../rules/sheep { Nature, Sheep }
@@ -42,7 +43,7 @@ view About(member: Sheep) {
   <div class="about">
     <Portrait nature={member.nature} height={game.height}/>
     <div>
-      <h2>"{words.name(member)} " <small class="muted">{words.looks(member.nature)}</small></h2>
+      <h2>"{names.name(member)} " <small class="muted">{words.looks(member.nature)}</small></h2>
       <p class="conditions">{words.conditions(member.nature, game.height)}</p>
       if game.bedroom is some(bedroom) {
         <p class="prospect muted">{words.prospect(member, bedroom.run)}</p>

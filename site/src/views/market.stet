@@ -28,7 +28,9 @@ view Stall(lot: Lot) {
   live title = words.lot_title(lot)
 
   <li>
-    if lot.sheep.first() is some(nature) { <Portrait nature={nature} height={game.height}/> }
+    if lot.sheep.min_by(it => it.is_black) is some(nature) {
+      <Portrait nature={nature} height={game.height}/>
+    }
     <div>
       <b>{@title}</b>
       <small class="about">{words.lot_conditions(lot, game.height)}</small>
@@ -39,6 +41,7 @@ view Stall(lot: Lot) {
       }
     </div>
     <button
+      class="small"
       aria-label="Buy {@title}"
       aria-description={words.coins(lot.price)}
       disabled={lot.price > game.farm.coins or not @has_room}

@@ -1,4 +1,5 @@
 .report { display: grid; gap: 14px }
+header { display: flex; align-items: center; justify-content: space-between; min-height: 30px }
 ul { display: grid; gap: 12px; margin: 0; padding: 0; list-style: none }
 li { display: grid; grid-template-columns: 1fr auto; gap: 4px; margin: 0; --tone: #a9b4ff }
 .state-asleep { --tone: var(--willing) }

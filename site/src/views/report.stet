@@ -7,20 +7,21 @@ import ../words
 
 pub view Report(elapsed: Int) {
   <section class="panel report" aria-label="Tonight">
-    <h2>
-      if game.is_morning { "The morning after" } else { "Lights out on Lullaby Lane" }
-    </h2>
+    <header>
+      if game.is_morning {
+        <h2>"The morning after"</h2>
+      } else {
+        <h2>"All through the night"</h2>
+        <button class="small" autofocus on.click={game.skip_to_morning()}>"Skip to morning"</button>
+      }
+    </header>
     if game.is_morning and game.farm.won_on is none and is_a_win(game.night) { <Victory/> }
     <ul>
       for bedroom in game.night.bedrooms {
         <Line bedroom={bedroom} progress={Progress(bedroom.run, elapsed)}/>
       }
     </ul>
-    if game.is_morning {
-      <Accounts/>
-    } else {
-      <button autofocus on.click={game.skip_to_morning()}>"Skip to morning"</button>
-    }
+    if game.is_morning { <Accounts/> }
   </section>
 }
 
@@ -47,7 +48,7 @@ view Victory() {
       "jumped tonight. "
       if game.best is some(nights) { {words.record(nights)} }
     </p>
-    <button on.click={game.start_over()}>"Play again"</button>
+    <button class="primary" on.click={game.start_over()}>"Play again"</button>
   </div>
 }
 
@@ -67,5 +68,11 @@ view Accounts() {
       "Word gets round. {house.client} signs on, and needs about {house.goal} sheep a night."
     </p>
   }
-  <button class="primary" autofocus on.click={game.begin_day()}>"Start the next day"</button>
+  <button class="primary" autofocus on.click={begin_day()}>"Start the next day"</button>
+}
+
+// The button that was pressed goes away, so the focus moves to the new day's news.
+fn begin_day() {
+  game.begin_day()
+  Window.focus("news")
 }

@@ -11,15 +11,22 @@ pub view Top() {
 
   <header class="top">
     <h1>"Sheep for the Sleepless"</h1>
-    <p class="news" class.calm={game.farm.news == :calm and game.farm.night > 1}>
+    <p
+      id="news"
+      tabindex="-1"
+      class="news"
+      class.calm={game.farm.news == :calm and game.farm.night > 1}
+    >
       {words.bulletin(game.farm)}
     </p>
     <dl class="figures">
       <div><dt>"Night"</dt><dd>{game.farm.night}</dd></div>
       <div><dt>"Flock"</dt><dd>{game.farm.flock.size}</dd></div>
-      <div><dt>"Coins"</dt><dd class="coins">{game.coins.with_commas()}</dd></div>
     </dl>
     <div class="buttons">
+      <dl class="figures purse">
+        <div><dt>"Coins"</dt><dd>{game.coins.with_commas()}</dd></div>
+      </dl>
       <button
         class="ghost icon"
         aria-label={if music_box.is_muted { "Unmute" } else { "Mute" }}
@@ -30,8 +37,13 @@ pub view Top() {
       <button class="ghost icon" aria-label="How to play" on.click={@shows_help = true}>
         <Icon name={icons.circle_help}/>
       </button>
-      <button class="ghost" disabled={not game.can_undo} on.click={game.undo_deal()}>
-        <Icon name={icons.undo_2}/>"Undo"
+      <button
+        class="ghost"
+        aria-label="Undo"
+        disabled={not game.can_undo}
+        on.click={game.undo_deal()}
+      >
+        <Icon name={icons.undo_2}/><span class="wide-only">"Undo"</span>
       </button>
       <button class="primary" disabled={not game.is_day} on.click={game.lights_out()}>
         <Icon name={icons.moon}/>"Lights out"
