@@ -85,7 +85,7 @@ pub fn sell(ids: List<Int>) {
   before = copy @night
   make(:sell(ids))
   wakes = woken(before, @night).size
-  toasts.show(words.sale(sold, wakes), kind: if wakes > 0 { :warning } else { :info })
+  if wakes > 0 { toasts.show(words.regret(sold, wakes), kind: :warning) }
 }
 
 pub live can_undo = @history.can_undo()

@@ -1,6 +1,6 @@
 // The sentences in which the page describes sheep and bedrooms.
 import ./names { name }
-import ./rules/farm { Farm, Refusal, sale_price }
+import ./rules/farm { Farm, Refusal }
 import ./rules/market { Lot }
 import ./rules/night { Bedroom }
 import ./rules/run { Run }
@@ -21,7 +21,7 @@ pub fn conditions(nature: Nature, height: Height) -> Text {
     need.with_noun("other", "others")
   }
 
-  first = if need == 0 { "Will go first." } else { "Must see {others} jump." }
+  first = if need == 0 { "Is willing to go first." } else { "Must see {others} jump." }
   if nature.quirk == :superstitious {
     "{first} Won’t go straight after a black sheep."
   } else {
@@ -138,7 +138,7 @@ pub fn lot_conditions(lot: Lot, height: Height) -> Text {
   must_see = if least == most { "Must see {least}" } else { "Must see {least}–{most}" }
   black = lot.sheep.count(it => it.is_black)
   match lot.breed {
-    :leader => "Goes first, at any fence"
+    :leader => "Willing to go first"
     :black_leader => "Spooks the superstitious"
     :family => "{must_see} {lot.sheep.first()?.ribbon.name else ""} friends"
     :superstitious => "{must_see}, not after black"
@@ -159,7 +159,8 @@ pub fn record(nights: Int) -> Text { "Your best is {nights.with_noun("night", "n
 // The line at the top of the page. When there's no news, it says what to aim for.
 pub fn bulletin(farm: Farm) -> Text {
   match farm.news {
-    :calm if farm.night == 1 => "A sheep jumps once she’s seen her number go first. Train or buy to fill the gap, then turn the lights out."
+    :calm if farm.night == 1 => "A sheep jumps once she’s seen her number go first. "
+      + "Train or buy to fill the gap, then turn the lights out."
     :calm if farm.won_on is none => "A calm night. Get all six houses asleep at once to win."
     :calm => "A calm night."
     :full_moon => "A full moon makes the sheep bolder tonight."
@@ -170,12 +171,7 @@ pub fn bulletin(farm: Farm) -> Text {
   }
 }
 
-pub fn sale(sold: [Sheep], woken: Int) -> Text {
+pub fn regret(sold: [Sheep], woken: Int) -> Text {
   whom = if sold is [only] { name(only) } else { "{sold.size} sheep" }
-  receipt = "Sold {whom} for {coins(sale_price(sold))}."
-  if woken == 0 {
-    receipt
-  } else {
-    "{receipt} That leaves {woken.with_noun("client", "clients")} awake."
-  }
+  "Selling {whom} leaves {woken.with_noun("client", "clients")} awake."
 }

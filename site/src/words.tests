@@ -9,7 +9,7 @@ fn verdict(natures: [Nature], goal: Size) -> Text {
 }
 
 test "a sheep's conditions allow for the fence and her quirk" {
-  expect conditions(plain(0), 180) == "Will go first."
+  expect conditions(plain(0), 180) == "Is willing to go first."
   expect conditions(plain(1), 100) == "Must see 1 other jump."
   expect conditions(plain(10), 140) == "Must see 14 others jump."
   expect conditions(loyal, 100) == "Must see 2 friends with a blue ribbon jump."

@@ -25,7 +25,7 @@ pub view Card() {
 view Legend() {
   <h2>"Pick a sheep to train, sell or move her"</h2>
   <Key nature={Nature { wariness: 0, ribbon: :red }}>
-    "A number is how many she must see jump. A crown means that she’ll go first."
+    "A number is how many she must see jump. A crown marks a leader, who needs none."
   </Key>
   <Key nature={Nature { wariness: 3, ribbon: :blue, quirk: :loyal }}>
     "A scarf means that she counts only friends, who wear her color."

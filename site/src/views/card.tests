@@ -26,7 +26,7 @@ test "selling the wrong ewe leaves the whole street awake, as the card warns" {
 
   tab.click(css(".sell"))
   expect signs(tab) == ["0", "1/8", "16/20", "30/38"] and figures(tab) == ["1", "53", "107"]
-  expect tab.is_visible("Sold Bramble for 7 coins. That leaves 3 clients awake.")
+  expect tab.is_visible("Selling Bramble leaves 3 clients awake.")
   tab.click("Undo")
   expect signs(tab) == ["0", "8/8", "16/16", "30/30"]
 }

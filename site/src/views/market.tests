@@ -22,7 +22,7 @@ test "each lot shows its conditions at this fence, its effect and its price" {
   expect tab.texts(css(".market b")) == ["A bold leader", "2 timid sheep", "A family of 2"]
   expect tab.texts(css(".market .price")) == ["for 40", "for 6", "for 14"]
   expect tab.texts(css(".market .about"))
-    == ["Goes first, at any fence", "Must see 20–50", "Must see 1–4 blue friends"]
+    == ["Willing to go first", "Must see 20–50", "Must see 1–4 blue friends"]
   expect tab.texts(css(".market .effect"))
     == ["Count 0 → 8, asleep", "Count stays at 0", "Count stays at 0"]
 
