@@ -16,7 +16,7 @@ pub fn is_in_id_order(flock: [Sheep]) -> Bool {
   }
 }
 
-// Who is where, and what the client asks, are all as the page says.
+// The bedroom's run is made by the sheep who were sent there, at its fence, and keeps the rules.
 spec fn is_true_to(bedroom: Bedroom, flock: [Sheep], news: News) -> Bool {
   run = bedroom.run
   jumpers = run.tally.jumpers
@@ -24,7 +24,9 @@ spec fn is_true_to(bedroom: Bedroom, flock: [Sheep], news: News) -> Bool {
     and run.goal == bedroom.house.goal_on(news, bedroom.is_disturbed)
     and bedroom.fee == bedroom.house.fee_on(news)
     and is_permutation(jumpers + run.waiting, flock.filter(it => it.bedroom == bedroom.house))
-    and every turn, jumper in jumpers { may_jump(jumper.nature, run.height, jumpers[..turn]) }
+    and (every turn, jumper in jumpers { may_jump(jumper.nature, run.height, jumpers[..turn]) })
+    and (jumpers.size == run.goal
+      or every other in run.waiting { not may_jump(other.nature, run.height, jumpers) })
 }
 
 pub fn Bedroom.new(

@@ -35,7 +35,16 @@ pub Sheep is Json
 pub fn Nature.need(self, height: Height) -> Int {
   claim result >= 0
 
+  // No fence puts a leader off.
+  claim if @wariness == 0 { result == 0 }
+
   @wariness * height / 100
+}
+
+// Nobody pays for a lesson or a lower fence, only to find that a sheep must see more than before.
+pub proof fn help_never_raises_need(nature: Nature, height: Height, bolder: Nature, lower: Height) {
+  require bolder.wariness <= nature.wariness, lower <= height
+  claim bolder.need(lower) <= nature.need(height)
 }
 
 // The conditions that the page displays, given the sheep that have gone so far, in order.

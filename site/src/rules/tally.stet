@@ -49,3 +49,13 @@ pub proof fn nothing_less_will_do(tally: Tally, nature: Nature, height: Height, 
   require more.size < tally.shortfall(nature, height)
   claim not may_jump(nature, height, tally.jumpers + more)
 }
+
+// And that many will do, if they're white sheep who wear her ribbon.
+pub proof fn that_many_will_do(tally: Tally, nature: Nature, height: Height, more: [Sheep]) {
+  require more.size == tally.shortfall(nature, height)
+  require every other in more {
+    other.nature.ribbon == nature.ribbon and not other.nature.is_black
+  }
+
+  claim may_jump(nature, height, tally.jumpers + more)
+}
