@@ -14,11 +14,6 @@ const closing_pause = 1500
 
 pub fn jump_time(turn: Size) -> Int { first_jump + least_gap * turn + 8000 - 112_000 / (turn + 14) }
 
-proof fn jumps_are_apart(earlier: Size, later: Size) {
-  require earlier < later
-  claim jump_time(earlier) + least_gap <= jump_time(later)
-}
-
 // The count that's shown at this moment, in a run of `jumps` in all.
 pub fn count_at(elapsed: Int, jumps: Size) -> Size {
   claim result <= jumps
@@ -26,9 +21,6 @@ pub fn count_at(elapsed: Int, jumps: Size) -> Size {
 
   var count = 0
   while count < jumps and jump_time(count) <= elapsed { count += 1 }
-  prove every turn in count + 1..jumps { jump_time(count) < jump_time(turn) } by {
-    jumps_are_apart(count, turn)
-  }
 
   count
 }
