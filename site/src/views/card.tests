@@ -1,7 +1,7 @@
 import test_tabs { css, role }
 
 import ../player { click_sheep, figures, go_to, open_farm, signs, verdict }
-import ../rules/farm { Farm, farm_with }
+import ../rules/farm { Farm, farm_with, with_news }
 import ../rules/helpers { ladder, plain }
 
 with test_tabs
@@ -73,4 +73,16 @@ test "one rail off the fence releases a cascade" {
   tab.click(css(".lower button"))
   expect signs(tab)[2] == "16/16" and figures(tab)[2] == "72"
   expect tab.is_disabled(css(".lower button"))
+}
+
+test "the card's numbers allow for the fence and the weather" {
+  tab = open_farm(with_news(farm_with([[plain(20)]], [3]), :thunder))
+  expect tab.texts(css(".conditions, .train")) == ["Must see 30 others jump.", "Train to 22 for 8"]
+  expect tab.has_text(css(".terms"), "With 3 rails and this weather, sheep are 50% warier.")
+}
+
+test "under a full moon, a low fence asks less than usual" {
+  tab = open_farm(with_news(farm_with([[plain(20)]], [1]), :full_moon))
+  expect tab.texts(css(".conditions")) == ["Must see 18 others jump."]
+  expect tab.has_text(css(".terms"), "With 1 rail and this weather, sheep are 10% bolder.")
 }

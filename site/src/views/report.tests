@@ -1,4 +1,4 @@
-import test_tabs { css, wait }
+import test_tabs { becomes_true, css, wait }
 
 import ../player { figures, open_farm, signs, verdict }
 import ../rules/farm { farm_with }
@@ -53,4 +53,14 @@ test "a hidden tab's night waits for the player" {
   tab.show()
   wait(400ms)
   expect signs(tab)[1] == "0/8"
+}
+
+test "partway through the night, each line and bar shows its own count so far" {
+  tab = open_farm(farm_with([ladder(2), ladder(20)], [1, 1]))
+  tab.click("Lights out")
+  expect becomes_true(5s, () => tab.has_text(css(".report"), "4 of 20"))
+  expect tab.texts(css(".outcome")) == ["Awake at 2 of 8", "4 of 20"]
+  whole = tab.bounding_boxes(css(".bar"))[0].width
+  expect tab.bounding_boxes(css(".bar div")).map(it => (100.0 * it.width / whole).round())
+    == [25.0, 20.0]
 }

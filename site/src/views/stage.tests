@@ -1,12 +1,14 @@
-import test_tabs { BrowserTab, wait }
+import test_tabs { BrowserTab, css, wait }
 
-import ../picture/crowd { lined_up }
+import ../picture/crowd { Grid, beyond_fence, lined_up }
 import ../picture/pen { Point }
 import ../player { in_pixels, open_farm, point_at_sheep, signs, stage }
 import ../rules/farm { Farm, farm_with }
 import ../rules/helpers { ladder }
 
 with test_tabs
+
+const fleece = "#fbf6ea"
 
 fn color(tab: BrowserTab, x: F64, y: F64) -> Text {
   at = in_pixels(tab, Point { x, y })
@@ -90,4 +92,53 @@ test "a drag that's overtaken by lights out can't move a sheep in the night" {
   tab.click("Skip to morning")
   tab.click("Start the next day")
   expect signs(tab) == ["0", "8/8", "0/16"]
+}
+
+test "a finger can drag a sheep, and a drag that's interrupted moves nobody" {
+  farm = farm_with([ladder(8), []], [1, 1])
+  tab = open_farm(farm)
+  leader = in_pixels(tab, lined_up(farm.tonight().bedrooms[0].run)[0].middle())
+  house = in_pixels(tab, Point { x: 340.0, y: 90.0 })
+  tab.finger_down(stage(), leader.x, leader.y)
+  tab.finger_move(stage(), house.x, house.y)
+  wait(400ms)
+  expect color(tab, 340.0, 78.0) == fleece
+  tab.cancel_touch()
+  wait(400ms)
+  expect color(tab, 340.0, 78.0) != fleece and signs(tab) == ["0", "8/8", "0/16"]
+
+  tab.finger_down(stage(), leader.x, leader.y)
+  tab.finger_move(stage(), house.x, house.y)
+  tab.finger_up()
+  expect signs(tab) == ["0", "0/8", "1/20"]
+}
+
+// Looks for each rail halfway between the front post and the middle one.
+fn rails_drawn(tab: BrowserTab) -> Int {
+  wait(400ms)
+  [1.0, 2.0, 3.0, 4.0, 5.0].count(
+    rail => color(tab, 538.0, 549.5 - 0.95 * (20.0 + 15.0 * rail)) == "#e0b57e"
+  )
+}
+
+test "the fence is drawn with the rails that it has left" {
+  tab = open_farm(farm_with([], [4]))
+  expect rails_drawn(tab) == 4
+  tab.click(css(".lower button"))
+  expect rails_drawn(tab) == 3
+}
+
+test "the sheep that jumped end up beyond the fence, and the rest stay behind" {
+  tab = open_farm(Farm(1))
+  tab.click("Lights out")
+  tab.click("Skip to morning")
+  wait(400ms)
+  beds = Grid(beyond_fence, 3)
+  for turn in 0..3 {
+    expect color(tab, beds.place(turn).x, beds.place(turn).y - 0.65 * beds.size) == fleece
+  }
+
+  stayed = lined_up(Farm(1).tonight().bedrooms[0].run)
+    .map(it => color(tab, it.at.x - 0.06 * it.size, it.at.y - 0.63 * it.size) == fleece)
+  expect stayed == [false, false, false, true, true, true, true, true]
 }

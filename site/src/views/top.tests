@@ -58,3 +58,16 @@ test "the page stays muted after a reload" {
   tab.reload()
   expect tab.is_visible("Unmute")
 }
+
+test "the record is the fewer of the old one's nights and this game's" {
+  set_time_limit(120s)
+  (earlier, best) = each((1, "1 night"), (5, "2 nights"))
+  var farm = farm_with(House.all.map(house => ladder(house.goal)), [1, 1, 1, 1, 1, 2], coins: 999)
+  farm.pass_night()
+  farm.make(:lower_fence(:countess))
+  tab = open_farm(farm)
+  tab.store(:local, "best", "{earlier}")
+  tab.click("Lights out")
+  tab.click("Skip to morning")
+  expect tab.has_text(css(".victory"), "Your best is {best}.")
+}
