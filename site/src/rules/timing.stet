@@ -21,7 +21,6 @@ pub fn count_at(elapsed: Int, jumps: Size) -> Size {
 
   var count = 0
   while count < jumps and jump_time(count) <= elapsed { count += 1 }
-
   count
 }
 
