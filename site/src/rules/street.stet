@@ -51,6 +51,11 @@ pub fn height(rails: Rails, news: News) -> Height {
   lowest_height + 20 * (rails - 1) + weather
 }
 
+pub proof fn fewer_rails_are_lower(fewer: Rails, more: Rails, news: News) {
+  require fewer < more
+  claim height(fewer, news) < height(more, news)
+}
+
 pub fn House.quarter(self) -> Int { @goal.ceil_div(4) }
 
 // How many sheep the client must count tonight. A neighbour who's pacing the floor adds a quarter
