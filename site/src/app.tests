@@ -1,9 +1,10 @@
 import test_tabs { css, open_blank_tab, open_tab }
 
-import ./player { figures, go_to, open_farm, signs, verdict }
+import ./player { figures, go_to, open_farm, signs, stage, verdict }
 import ./rules/advice { played_until }
 import ./rules/farm { Farm, farm_with }
 import ./rules/helpers { ladder }
+import ./rules/street { House }
 
 with test_tabs
 
@@ -30,6 +31,36 @@ test "the street has a forecast for each client, and leads to each bedroom" {
 
   go_to(tab, "Pasture")
   expect verdict(tab) == ["1 sheep in the pasture"]
+}
+
+test "each house leads to its own bedroom, from any other place" {
+  set_time_limit(120s)
+  tab = open_farm(farm_with([1, 2, 3, 4, 5, 6].map(size => ladder(size)), [1, 1, 1, 1, 1, 1]))
+  goals = [8, 20, 38, 75, 150, 375]
+  for at in [5, 0, 3, 1, 4, 2] {
+    client = House.all[at].client
+    go_to(tab, client)
+    expect tab.name_of(stage()) == "{client}’s bedroom"
+    expect verdict(tab)[0] == "Runs out of sheep at {at + 1} of {goals[at]}"
+    expect tab.count(css(".book tbody tr")) == at + 1
+    if at % 2 == 0 {
+      go_to(tab, "Pasture")
+      expect tab.name_of(stage()) == "The pasture" and verdict(tab) == ["0 sheep in the pasture"]
+    }
+  }
+}
+
+test "when another tab starts over, the stage goes back to the first house, and deals go there" {
+  first = open_farm(farm_with([ladder(8), ladder(5)], [1, 1]))
+  go_to(first, "Young Tobias")
+  second = open_tab("/")
+  second.click("How to play")
+  second.click("New game")
+  second.click("Start over")
+  expect first.name_of(stage()) == "Mrs Crumb’s bedroom" and verdict(first)[0] == "Stalls at 3 of 8"
+
+  first.click("Buy A bold leader")
+  expect signs(first) == ["0", "8/8"] and verdict(first)[0] == "Asleep after 8 sheep"
 }
 
 test "the page fits a phone, with the main button in view" {

@@ -42,8 +42,7 @@ pub live coins = @farm.coins + (if @is_morning { @farm.accounts(@night).net() } 
 // The house that the player last chose to look at, or none for the pasture.
 var chosen: House? = House.baker
 
-// Another tab can start a new game, in which that house hasn't signed on.
-pub live bedroom = @chosen.map(house => @night.bedroom(house) else @night.bedrooms[0])
+pub live bedroom = @night.look_into(@chosen)
 pub live shown = @bedroom?.house
 pub live height = @bedroom?.run.height else lowest_height
 

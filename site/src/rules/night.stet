@@ -73,6 +73,19 @@ pub fn Night.new(flock: [Sheep], fences: Fences, news: News) -> Night {
 
 pub fn Night.bedroom(self, house: House) -> read Bedroom? { @bedrooms.get(Int(house)) }
 
+// The bedroom to put on the stage, or none for the pasture. Another tab can start a new game, in
+// which the chosen house hasn't signed on, and then it's the first.
+pub fn Night.look_into(self, chosen: House?) -> Bedroom? {
+  require not @bedrooms.is_empty()
+  claim (result is none) == (chosen is none)
+  claim if chosen is some(house) {
+    result == @bedrooms[if Int(house) < @bedrooms.size { Int(house) } else { 0 }]
+  }
+
+  house = try chosen
+  @bedroom(house) else @bedrooms[0]
+}
+
 pub fn Night.takings(self) -> Int { @bedrooms.sum(it => it.payment()) }
 
 pub fn Night.sleepers(self) -> Int { @bedrooms.count(it => it.run.is_asleep()) }
