@@ -46,7 +46,69 @@ pub type State = counting | asleep | awake
 pub data Progress { count: Int, state: State }
 
 pub fn Progress.new(run: Run, elapsed: Int) -> Progress {
+  spec jumps = run.tally.jumpers.size
+
+  // The count is the number of jumps whose moment has come.
+  claim 0 <= result.count <= jumps
+  claim every turn in 0..jumps { (turn < result.count) == (jump_time(turn) <= elapsed) }
+
+  // The client is shown asleep from the jump that reaches the goal, and awake from when a jump that
+  // was needed doesn't come.
+  claim (result.state == :asleep) == (result.count >= run.goal)
+  claim (result.state == :awake) == (jumps < run.goal and elapsed >= jump_time(jumps))
+
+  // The page never shows an ending that the night doesn't have, or a stall with jumps still to
+  // come.
+  claim if result.state == :asleep { run.is_asleep() }
+  claim if result.state == :awake { not run.is_asleep() and result.count == jumps }
+
   count = count_at(elapsed, run.tally.count)
   if count >= run.goal { return Progress { count, state: :asleep } }
   Progress { count, state: if elapsed >= end_of_run(run.tally.count) { :awake } else { :counting } }
+}
+
+pub proof fn shown_count_never_falls(run: Run, earlier: Int, later: Int) {
+  require earlier <= later
+
+  spec after = Progress(run, later).count
+  claim Progress(run, earlier).count <= after
+
+  if after < run.tally.count { prove jump_time(after) > later }
+}
+
+// From one millisecond to the next, the count that's shown rises by one if a sheep jumps, and
+// otherwise stays as it was.
+pub proof fn shown_count_follows_jumps(run: Run, elapsed: Int) {
+  require elapsed > 0
+
+  spec before = Progress(run, elapsed - 1).count
+  spec after = Progress(run, elapsed).count
+  claim every turn in 0..run.tally.count {
+    if jump_time(turn) == elapsed { before == turn and after == turn + 1 }
+  }
+
+  claim after == before or (before < run.tally.count and jump_time(before) == elapsed)
+
+  shown_count_never_falls(run, elapsed - 1, elapsed)
+  if before < after { prove jump_time(before) == elapsed }
+}
+
+// The show starts at nothing, and once a client is shown asleep or awake, that doesn't change.
+pub proof fn an_ending_lasts(run: Run, earlier: Int, later: Int) {
+  require earlier <= later
+  claim Progress(run, 0).count == 0
+  claim Progress(run, earlier).state == :counting
+    or Progress(run, later).state == Progress(run, earlier).state
+
+  shown_count_never_falls(run, earlier, later)
+}
+
+// By morning, when the fees are paid, every bedroom shows its whole count and its true ending.
+pub proof fn morning_shows_the_outcome(night: Night, elapsed: Int) {
+  require elapsed >= end_of_night(night)
+  claim every bedroom in night.bedrooms {
+    shown = Progress(bedroom.run, elapsed)
+    shown.count == bedroom.run.tally.jumpers.size
+      and shown.state == (if bedroom.run.is_asleep() { :asleep } else { :awake })
+  }
 }
