@@ -3,9 +3,10 @@ import json { Json }
 import random
 
 import ./market { Breed, Lot }
-import ./night { Night, is_in_id_order }
+import ./night { Night, is_true_to }
 import ./prices { lesson_price, resale, trained }
-import ./sheep { Nature, Ribbon, Sheep, Wariness }
+import ./run { keeps_turns }
+import ./sheep { Nature, Ribbon, Sheep, Wariness, is_in_id_order }
 import ./street { Fences, House, News }
 
 pub const most_sheep = 999
@@ -68,7 +69,20 @@ pub fn Farm.new(seed: u32) -> Farm {
   }
 }
 
-pub fn Farm.tonight(self) -> Night { Night(@flock, @fences, @news) }
+pub fn Farm.tonight(self) -> Night {
+  claim result.bedrooms.size == @fences.size
+  claim every at, bedroom in result.bedrooms {
+    Int(bedroom.house) == at and bedroom.rails == @fences[at] and is_true_to(bedroom, @flock, @news)
+  }
+
+  // A farm's flock is in the order it was bought, so the rules for ties hold in every bedroom.
+  claim every bedroom in result.bedrooms {
+    run = bedroom.run
+    keeps_turns(run.tally.jumpers, run.waiting, run.height) and is_in_id_order(run.waiting)
+  }
+
+  Night(@flock, @fences, @news)
+}
 
 // A copy that can afford anything, on which to try a deal out.
 pub fn Farm.with_credit(self) -> Farm { Farm { ..self, coins: 1_000_000 } }

@@ -1,7 +1,7 @@
 // A whole night on the street. Nothing in it is left to chance, so the same function gives the
 // forecast by day and the outcome at night.
-import ./run { Run }
-import ./sheep { Sheep, may_jump }
+import ./run { Run, keeps_turns }
+import ./sheep { Sheep, is_in_id_order, may_jump }
 import ./street { Fences, House, News, Rails }
 
 pub data Bedroom { key house: House, rails: Rails, is_disturbed: Bool, fee: Size, run: Run }
@@ -9,15 +9,8 @@ pub data Bedroom { key house: House, rails: Rails, is_disturbed: Bool, fee: Size
 // One bedroom for each client, from the first house along.
 pub data Night { bedrooms: List<Bedroom> }
 
-// A flock is kept in this order, so no two sheep have the same id.
-pub fn is_in_id_order(flock: [Sheep]) -> Bool {
-  every later in 0..flock.size {
-    every earlier in 0..later { flock[earlier].id < flock[later].id }
-  }
-}
-
 // The bedroom's run is made by the sheep who were sent there, at its fence, and keeps the rules.
-spec fn is_true_to(bedroom: Bedroom, flock: [Sheep], news: News) -> Bool {
+pub spec fn is_true_to(bedroom: Bedroom, flock: [Sheep], news: News) -> Bool {
   run = bedroom.run
   jumpers = run.tally.jumpers
   run.height == street.height(bedroom.rails, news)
@@ -27,6 +20,9 @@ spec fn is_true_to(bedroom: Bedroom, flock: [Sheep], news: News) -> Bool {
     and (every turn, jumper in jumpers { may_jump(jumper.nature, run.height, jumpers[..turn]) })
     and (jumpers.size == run.goal
       or every other in run.waiting { not may_jump(other.nature, run.height, jumpers) })
+    and (if is_in_id_order(flock) {
+      keeps_turns(jumpers, run.waiting, run.height) and is_in_id_order(run.waiting)
+    })
 }
 
 pub fn Bedroom.new(

@@ -1,4 +1,6 @@
-import ./helpers { ids, numbered, plain }
+import random
+
+import ./helpers { ids, leaders, numbered, plain }
 import ./sheep { Nature, Quirk, Ribbon }
 
 fn run_of(natures: [Nature], height: Height = 100, goal: Size = 999) -> Run {
@@ -67,6 +69,36 @@ fn is_willing(nature: Nature, height: Int, gone: [Sheep]) -> Bool {
   (seen + 1) * 100 > nature.wariness * height
 }
 
+fn model_jumpers(flock: [Sheep], height: Int, goal: Int) -> List<Sheep> {
+  var gone = List<Sheep>(), left = flock.list()
+  while gone.size < goal {
+    willing = left.filter(it => is_willing(it.nature, height, gone))
+    next = willing.min_by(it => (-it.nature.wariness, it.id)) else break
+    left.retain(it => it.id != next.id)
+    gone.push(next)
+  }
+
+  gone
+}
+
+// Sends white friends over one at a time, and sees who is first to be won round.
+fn model_closest(left: [Sheep], height: Int, gone: [Sheep]) -> Sheep? {
+  left.min_by(waiter => {
+    friend = Sheep { id: -1, nature: Nature { wariness: 0, ribbon: waiter.nature.ribbon } }
+    var seen = gone.list()
+    while not is_willing(waiter.nature, height, seen) { seen.push(friend) }
+    (seen.size, waiter.id)
+  })
+}
+
+fn expect_model(flock: [Sheep], height: Height, goal: Size) {
+  gone = model_jumpers(flock, height, goal)
+  left = flock.filter(it => not gone.has(it))
+  run = Run(flock, height, goal)
+  expect run.tally.jumpers == gone and run.waiting == left
+  expect run.closest() == if gone.size < goal { model_closest(left, height, gone) } else { none }
+}
+
 test "a run matches a slow model" (drawn: List<(Small, Ribbon, Quirk, Bool)>, height: Height) {
   flock = numbered(drawn.map(((wariness, ribbon, quirk, is_black)) => Nature {
     wariness,
@@ -75,11 +107,48 @@ test "a run matches a slow model" (drawn: List<(Small, Ribbon, Quirk, Bool)>, he
     is_black,
   }))
 
-  var gone = List<Sheep>()
-  while gone.size < 12 {
-    willing = flock.filter(it => not gone.has(it) and is_willing(it.nature, height, gone))
-    gone.push(willing.min_by(it => (-it.nature.wariness, it.id)) else break)
+  expect_model(flock, height, 12)
+}
+
+// Two sheep to each rung of a ladder, in no order. That keeps a run going at any fence, with ties.
+fn mixed_flock(seed: u32, size: Size) -> List<Sheep> {
+  var rng = random.new(seed)
+  var natures = leaders(3)
+  for at in 3..size {
+    quirk: Quirk = if rng.chance(0.7) { :plain } else { Quirk.all[rng.below(3)] }
+    natures.push(Nature {
+      wariness: at / (if quirk == :loyal { 8 } else { 2 }),
+      ribbon: Ribbon.all[rng.below(4)],
+      quirk,
+      is_black: rng.chance(0.15),
+    })
   }
 
-  expect Run(flock, height, 12).tally.jumpers == gone
+  rng.shuffle(edit natures)
+  numbered(natures)
+}
+
+type Middling = Int where 20 <= it <= 80
+
+test "a longer run matches the model" (seed: u32, size: Middling, goal: Middling, height: Height) {
+  expect_model(mixed_flock(seed, size), height, goal)
+}
+
+test "the longest run that a client can ask for matches the model, and so does its stall" {
+  (size, is_enough) = each((520, true), (440, false))
+  flock = mixed_flock(1, size) + [Sheep { id: size, nature: plain(999) }]
+  run = Run(flock, 120, 450)
+  expect run.tally.count > 400 and run.is_asleep() == is_enough
+  expect_model(flock, 120, 450)
+}
+
+test "the wariest willing sheep goes next, even among the very wariest" {
+  run = run_of(leaders(500) + [plain(998), plain(999), plain(999)], height: 50)
+  expect ids(run.tally.jumpers[498..]) == [498, 501, 502, 500, 499]
+}
+
+test "of two sheep who are equally close, the longer owned is named, whichever is the warier" {
+  loyal = Nature { wariness: 1, ribbon: :blue, quirk: :loyal }
+  expect run_of([plain(0), plain(2), loyal]).closest()?.id == 1
+  expect run_of([plain(0), loyal, plain(2)]).closest()?.id == 1
 }

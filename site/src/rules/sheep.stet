@@ -31,6 +31,13 @@ pub Quirk is Json
 pub Nature is Json
 pub Sheep is Json
 
+// A flock is kept in this order, so no two sheep have the same id.
+pub fn is_in_id_order(flock: [Sheep]) -> Bool {
+  every later in 0..flock.size {
+    every earlier in 0..later { flock[earlier].id < flock[later].id }
+  }
+}
+
 // How many others she must see go first at this fence. The page shows this number on her flank.
 pub fn Nature.need(self, height: Height) -> Int {
   claim result >= 0
