@@ -7,7 +7,7 @@ import ./night { Night, is_true_to }
 import ./prices { lesson_price, resale, trained }
 import ./run { keeps_turns }
 import ./sheep { Nature, Ribbon, Sheep, Wariness, is_in_id_order }
-import ./street { Fences, House, News }
+import ./street { Fences, House, News, Rails }
 
 pub const most_sheep = 999
 const starting_coins = 45
@@ -105,7 +105,90 @@ pub type Deal =
   | move(ids: List<Int>, to: House?)
   | lower_fence(house: House)
 
+// What a deal costs. A sale's price is below zero.
+spec fn Farm.price_of(self, deal: Deal) -> Int {
+  match deal {
+    :buy(breed, _) => @market.first_where(lot => lot.breed == breed)?.price else 0
+    :sell(ids) => -@flock.filter(it => ids.has(it.id)).sum(it => resale(it.nature))
+    :train(ids) => @flock.filter(it => ids.has(it.id)).sum(it => lesson_price(it.nature))
+    :move(_, _) => 0
+    :lower_fence(house) => 20 + house.goal / 2
+  }
+}
+
+// Whether a deal can be made, if it can be paid for.
+spec fn Farm.is_on_offer(self, deal: Deal) -> Bool {
+  match deal {
+    :buy(breed, to) => @market.first_where(lot => lot.breed == breed) is some(lot)
+      and @flock.size + lot.sheep.size <= most_sheep
+      and is_open(to, @fences)
+    :sell(_) | :train(_) => true
+    :move(_, to) => is_open(to, @fences)
+    :lower_fence(house) => Int(house) < @fences.size and @fences[Int(house)] > 1
+  }
+}
+
+// The lot leaves the market, and its sheep join the end of the flock, with ids never used before.
+spec fn is_purchase(before: Farm, after: Farm, breed: Breed, to: House?) -> Bool {
+  stall = before.market.find_where(lot => lot.breed == breed) else return false
+  (bought, owned) = (before.market[stall].sheep, before.flock.size)
+  after.market == before.market[..stall] + before.market[stall + 1..]
+    and after.next_id == before.next_id + bought.size
+    and after.flock.size == owned + bought.size
+    and after.flock[..owned] == before.flock
+    and every at, nature in bought {
+      member = after.flock[owned + at]
+      member.id == before.next_id + at and member.nature == nature and member.bedroom == to
+    }
+}
+
+// Each sheep who's named has one lesson, and stays where she is. The others are as they were.
+spec fn is_lesson(before: [Sheep], after: [Sheep], ids: [Int]) -> Bool {
+  after.size == before.size and every at, was in before {
+    after[at].id == was.id
+      and after[at].bedroom == was.bedroom
+      and after[at].nature == (if ids.has(was.id) { trained(was.nature) } else { was.nature })
+  }
+}
+
+// Each sheep who's named goes to that place, as the same sheep. The others are as they were.
+spec fn is_move(before: [Sheep], after: [Sheep], ids: [Int], to: House?) -> Bool {
+  after.size == before.size and every at, was in before {
+    after[at].id == was.id
+      and after[at].nature == was.nature
+      and after[at].bedroom == (if ids.has(was.id) { to } else { was.bedroom })
+  }
+}
+
+// That house's fence loses one rail, and no other fence changes.
+spec fn is_lowering(before: [Rails], after: [Rails], house: House) -> Bool {
+  after.size == before.size and every at, rails in before {
+    after[at] == (if at == Int(house) { rails - 1 } else { rails })
+  }
+}
+
 pub fn Farm.make(edit self, deal: Deal) {
+  spec before = old self
+
+  // A deal goes through whenever it's on offer and can be paid for, and at just its price.
+  claim succeeds == (before.is_on_offer(deal) and before.price_of(deal) <= before.coins)
+  claim if succeeds { @coins == before.coins - before.price_of(deal) }
+
+  // It changes just the sheep, the lot or the fence that it names.
+  claim if succeeds {
+    match deal {
+      :buy(breed, to) => is_purchase(before, self, breed, to)
+      :sell(ids) => @flock == before.flock.filter(it => not ids.has(it.id))
+      :train(ids) => is_lesson(before.flock, @flock, ids)
+      :move(ids, to) => is_move(before.flock, @flock, ids, to)
+      :lower_fence(house) => is_lowering(before.fences, @fences, house) and @flock == before.flock
+    }
+  }
+
+  claim deal is :buy(_, _) or (@market == before.market and @next_id == before.next_id)
+  claim deal is :lower_fence(_) or @fences == before.fences
+  claim (@seed, @night, @news, @won_on) == (before.seed, before.night, before.news, before.won_on)
+
   // A deal that's refused changes nothing.
   claim if fails { identical(self, old self) }
 
