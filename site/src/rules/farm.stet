@@ -270,6 +270,7 @@ pub fn Accounts.net(self) -> Int { @fees - @hay + @gift }
 pub fn Farm.accounts(self, night: Night) -> Accounts {
   claim result.fees == night.bedrooms.sum(it => if it.run.is_asleep() { it.fee } else { 0 })
   claim 0 <= result.hay <= @coins + result.fees
+  claim result.hay == @flock.size / 10 or (result.hay == @coins + result.fees < @flock.size / 10)
   claim result.gift == if result.fees == 0 { allowance } else { 0 }
 
   fees = night.takings()
@@ -293,10 +294,37 @@ pub fn is_a_win(night: Night) -> Bool { night.sleepers() == House.all.size }
 
 pub fn Farm.pass_night(edit self) {
   spec before = old self
+  spec bedrooms = before.tonight().bedrooms
+  spec fees = bedrooms.sum(it => if it.run.is_asleep() { it.fee } else { 0 })
 
   claim @night == before.night + 1 and @flock == before.flock
+  claim @seed == before.seed and @next_id == before.next_id
+
+  // The purse gains the sleepers' fees, and pays for as much of the hay as it can. Gran's gift
+  // comes after that, so the hay merchant never gets it.
+  claim @coins == max(before.coins + fees - @flock.size / 10, 0) + (if fees == 0 { 15 } else { 0 })
+
+  // The morning's report adds up to the same.
   claim @coins == before.coins + before.accounts(before.tonight()).net()
-  claim (@won_on is not none) == (before.won_on is not none or is_a_win(before.tonight()))
+
+  // The game is won on the first night that all six sleep, and stays won on that night.
+  spec all_six_sleep = bedrooms.size == 6 and every it in bedrooms { it.run.is_asleep() }
+  claim if before.won_on is none and all_six_sleep {
+    @won_on == before.night
+  } else {
+    @won_on == before.won_on
+  }
+
+  // No client leaves, and a fence that has been lowered stays low.
+  claim @fences.size >= before.fences.size and @fences[..before.fences.size] == before.fences
+
+  // The next house along signs on, with all its rails, exactly when the newest client has slept.
+  spec signs_on = bedrooms.size < 6 and bedrooms[bedrooms.size - 1].run.is_asleep()
+  claim @fences.size == before.fences.size + (if signs_on { 1 } else { 0 })
+  claim if signs_on { @fences[bedrooms.size] == House.all[bedrooms.size].rails }
+
+  // Only a client can have had a drink.
+  claim if @news is :espresso(house) | :cocoa(house) { Int(house) < @fences.size }
 
   tonight = @tonight()
   @coins += @accounts(tonight).net()
