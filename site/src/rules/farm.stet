@@ -75,6 +75,11 @@ pub fn Farm.tonight(self) -> Night {
     Int(bedroom.house) == at and bedroom.rails == @fences[at] and is_true_to(bedroom, @flock, @news)
   }
 
+  // Every sheep who isn't in the pasture is in one of those bedrooms.
+  claim every member in @flock {
+    if member.bedroom is some(house) { Int(house) < result.bedrooms.size }
+  }
+
   // A farm's flock is in the order it was bought, so the rules for ties hold in every bedroom.
   claim every bedroom in result.bedrooms {
     run = bedroom.run

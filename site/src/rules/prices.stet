@@ -18,6 +18,7 @@ pub fn resale(nature: Nature) -> Size { price_at(nature.wariness) }
 pub fn trained(nature: Nature) -> Nature {
   claim result == Nature { ..nature, wariness: result.wariness }
   claim if nature.wariness == 0 { result.wariness == 0 } else { result.wariness < nature.wariness }
+  claim 4 * result.wariness <= 3 * nature.wariness < 4 * (result.wariness + 1)
 
   Nature { ..nature, wariness: nature.wariness - nature.wariness.ceil_div(4) }
 }

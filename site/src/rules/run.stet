@@ -98,7 +98,11 @@ fn next_to_go(waiting: [Sheep], tally: Tally, height: Height) -> Int? {
   next
 }
 
-pub fn Run.is_asleep(self) -> Bool { @tally.count >= @goal }
+pub fn Run.is_asleep(self) -> Bool {
+  claim result == (@tally.jumpers.size >= @goal)
+
+  @tally.count >= @goal
+}
 
 pub fn Run.shortfall(self, waiter: Sheep) -> Int { @tally.shortfall(waiter.nature, @height) }
 
@@ -118,4 +122,21 @@ pub fn Run.closest(self) -> Sheep? {
 
   if @is_asleep() { return none }
   @waiting.min_by(waiter => @shortfall(waiter))
+}
+
+// If some further jumps would send any waiting sheep over, as many by white friends of the closest
+// would send her.
+pub proof fn nobody_is_closer(run: Run, other: Sheep, for_her: [Sheep], friends: [Sheep]) {
+  require run.waiting.has(other), friends.size == for_her.size
+  require may_jump(other.nature, run.height, run.tally.jumpers + for_her)
+
+  claim if run.closest() is some(closest) {
+    are_white_friends = every it in friends {
+      it.nature.ribbon == closest.nature.ribbon and not it.nature.is_black
+    }
+
+    if are_white_friends {
+      may_jump(closest.nature, run.height, run.tally.jumpers + friends)
+    }
+  }
 }

@@ -42,6 +42,9 @@ pub fn is_in_id_order(flock: [Sheep]) -> Bool {
 pub fn Nature.need(self, height: Height) -> Int {
   claim result >= 0
 
+  // It's that percentage of her wariness, rounded down.
+  claim 100 * result <= @wariness * height < 100 * (result + 1)
+
   // No fence puts a leader off.
   claim if @wariness == 0 { result == 0 }
 

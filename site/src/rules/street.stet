@@ -51,12 +51,23 @@ pub fn height(rails: Rails, news: News) -> Height {
   lowest_height + 20 * (rails - 1) + weather
 }
 
+pub proof fn rails_and_weather_add_up(rails: Rails, news: News) {
+  claim height(1, :calm) == 100
+  claim if rails < 5 { height(rails + 1, news) == height(rails, news) + 20 }
+  claim height(rails, :thunder) - 10 == height(rails, :calm) == height(rails, :full_moon) + 10
+  claim news is :thunder | :full_moon or height(rails, news) == height(rails, :calm)
+}
+
 pub proof fn fewer_rails_are_lower(fewer: Rails, more: Rails, news: News) {
   require fewer < more
   claim height(fewer, news) < height(more, news)
 }
 
-pub fn House.quarter(self) -> Int { @goal.ceil_div(4) }
+pub fn House.quarter(self) -> Int {
+  claim 4 * (result - 1) < @goal <= 4 * result
+
+  @goal.ceil_div(4)
+}
 
 // How many sheep the client must count tonight. A neighbour who's pacing the floor adds a quarter
 // of the usual number.
@@ -79,4 +90,17 @@ pub fn House.fee_on(self, news: News) -> Size {
   claim result > 0
 
   if news == :espresso(self) { 2 * @fee } else { @fee }
+}
+
+// A neighbour's pacing and a drink each count for a quarter, and a drink affects only the drinker.
+pub proof fn pacing_and_drinks_add_up(house: House, news: News, is_disturbed: Bool) {
+  spec usual = house.goal_on(:calm, is_disturbed)
+
+  claim house.goal_on(:calm, false) == house.goal and house.fee_on(:calm) == house.fee
+  claim house.goal_on(news, true) == house.goal_on(news, false) + house.quarter()
+  claim (house.goal_on(news, is_disturbed), house.fee_on(news)) == match news {
+    :espresso(drinker) if drinker == house => (usual + house.quarter(), 2 * house.fee)
+    :cocoa(drinker) if drinker == house => (usual - house.quarter(), house.fee)
+    else => (usual, house.fee)
+  }
 }
