@@ -22,6 +22,11 @@ pub data Figure {
   stride: F64 = 0.0,
 }
 
+// Wherever they stand, these are the same sheep, with the same tag.
+pub spec fn Figure.shows_same_as(self, other: Figure) -> Bool {
+  @sheep == other.sheep and @need == other.need and @mood == other.mood
+}
+
 pub data Area { left: F64, top: F64, width: F64, height: F64 }
 
 const before_fence = Area { left: 16.0, top: 408.0, width: 480.0, height: 184.0 }
@@ -62,8 +67,27 @@ pub fn Grid.place(self, index: Int) -> Point {
   }
 }
 
+spec fn is_mood_true(member: Sheep, mood: Mood, run: Run) -> Bool {
+  match mood {
+    :willing => run.tally.jumpers.has(member)
+    :resting => run.waiting.has(member) and run.is_asleep()
+    :closest => run.waiting.has(member) and run.closest()?.id == member.id
+    :balking => run.waiting.has(member) and not run.is_asleep() and run.closest()?.id != member.id
+  }
+}
+
 // A bedroom's sheep before any has jumped, with the boldest nearest the fence.
 pub fn lined_up(run: Run) -> List<Figure> {
+  // Each of them appears once, with her number at this fence.
+  claim is_permutation(result.map(it => it.sheep), run.tally.jumpers + run.waiting)
+  claim every figure in result { figure.need == figure.sheep.nature.need(run.height) }
+
+  // Her tag says truly whether she'll jump, and whether she's the closest.
+  claim every figure in result { is_mood_true(figure.sheep, figure.mood, run) }
+  claim if run.closest() is some(closest) {
+    any figure in result { figure.sheep == closest and figure.mood == :closest }
+  }
+
   closest = run.closest()
   left_behind: Mood = if run.is_asleep() { :resting } else { :balking }
   members = run.tally.jumpers.map(it => (it, Mood.willing))
@@ -72,13 +96,22 @@ pub fn lined_up(run: Run) -> List<Figure> {
 }
 
 pub fn put_to_grass(flock: [Sheep]) -> List<Figure> {
+  claim is_permutation(result.map(it => it.sheep), flock)
+  claim every figure in result {
+    figure.need == figure.sheep.nature.wariness and figure.mood == :resting
+  }
+
   arranged(flock.map(it => (it, Mood.resting)), pasture, street.lowest_height)
 }
 
 fn arranged(take members: List<(Sheep, Mood)>, area: Area, height: Height) -> List<Figure> {
+  claim is_permutation(result.map(it => (it.sheep, it.mood)), old members)
+  claim is_permutation(result.map(it => it.sheep), (old members).map(it => it.0))
+  claim every figure in result { figure.need == figure.sheep.nature.need(height) }
+
   members.sort_by(((member, _)) => (member.nature.wariness, member.id))
   grid = Grid(area, members.size)
-  List.filled_by(members.size, index => {
+  figures = List.filled_by(members.size, index => {
     (member, mood) = members[index]
     Figure {
       sheep: member,
@@ -88,6 +121,11 @@ fn arranged(take members: List<(Sheep, Mood)>, area: Area, height: Height) -> Li
       size: grid.size,
     }
   })
+
+  prove figures.map(it => (it.sheep, it.mood)) == members
+  prove figures.map(it => it.sheep) == members.map(it => it.0)
+  proof permutation_map(members, old members, it => it.0)
+  figures
 }
 
 // The middle of her fleece.

@@ -31,6 +31,13 @@ pub table tag_color(mood: Mood) -> Str {
 }
 
 pub fn draw_sheep(pen: Pen, figure: Figure, seconds: F64, has_number: Bool = true) {
+  // The only lettering on her is her number, and each mark means what the legend says it does.
+  claim before label(text: text) { text == "{figure.need}" }
+  claim (label called) == has_number
+  claim (draw_scarf called) == (figure.sheep.nature.quirk == :loyal)
+  claim (draw_charm called) == (figure.sheep.nature.quirk == :superstitious)
+  claim (draw_crown called) == (figure.sheep.nature.wariness == 0)
+
   nature = figure.sheep.nature
   pen.save()
   pen.translate(figure.at.x, figure.at.y)
@@ -71,11 +78,15 @@ fn draw_head(pen: Pen, nature: Nature, mood: Mood) {
 fn draw_ribbon(pen: Pen, nature: Nature) {
   color = ribbon_color(nature.ribbon)
   if nature.quirk == :loyal {
-    line(pen, color, 10.0, [(17.0, -50.0), (23.0, -37.0), (35.0, -33.0)])
-    line(pen, color, 9.0, [(25.0, -36.0), (23.0, -15.0)])
+    draw_scarf(pen, color)
   } else {
     polygon(pen, color, [(19.0, -40.0), (35.0, -27.0), (35.0, -39.0), (19.0, -28.0)])
   }
+}
+
+fn draw_scarf(pen: Pen, color: Str) {
+  line(pen, color, 10.0, [(17.0, -50.0), (23.0, -37.0), (35.0, -33.0)])
+  line(pen, color, 9.0, [(25.0, -36.0), (23.0, -15.0)])
 }
 
 fn draw_charm(pen: Pen) {

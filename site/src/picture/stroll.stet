@@ -14,6 +14,9 @@ pub fn Stroll.new(figures: [Figure]) -> Stroll {
 
 // Returns the figures as they stand once `seconds` more have passed.
 pub fn Stroll.advance(edit self, figures: [Figure], seconds: F64) -> List<Figure> {
+  claim result.size == figures.size
+  claim every at, figure in figures { result[at].shows_same_as(figure) }
+
   walking = figures.map(figure => {
     before = @places.get(figure.sheep.id) else Point { ..figure.at, x: -figure.size }
     at = before.toward(figure.at, 1.0 - lag.pow(seconds))

@@ -65,6 +65,8 @@ fn let_go(at: Point) {
 
 // Puts the sheep that's being dragged under the pointer.
 fn carried(figure: Figure) -> Figure {
+  claim result.shows_same_as(figure)
+
   held = @grip else return figure
   if held.id != figure.sheep.id or held.from.distance(held.at) < slack or not game.is_day {
     return figure
