@@ -1,6 +1,6 @@
 // What the page tests share.
 import json
-import test_tabs { BrowserTab, css, open_blank_tab }
+import test_tabs { BrowserTab, css, open_blank_tab, wait }
 
 import ./picture/crowd { lined_up, stage_width }
 import ./picture/pen { Point }
@@ -13,6 +13,13 @@ pub fn open_farm(farm: Farm) -> BrowserTab {
   tab.set_frame_rate(5)
   tab.visit("/")
   tab
+}
+
+// Puts another game in an open tab. Chromium smooths letters differently from one tab to the next,
+// so pictures of lettering can only be compared within one.
+pub fn swap_farm(tab: BrowserTab, farm: Farm) {
+  tab.store(:local, "farm", json.encode(farm))
+  wait(400ms)
 }
 
 // The night, the size of the flock and the coins.

@@ -1,0 +1,137 @@
+// Reads sheep back from the pixels of the page, as a player would see them.
+import test_tabs { BrowserTab, TestColor, css, wait }
+
+import ./crowd { Grid, beyond_fence, lined_up }
+import ./pen { Point }
+import ../player { click_sheep, in_pixels, open_farm, stage, swap_farm }
+import ../rules/farm { Farm, farm_with, stocked, with_news }
+import ../rules/helpers { ids, plain }
+import ../rules/market { Lot }
+
+with test_tabs
+
+// Where a sheep's feet are on a canvas, and how long she is, in pixels.
+data Sighting { canvas: Text, feet: Point, size: F64 }
+
+fn on_stage(tab: BrowserTab, feet: Point, size: F64) -> Sighting {
+  scale = in_pixels(tab, Point { x: 1.0, y: 1.0 }).x
+  Sighting { canvas: stage(), feet: in_pixels(tab, feet), size: size * scale }
+}
+
+fn in_portrait(tab: BrowserTab, panel: Str) -> Sighting {
+  canvas = css("{panel} .portrait")
+  scale = tab.bounding_box(canvas).width / 128.0
+  Sighting { canvas, feet: Point { x: 64.0 * scale, y: 110.0 * scale }, size: 112.0 * scale }
+}
+
+// `x` and `y` are in hundredths of her length, from her feet.
+fn Sighting.color(self, tab: BrowserTab, x: F64, y: F64) -> TestColor {
+  tab.color_at(@canvas, @feet.x + x * @size / 100.0, @feet.y + y * @size / 100.0)
+}
+
+const palette = [
+  ("white", 0xfbf6ea), ("black", 0x26222f), ("red", 0xe5484d), ("blue", 0x3e8bff),
+  ("gold", 0xf5b81f), ("green", 0x2fb36b), ("charm", 0xc59bff), ("crown", 0xffcf4d),
+  ("willing", 0x1f7a55),
+]
+
+// The name of the paint at a point. A stamp is resampled, which shifts its colors a little.
+fn Sighting.paint(self, tab: BrowserTab, x: F64, y: F64) -> Text {
+  found = @color(tab, x, y)
+  for (name, rgb) in palette {
+    gaps = [found.r - rgb / 0x10000, found.g - rgb / 0x100 % 0x100, found.b - rgb % 0x100]
+    if gaps.all(gap => gap.abs() <= 8) { return name }
+  }
+
+  "unknown"
+}
+
+fn Sighting.looks(self, tab: BrowserTab) -> Text {
+  ribbon = @paint(tab, 21.5, -34.0)
+  worn_as = if @paint(tab, 23.5, -19.0) == ribbon { "scarf" } else { "bow" }
+  charm = if @paint(tab, 45.0, -84.0) == "charm" { ", charm" } else { "" }
+  crown = if @paint(tab, 24.0, -72.0) == "crown" { ", crown" } else { "" }
+  "{@paint(tab, -6.0, -65.0)}, {ribbon} {worn_as}{charm}{crown}"
+}
+
+// These all jump at the lowest fence, and are listed from the boldest, as they line up.
+const sampler: List<(Nature, Text)> = [
+  (Nature { wariness: 0, ribbon: :blue }, "white, blue bow, crown"),
+  (Nature { wariness: 0, ribbon: :green, is_black: true }, "black, green bow, crown"),
+  (Nature { wariness: 1, ribbon: :blue, quirk: :loyal }, "white, blue scarf"),
+  (Nature { wariness: 1, ribbon: :blue, quirk: :superstitious }, "white, blue bow, charm"),
+  (Nature { wariness: 1, ribbon: :green, quirk: :loyal, is_black: true }, "black, green scarf"),
+  (Nature { wariness: 1, ribbon: :gold }, "white, gold bow"),
+  (Nature { wariness: 2, ribbon: :red }, "white, red bow"),
+  (Nature { wariness: 2, ribbon: :red, is_black: true }, "black, red bow"),
+]
+
+// The sheep stand still, and are drawn with enough pixels to make out a small one's marks.
+fn open_closely(farm: Farm) -> BrowserTab {
+  tab = open_farm(farm)
+  tab.set_reduced_motion(true)
+  tab.resize(1280, 800, pixel_ratio: 2.5)
+  wait(400ms)
+  tab
+}
+
+test "a sheep's coat, ribbon, scarf, charm and crown are her own, on the stage and on her card" {
+  set_time_limit(120s)
+  farm = farm_with([sampler.map(it => it.0)], [1])
+  tab = open_closely(farm)
+  figures = lined_up(farm.tonight().bedrooms[0].run)
+  expect figures.map(it => on_stage(tab, it.at, it.size).looks(tab)) == sampler.map(it => it.1)
+
+  for id, (_, looks) in sampler {
+    click_sheep(tab, farm, id)
+    expect in_portrait(tab, ".sheep-card").looks(tab) == looks
+  }
+}
+
+// A crowd overlaps, so this looks at the few who have left it.
+test "small sheep, who are stamped, keep their own coats, marks and tags" {
+  set_time_limit(120s)
+  farm = farm_with([sampler.map(it => it.0) + List.filled(240, plain(900))], [1])
+  run = farm.tonight().bedrooms[0].run
+  size = lined_up(run)[0].size
+  expect size < 36.0 and run.tally.count == 8
+
+  tab = open_closely(farm)
+  tab.click("Lights out")
+  tab.click("Skip to morning")
+  wait(400ms)
+  for turn, id in ids(run.tally.jumpers) {
+    landed = on_stage(tab, Grid(beyond_fence, 8).place(turn), size)
+    expect landed.looks(tab) == sampler[id].1 and landed.paint(tab, -10.0, -44.0) == "willing"
+  }
+}
+
+// Which points of her tag are inked. Fonts vary, so a number is known by matching another.
+fn Sighting.lettering(self, tab: BrowserTab) -> List<Bool> {
+  List.filled_by(66, at => {
+    @color(tab, -26.0 + 3.0 * F64(at % 11), -49.0 + 3.0 * F64(at / 11)).b > 200
+  })
+}
+
+// The number on an only sheep's flank, on the stage, on her card and at the market.
+fn flanks(tab: BrowserTab, farm: Farm) -> List<List<Bool>> {
+  swap_farm(tab, stocked(farm, [Lot.of(:timid, [farm.flock[0].nature])]))
+  figure = lined_up(farm.tonight().bedrooms[0].run)[0]
+  sightings = [
+    on_stage(tab, figure.at, figure.size),
+    in_portrait(tab, ".sheep-card"),
+    in_portrait(tab, ".market"),
+  ]
+
+  sightings.map(it => it.lettering(tab))
+}
+
+test "the number on a sheep's flank allows for the fence and the weather" {
+  set_time_limit(120s)
+  tab = open_closely(Farm(1))
+  shown = flanks(tab, with_news(farm_with([[plain(20)]], [3]), :thunder))
+  expect shown == flanks(tab, farm_with([[plain(30)]], [1]))
+  for wrong in [20, 28, 31] {
+    for at, other in flanks(tab, farm_with([[plain(wrong)]], [1])) { expect shown[at] != other }
+  }
+}
