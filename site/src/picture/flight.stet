@@ -16,8 +16,38 @@ const least_lander = 26.0
 
 // Takes the sheep as they were lined up, and returns them as they are at this moment.
 pub fn in_flight(lined_up: [Figure], run: Run, rails: Int, elapsed: Int) -> List<Figure> {
+  spec jumpers = run.tally.jumpers
+
+  // They're the same sheep, with the same numbers. A tag may be withheld, but it never lies.
+  claim result.size == lined_up.size
+  claim every at, figure in lined_up {
+    result[at].sheep == figure.sheep
+      and result[at].need == figure.need
+      and (result[at].mood == figure.mood or result[at].mood == :resting)
+  }
+
+  // A sheep who won't jump never leaves her place, and shows why once the run is over.
+  claim every at, figure in lined_up {
+    if not jumpers.any(it => it.id == figure.sheep.id) {
+      identical(result[at].at, figure.at)
+        and result[at].mood
+          == (if elapsed >= end_of_run(jumpers.size) { figure.mood } else { :resting })
+    }
+  }
+
+  // A jumper's leap is timed by her own turn in the run.
+  claim before on_the_way(from, _, _, since_jump) {
+    any turn, jumper in jumpers {
+      jumper.id == from.sheep.id and identical(since_jump, F64(elapsed - jump_time(turn)))
+    }
+  }
+
   var turns = Map<Int, Int>()
-  for turn, jumper in run.tally.jumpers { turns[jumper.id] = turn }
+  for turn, jumper in run.tally.jumpers {
+    invariant every id, found in turns { 0 <= found < turn and jumpers[found].id == id }
+
+    turns[jumper.id] = turn
+  }
 
   count = count_at(elapsed, run.tally.count)
   is_over = elapsed >= end_of_run(run.tally.count)
