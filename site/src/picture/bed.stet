@@ -85,6 +85,8 @@ pub fn draw_lamp(pen: Pen, is_lit: Bool) {
 }
 
 pub fn draw_thought(pen: Pen, large: Str, small: Str) {
+  claim label(text: large) called and label(text: small) called and label.calls.size == 2
+
   puffs(pen, "#f3f0ff", [
     (700.0, 248.0, 52.0),
     (652.0, 254.0, 36.0),

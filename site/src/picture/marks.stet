@@ -15,6 +15,8 @@ pub fn draw_ring(pen: Pen, figure: Figure) {
 }
 
 pub fn draw_speech(pen: Pen, figure: Figure, text: Str) {
+  claim label(text: text) called and label.calls.size == 1
+
   width = 22.0 + 8.6 * F64(text.char_count())
   tip = Point { x: figure.at.x + figure.size * 0.1, y: figure.at.y - figure.size * 0.74 }
   left = max(tip.x - width / 2.0, 6.0)

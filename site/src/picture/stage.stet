@@ -9,6 +9,7 @@ import ./pen { Pen, box }
 import ./room { ceiling, draw_fence, draw_pasture, draw_room }
 import ./sprites { Sprites }
 import ../rules/night { Bedroom, Night }
+import ../rules/run { Run }
 import ../rules/street { House, News }
 import ../rules/timing { Progress }
 import ../words
@@ -25,7 +26,35 @@ pub data Scene {
   seconds: F64,
 }
 
+// What's on the client's mind: the goal by day, and at night the count so far.
+spec fn is_thought(large: Str, small: Str, run: Run, elapsed: Int?) -> Bool {
+  now = elapsed else return large == "{run.goal}"
+  progress = Progress(run, now)
+  large == "{progress.count}{if progress.state == :awake { "?" } else { "" }}" and small == "of {run.goal}"
+}
+
 pub fn draw_stage(pen: Pen, scene: Scene, edit sprites: Sprites) {
+  claim (draw_thought called) == (scene.bedroom is not none)
+  claim before draw_thought(_, large, small) {
+    scene.bedroom is some(bedroom) and is_thought(large, small, bedroom.run, scene.elapsed)
+  }
+
+  // Only the sheep who was lined up as the closest speaks, and she gives her own excuse.
+  claim before draw_speech(_, speaker, text) {
+    scene.bedroom is some(bedroom)
+      and text == words.excuse(speaker.sheep, bedroom.run)
+      and any figure in scene.figures { figure.sheep == speaker.sheep and figure.mood == :closest }
+  }
+
+  // She does speak, whenever her tag shows.
+  claim if scene.bedroom is not none and scene.figures_now().any(it => it.mood == :closest) { draw_speech called }
+
+  // A house is dark and snoring just when its client is shown asleep.
+  claim before draw_house(_, house, occupant, _) {
+    (occupant == :asleep) == (scene.night.bedroom(house) is some(bedroom) and scene.elapsed is some(elapsed)
+      and Progress(bedroom.run, elapsed).state == :asleep)
+  }
+
   draw_lane(pen, scene.news, scene.seconds)
   for house in House.all { draw_house(pen, house, scene.occupant(house), scene.seconds) }
   if scene.bedroom is some(bedroom) { draw_bedroom(pen, scene, bedroom) } else { draw_pasture(pen) }

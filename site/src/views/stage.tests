@@ -1,14 +1,16 @@
-import test_tabs { BrowserTab, css, wait }
+import test_tabs { BrowserTab, becomes_true, css, wait }
 
 import ../picture/crowd { Grid, beyond_fence, lined_up }
 import ../picture/pen { Point }
-import ../player { in_pixels, open_farm, point_at_sheep, signs, stage }
-import ../rules/farm { Farm, farm_with }
-import ../rules/helpers { ladder }
+import ../player { click_sheep, in_pixels, open_farm, point_at_sheep, signs, stage, swap_farm }
+import ../rules/farm { Farm, farm_with, with_news }
+import ../rules/helpers { ladder, plain }
+import ../rules/sheep { Nature }
 
 with test_tabs
 
 const fleece = "#fbf6ea"
+const black_fleece = "#26222f"
 
 fn color(tab: BrowserTab, x: F64, y: F64) -> Text {
   at = in_pixels(tab, Point { x, y })
@@ -141,4 +143,91 @@ test "the sheep that jumped end up beyond the fence, and the rest stay behind" {
   stayed = lined_up(Farm(1).tonight().bedrooms[0].run)
     .map(it => color(tab, it.at.x - 0.06 * it.size, it.at.y - 0.63 * it.size) == fleece)
   expect stayed == [false, false, false, true, true, true, true, true]
+}
+
+// Lets the night play until the first house's sign shows this, and the canvas has caught up.
+fn play_until(tab: BrowserTab, sign: Str) {
+  expect becomes_true(10s, () => signs(tab)[1] == sign)
+  wait(100ms)
+}
+
+test "the wariest sheep is still in her place halfway through the run, and is the last to land" {
+  set_time_limit(120s)
+  farm = farm_with([[Nature { ..plain(7), is_black: true }] + ladder(7)], [1])
+  wariest = lined_up(farm.tonight().bedrooms[0].run)[7]
+  (x, y) = (wariest.at.x - 0.06 * wariest.size, wariest.at.y - 0.63 * wariest.size)
+  tab = open_farm(farm)
+  tab.set_frame_rate(10)
+  tab.click("Lights out")
+  play_until(tab, "4/8")
+  expect color(tab, x, y) == black_fleece
+
+  play_until(tab, "8/8")
+  expect color(tab, x, y) != black_fleece
+
+  wait(2s)
+  beds = Grid(beyond_fence, 8)
+  for turn in 0..8 {
+    coat = color(tab, beds.place(turn).x, beds.place(turn).y - 0.65 * beds.size)
+    expect coat == if turn == 7 { black_fleece } else { fleece }
+  }
+}
+
+// Which points of the thought bubble's large number are inked.
+fn thought(tab: BrowserTab) -> List<Bool> {
+  List.filled_by(
+    100,
+    at => color(tab, 666.0 + 3.5 * F64(at % 20), 223.0 + 7.0 * F64(at / 20)) == "#2c2655",
+  )
+}
+
+// Fonts vary, so a count is known by matching a goal, which the bubble shows by day.
+test "the count in the client's thought bubble is the number of jumps so far" {
+  set_time_limit(120s)
+  farm = farm_with([ladder(10)], [1])
+  tab = open_farm(farm)
+  tab.set_frame_rate(20)
+  var numerals = List<(Int, List<Bool>)>()
+  days = [(6, with_news(farm, :cocoa(:baker))), (8, farm), (10, with_news(farm, :espresso(:baker)))]
+  for (goal, day) in days {
+    swap_farm(tab, day)
+    numerals.push((goal, thought(tab)))
+  }
+
+  tab.click("Lights out")
+  for count in 3..=10 {
+    play_until(tab, "{count}/10")
+    shown = thought(tab)
+    for (goal, numeral) in numerals { expect (shown == numeral) == (count == goal) }
+  }
+}
+
+// The sheep in the first bedroom who have the tip of a speech bubble over their heads.
+fn speakers(tab: BrowserTab, farm: Farm) -> List<Int> {
+  wait(400ms)
+  lined_up(farm.tonight().bedrooms[0].run)
+    .filter(it => color(tab, it.at.x + 0.1 * it.size, it.at.y - 0.74 * it.size - 7.0) == "#ffd678")
+    .map(it => it.sheep.id)
+}
+
+test "only the closest sheep speaks, whoever is picked, and at night not until the run has stalled" {
+  set_time_limit(120s)
+
+  // She's neither the boldest who balks, nor the first or the last to be bought or drawn.
+  loyal = Nature { wariness: 2, ribbon: :blue, quirk: :loyal }
+  farm = farm_with([[plain(0), plain(1), loyal, plain(5), plain(3), plain(4), plain(6)]], [1])
+  tab = open_farm(farm)
+  expect speakers(tab, farm) == [4]
+  click_sheep(tab, farm, 6)
+  expect speakers(tab, farm) == [4]
+
+  tab.click("Lights out")
+  expect speakers(tab, farm).is_empty()
+  tab.click("Skip to morning")
+  expect speakers(tab, farm) == [4]
+}
+
+test "a sheep who isn't needed makes no excuse" {
+  farm = farm_with([ladder(8) + [plain(50)]], [1])
+  expect speakers(open_farm(farm), farm).is_empty()
 }
