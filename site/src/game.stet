@@ -90,8 +90,12 @@ pub fn sell(ids: List<Int>) {
 pub live can_undo = @history.can_undo()
 
 pub fn undo_deal() {
-  var restored = copy @farm
-  if @history.undo(edit restored) { @saved.set(restored) }
+  latest = copy @farm
+  var restored = copy latest
+  if not @history.undo(edit restored) { return }
+
+  // A tab that was frozen may not have heard yet that another has played on.
+  @saved.change(it => if it == latest { it = copy restored })
 }
 
 pub fn lights_out() {

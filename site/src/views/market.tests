@@ -1,10 +1,12 @@
-import test_tabs { css }
+import json
+import test_tabs { css, wait }
 
 import ../player { figures, go_to, open_farm, signs }
 import ../rules/farm { Farm, farm_with, stocked }
 import ../rules/helpers { ladder, leaders, plain }
 import ../rules/market { Lot }
 import ../rules/sheep { Nature }
+import ../rules/street { House }
 
 with test_tabs
 
@@ -77,4 +79,27 @@ test "two tabs share one farm, and neither can undo the other's deal" {
   second.click("Buy A bold leader")
   expect figures(first) == ["1", "10", "54"] and figures(second) == figures(first)
   expect first.is_disabled("Undo")
+}
+
+test "Undo can't erase a night that another tab has played, even before this one hears of it" {
+  tab = open_farm(shopper(100))
+  tab.click("Buy A family of 2")
+  tab.click("Buy A bold leader")
+  var elsewhere = shopper(100)
+  elsewhere.make(:buy(:family, House.baker))
+  elsewhere.make(:buy(:leader, House.baker))
+  elsewhere.pass_night()
+  tab.store(:local, "farm", json.encode(elsewhere), is_heard: false)
+
+  // A deal that's made after that night can be undone, but nothing before it.
+  if each(false, true) {
+    wait(1s)
+    tab.click("Buy 2 timid sheep")
+    expect figures(tab)[..2] == ["2", "{10 + elsewhere.market[5].sheep.size}"]
+  }
+
+  tab.click("Undo")
+  expect figures(tab) == ["2", "10", "90"] and tab.is_disabled("Undo")
+  tab.reload()
+  expect figures(tab) == ["2", "10", "90"]
 }
