@@ -1,3 +1,4 @@
+import ./rules/farm { with_news }
 import ./rules/helpers { ladder, numbered, plain }
 
 const loyal = Nature { wariness: 2, ribbon: :blue, quirk: :loyal }
@@ -44,4 +45,38 @@ test "a run that doesn't stall says how many sheep are short or spare" {
   expect verdict(ladder(5), 8) == "Runs out of sheep at 5 of 8. It will take 3 more sheep."
   expect verdict(ladder(8), 8) == "Asleep after 8 sheep. Every sheep here is needed."
   expect verdict(ladder(11), 8) == "Asleep after 8 sheep. 3 sheep aren’t needed here."
+}
+
+test "at a high fence, a sheep's reasons go by her number there" {
+  run = Run(numbered([plain(0), plain(0), plain(2)]), 160, 8)
+  expect holdup(run.waiting[0], run) == "must see 3 jump, and sees only 2"
+  expect excuse(run.waiting[0], run) == "Just 1 more…"
+}
+
+test "a sheep's prospect says when she jumps, how far short she is, or that she's spare" {
+  flock = numbered([plain(0), plain(0), plain(1), plain(5)])
+  expect flock.map(it => prospect(it, Run(flock, 100, 8))) == [
+    "She jumps as number 1 tonight.",
+    "She jumps as number 3 tonight.",
+    "She jumps as number 2 tonight.",
+    "She’s 2 short tonight.",
+  ]
+  expect prospect(flock[1], Run(flock, 100, 2)) == "She isn’t needed here tonight."
+}
+
+test "a lot warns of its black sheep and its superstitions" {
+  black = Nature { ..plain(10), is_black: true }
+  expect lot_conditions(Lot.of(:followers, [plain(5), black, black]), 120)
+    == "Must see 6–12 · 2 black"
+  expect lot_conditions(Lot.of(:superstitious, [superstitious]), 200)
+    == "Must see 2, not after black"
+  expect lot_conditions(Lot.of(:black_leader, [Nature { ..black, wariness: 0 }]), 100)
+    == "Spooks the superstitious"
+}
+
+test "the bulletin says which way the news cuts, and by how much" {
+  expect bulletin(with_news(Farm(1), :full_moon)) == "A full moon makes the sheep bolder tonight."
+  expect bulletin(with_news(Farm(1), :thunder)) == "Thunder makes the sheep warier tonight."
+  expect bulletin(with_news(Farm(1), :cocoa(:nurse)))
+    == "Nurse Okafor had cocoa: 8 fewer sheep will do tonight."
 }

@@ -111,3 +111,14 @@ test "a plain player wins within a month, and not within a week" {
   won_on = played_until(each(1, 2, 3), 32).won_on else panic("the game wasn't won")
   expect won_on > 7
 }
+
+test "the forecast beside a deal is the night that follows it" (seed: u32, deal: Deal) {
+  var farm = mixed_farm(seed, 16)
+  forecast = night_after(farm, deal)
+  farm.make(deal) catch why {
+    if why != :too_dear { expect forecast is none }
+    return
+  }
+
+  expect forecast == farm.tonight()
+}

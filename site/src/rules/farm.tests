@@ -2,6 +2,8 @@ import ./helpers { housed, ids, ladder, leaders }
 
 // A farm partway through a game, with a client for each group of sheep.
 pub fn farm_with(groups: [List<Nature>], fences: Fences, coins: Size = 100) -> Farm {
+  require groups.size <= fences.size
+
   flock = housed(groups)
   Farm { ..Farm(1), flock, fences, coins, next_id: flock.size }
 }
@@ -118,4 +120,25 @@ test "a farm reads back as it was saved" (seed: u32) {
 test "a save in which a sheep appears twice is refused" {
   saved = json.encode(Farm(1))
   expect json.try_decode<Farm>(saved.replace(`"id":1,`, `"id":0,`)) is none
+}
+
+test "the first three nights are calm, and then every kind of news turns up" {
+  var farm = farm_with([[], []], [1, 2]), heard = List<News>()
+  for _ in 0..100 {
+    heard.push(farm.news)
+    farm.pass_night()
+  }
+
+  expect heard[..3].all(it => it == :calm)
+  kinds: List<News> = [
+    :full_moon, :thunder, :espresso(:baker), :espresso(:student), :cocoa(:student),
+  ]
+  expect kinds.all(it => heard.has(it))
+}
+
+test "the lots grow to suit the newest client, from the day that she signs on" {
+  var farm = farm_with([ladder(8), ladder(16)], [1, 1])
+  expect farm.market.first_where(it => it.breed == :timid)?.sheep.size == 7
+  farm.pass_night()
+  expect farm.market.first_where(it => it.breed == :timid)?.sheep.size == 22
 }
