@@ -32,7 +32,7 @@ fn Sighting.color(self, tab: BrowserTab, x: F64, y: F64) -> TestColor {
 const palette = [
   ("white", 0xfbf6ea), ("black", 0x26222f), ("red", 0xe5484d), ("blue", 0x3e8bff),
   ("gold", 0xf5b81f), ("green", 0x2fb36b), ("charm", 0xc59bff), ("crown", 0xffcf4d),
-  ("willing", 0x1f7a55),
+  ("willing", 0x1f7a55), ("balking", 0xa83a52), ("closest", 0xb85c00),
 ]
 
 // The name of the paint at a point. A stamp is resampled, which shifts its colors a little.
@@ -104,6 +104,14 @@ test "small sheep, who are stamped, keep their own coats, marks and tags" {
     landed = on_stage(tab, Grid(beyond_fence, 8).place(turn), size)
     expect landed.looks(tab) == sampler[id].1 and landed.paint(tab, -10.0, -44.0) == "willing"
   }
+}
+
+test "in a stalled crowd, the closest sheep's tag differs from her twin's" {
+  farm = farm_with([[plain(0)] + List.filled(240, plain(5))], [1])
+  tab = open_closely(farm)
+  crowd = lined_up(farm.tonight().bedrooms[0].run)
+  tags = [1, 2].map(at => on_stage(tab, crowd[at].at, crowd[at].size).paint(tab, -10.0, -44.0))
+  expect crowd[1].size < 36.0 and tags == ["closest", "balking"]
 }
 
 // Which points of her tag are inked. Fonts vary, so a number is known by matching another.

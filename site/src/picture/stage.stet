@@ -30,7 +30,8 @@ pub data Scene {
 spec fn is_thought(large: Str, small: Str, run: Run, elapsed: Int?) -> Bool {
   now = elapsed else return large == "{run.goal}"
   progress = Progress(run, now)
-  large == "{progress.count}{if progress.state == :awake { "?" } else { "" }}" and small == "of {run.goal}"
+  large == "{progress.count}{if progress.state == :awake { "?" } else { "" }}"
+    and small == "of {run.goal}"
 }
 
 pub fn draw_stage(pen: Pen, scene: Scene, edit sprites: Sprites) {
@@ -47,12 +48,16 @@ pub fn draw_stage(pen: Pen, scene: Scene, edit sprites: Sprites) {
   }
 
   // She does speak, whenever her tag shows.
-  claim if scene.bedroom is not none and scene.figures_now().any(it => it.mood == :closest) { draw_speech called }
+  claim if scene.bedroom is not none and scene.figures_now().any(it => it.mood == :closest) {
+    draw_speech called
+  }
 
   // A house is dark and snoring just when its client is shown asleep.
   claim before draw_house(_, house, occupant, _) {
-    (occupant == :asleep) == (scene.night.bedroom(house) is some(bedroom) and scene.elapsed is some(elapsed)
-      and Progress(bedroom.run, elapsed).state == :asleep)
+    (occupant == :asleep)
+      == (scene.night.bedroom(house) is some(bedroom)
+        and scene.elapsed is some(elapsed)
+        and Progress(bedroom.run, elapsed).state == :asleep)
   }
 
   draw_lane(pen, scene.news, scene.seconds)

@@ -28,6 +28,7 @@ test "ticked sheep are trained, and then sold, together" {
   tick(tab, "Mabel")
   tick(tab, "Gertie")
   expect tab.texts(css(".train-all, .sell-all")) == ["Train each for 11", "Sell for +9"]
+  expect tab.texts(css(".dealings .effect")) == ["Count 3 → 8, asleep", "Count stays at 3"]
   tab.click(css(".train-all"))
   expect figures(tab) == ["1", "8", "34"] and signs(tab)[1] == "8/8"
 

@@ -1,6 +1,7 @@
 import test_tabs { css, role }
 
-import ../player { click_sheep, figures, go_to, open_farm, signs, verdict }
+import ../picture/crowd { put_to_grass }
+import ../player { click_sheep, figures, go_to, in_pixels, open_farm, signs, stage, verdict }
 import ../rules/farm { Farm, farm_with, with_news }
 import ../rules/helpers { ladder, plain }
 
@@ -85,4 +86,17 @@ test "under a full moon, a low fence asks less than usual" {
   tab = open_farm(with_news(farm_with([[plain(20)]], [1]), :full_moon))
   expect tab.texts(css(".conditions")) == ["Must see 18 others jump."]
   expect tab.has_text(css(".terms"), "With 1 rail and this weather, sheep are 10% bolder.")
+}
+
+test "in the pasture, a sheep's number is for the lowest fence, whatever the weather" {
+  var farm = with_news(farm_with([[plain(20)]], [3]), :thunder)
+  farm.make(:move([0], none))
+  tab = open_farm(farm)
+  go_to(tab, "Pasture")
+  at = in_pixels(tab, put_to_grass(farm.flock)[0].middle())
+  tab.point_at(stage(), at.x, at.y)
+  tab.pointer_down()
+  tab.pointer_up()
+  expect tab.texts(css(".conditions, .book tbody tr"))
+    == ["Must see 20 others jump.", "Agnes 20 rests plain white red 3"]
 }

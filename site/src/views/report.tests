@@ -1,8 +1,8 @@
-import test_tabs { becomes_true, css, wait }
+import test_tabs { BrowserTab, becomes_true, css, wait }
 
-import ../player { figures, open_farm, signs, verdict }
+import ../player { figures, go_to, open_farm, signs, verdict }
 import ../rules/farm { farm_with }
-import ../rules/helpers { ladder }
+import ../rules/helpers { ladder, plain }
 
 with test_tabs
 
@@ -63,4 +63,22 @@ test "partway through the night, each line and bar shows its own count so far" {
   whole = tab.bounding_boxes(css(".bar"))[0].width
   expect tab.bounding_boxes(css(".bar div")).map(it => (100.0 * it.width / whole).round())
     == [25.0, 20.0]
+}
+
+// The houses whose signs show them asleep, and those whose signs show them awake.
+fn endings(tab: BrowserTab) -> (List<Text>, List<Text>) {
+  (tab.texts(css(".plot.sleeps .who")), tab.texts(css(".plot.wakes .who")))
+}
+
+test "no ending is shown before its time, and lights out leaves the pasture for the newest client" {
+  tab = open_farm(farm_with([ladder(8), ladder(2) + [plain(9)]], [1, 1]))
+  expect endings(tab) == (["Mrs Crumb"], ["Young Tobias"])
+  go_to(tab, "Pasture")
+  tab.click("Lights out")
+  expect endings(tab) == ([], []) and verdict(tab)[0] == "Counting sheep…"
+
+  wait(3s)
+  expect endings(tab) == ([], ["Young Tobias"]) and verdict(tab)[0] == "Stalls at 2 of 16"
+  wait(2s)
+  expect endings(tab) == (["Mrs Crumb"], ["Young Tobias"])
 }

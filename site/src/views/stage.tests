@@ -27,11 +27,9 @@ test "each sheep's tag shows whether she'll go, and the closest stands out" {
   expect tags == [green, green, green, amber, red, red, red, red]
 }
 
-test "the chalkboard has a bar for each sheep, as tall as her number" {
-  tab = open_farm(Farm(1))
+// With eight columns, each is 37 wide and a step is 14 high. An empty one is -1.
+fn bar_heights(tab: BrowserTab) -> List<Int> {
   wait(400ms)
-
-  // With eight sheep, a column is 37 wide and a step is 14 high.
   var heights = List<Int>()
   for column in 0..8 {
     chalked =
@@ -39,8 +37,16 @@ test "the chalkboard has a bar for each sheep, as tall as her number" {
     heights.push(chalked.count(it => it is "#7fe0b0" | "#ff9db0" | "#ffd678") - 1)
   }
 
-  expect heights == [0, 1, 2, 4, 4, 5, 6, 7]
+  heights
+}
+
+test "the chalkboard has a bar for each sheep, as tall as her number" {
+  tab = open_farm(Farm(1))
+  expect bar_heights(tab) == [0, 1, 2, 4, 4, 5, 6, 7]
   expect color(tab, 173.0, 329.0) == "#ffd678"
+
+  swap_farm(tab, farm_with([ladder(5)], [4]))
+  expect bar_heights(tab) == [0, 1, 3, 4, 6, -1, -1, -1]
 }
 
 test "by morning, only the wakeful have their windows lit" {
@@ -230,4 +236,19 @@ test "only the closest sheep speaks, whoever is picked, and at night not until t
 test "a sheep who isn't needed makes no excuse" {
   farm = farm_with([ladder(8) + [plain(50)]], [1])
   expect speakers(open_farm(farm), farm).is_empty()
+}
+
+fn has_open_eyes(tab: BrowserTab) -> Bool {
+  wait(400ms)
+  at = in_pixels(tab, Point { x: 884.0, y: 335.0 })
+  tab.color_at(stage(), at.x, at.y).b > 165
+}
+
+test "the client's eyes close only if the count is reached" {
+  sheep = each(7, 8)
+  tab = open_farm(farm_with([ladder(sheep)], [1]))
+  expect has_open_eyes(tab)
+  tab.click("Lights out")
+  tab.click("Skip to morning")
+  expect has_open_eyes(tab) == (sheep < 8)
 }
