@@ -96,4 +96,13 @@ pub proof fn one_bedroom_a_night(flock: [Sheep], fences: Fences, news: News, a: 
   claim every one in bedrooms[a].run.tally.jumpers {
     every other in bedrooms[b].run.tally.jumpers { one.id != other.id }
   }
+
+  // Each jumper is a member of the flock who was sent to that house.
+  prove every one in bedrooms[a].run.tally.jumpers {
+    flock.has(one) and one.bedroom == House.all[a]
+  }
+
+  prove every one in bedrooms[b].run.tally.jumpers {
+    flock.has(one) and one.bedroom == House.all[b]
+  }
 }
