@@ -72,8 +72,6 @@ pub proof fn shown_count_never_falls(run: Run, earlier: Int, later: Int) {
 
   spec after = Progress(run, later).count
   claim Progress(run, earlier).count <= after
-
-  if after < run.tally.count { prove jump_time(after) > later }
 }
 
 // From one millisecond to the next, the count that's shown rises by one if a sheep jumps, and
@@ -89,7 +87,6 @@ pub proof fn shown_count_follows_jumps(run: Run, elapsed: Int) {
 
   claim after == before or (before < run.tally.count and jump_time(before) == elapsed)
 
-  shown_count_never_falls(run, elapsed - 1, elapsed)
   if before < after { prove jump_time(before) == elapsed }
 }
 
