@@ -45,35 +45,78 @@ Where the brief was silent:
 
 ## What's proved
 
-These hold for every flock, fence and deal. The claims are in site/src/rules/.
+These hold for every flock, fence and deal, in calls that don't panic.
+
+**A night** (site/src/rules/)
 
 - Every sheep that jumps had her conditions met by those before her, at that bedroom's fence. A run
   stops short only if no waiting sheep's conditions are met.
+- The wariest willing sheep goes next, and the longest owned breaks a tie.
 - A bedroom's jumpers and waiters are exactly the sheep who were sent there. No sheep jumps twice, or
   in two of a night's bedrooms, and no two sheep share an id.
-- A run's count is its number of jumps. In playback, the count rises by one at each jump's moment, and
-  at no other.
+- A run's count is its number of jumps.
 - A stalled run with sheep left always has a closest, and no waiting sheep could go after fewer
-  further jumps than she could.
+  further jumps than she could. The longest owned breaks a tie.
+- A house is disturbed exactly when the one before it lies awake.
+- The sums for rails, weather, pacing, drinks, lessons and hay are those in the rules above.
 - The purse changes overnight by the fees of the clients who slept, less hay, plus Gran's gift if
   nobody paid. It's never below zero.
-- A house is disturbed exactly when the one before it lies awake.
+- A night changes no sheep and no fence. The next house signs on exactly when the newest client has
+  slept, and the game is won on the first night that all six sleep.
+
+**A deal** (site/src/rules/farm.stet)
+
+- It goes through exactly when it's on offer and can be paid for, at just its price. How lots,
+  lessons and sales are priced is only tested.
+- It changes only the purse and the sheep, lot or fence that it names. A purchase adds just that
+  lot's sheep, in the place they were sent, as the newest of the flock.
 - A refused deal changes nothing, and no deal raises your coins plus what the flock would sell for.
 - A lesson or a lower fence never raises the number that a sheep must see. It can change who goes
   when, so with black sheep about it can still shorten a run, as the forecast then shows.
 
+**The playback** (site/src/rules/timing.stet)
+
+- The count that's worked out for display rises by one at each jump's moment, and at no other. A
+  screen that draws fewer than 46 frames a second can skip numbers in a long run.
+- A client is shown asleep from the jump that reaches the goal, and awake from when a needed jump
+  doesn't come. Neither changes after that, and by morning both are the night's true outcome.
+
+**The picture** (site/src/picture/)
+
+- A bedroom's line-up has each of its sheep once, with her number at that fence, and a tag that says
+  truly whether she'll jump or is the closest. Walking, dragging and leaping don't change her number.
+- A sheep is lettered with no number but that one. She gets a scarf just if she's loyal, a charm just
+  if she's superstitious, and a crown just if she's a leader.
+- A leap is timed by the jumper's own turn, and the playback moves no sheep who won't jump.
+- The thought bubble is given the goal by day, and the playback's count by night. The speech bubble
+  is given only to the closest. A house is drawn asleep just when its client is.
+
+The proofs about the picture stop at which drawing function is called, and with what. They don't
+cover pixels, colors or positions, the stamps of small sheep, or the portraits' numbers. No proof
+says that the page passes these functions the right bedroom and time, or what its markup shows.
+
+## What's checked as it runs
+
+A saved game is read back only if it keeps the farm's rules, such as that no two sheep share an id.
+Otherwise a new game starts.
+
 ## What's only tested
 
 - That the page shows what the rules worked out. Page tests read back the figures, sentences and
-  table, and sample the canvas for tags, chalkboard bars, rails, windows and landed sheep. Another
-  test checks that the count equals the number of sheep placed beyond the fence as a night plays.
-- That a deal which should go through does, at the right price, and that none is made at night.
-- The order of jumps, against a slow model, and the sums for fences, news, lessons and hay.
-- The market, the sheepdog, saving, Undo, two tabs at once, dragging, and fitting a phone.
+  table, and sample the canvas for tags, chalkboard bars, rails, windows, the client's eyes and who
+  has the speech bubble.
+- Each sheep's coat, ribbon, scarf, charm and crown, from the pixels of the stage, her card and the
+  small stamps.
+- The numbers on a flank and in the thought bubble. Fonts vary, so each is matched with the same
+  number drawn another way, and told apart from wrong ones. Other lettering isn't read back.
+- That sheep are seen to cross the fence one at a time, in the run's order, as the count rises.
+- That no deal is made at night, and that a deal's forecast is the night that follows it.
+- The market, prices, the news, the sheepdog, saving, Undo, two tabs at once, dragging, and fitting a
+  phone.
 - That one purchase can release over 200 sheep, and that the game can be won, each for three seeds.
 
-The lettering on the canvas was checked only by eye. The music runs in the tests, but nobody has
-listened to it.
+Beside their proofs, the order of jumps and the closest are tested against a slow model, up to the
+450 jumps that a client can ask for. The music runs in the tests, but nobody has listened to it.
 
 ## The code
 
