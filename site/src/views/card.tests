@@ -56,6 +56,15 @@ test "a sheep that's sent next door works there instead" {
   expect signs(tab) == ["0", "0/8", "1/20"]
 }
 
+test "a sheep that's sent to the pasture works nowhere" {
+  farm = farm_with([ladder(8), []], [1, 2])
+  tab = open_farm(farm)
+  click_sheep(tab, farm, 5)
+  tab.click(css(".sheep-card .send"))
+  tab.click(role(:menuitem, "The pasture"))
+  expect signs(tab) == ["1", "5/8", "0/20"]
+}
+
 test "spare sheep go out to pasture, and the dog fetches those that help" {
   tab = open_farm(farm_with([ladder(12), ladder(8)], [1, 1]))
   tab.click("Put 4 out to pasture")

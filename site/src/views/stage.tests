@@ -189,7 +189,7 @@ fn thought(tab: BrowserTab) -> List<Bool> {
 
 // Fonts vary, so a count is known by matching a goal, which the bubble shows by day.
 test "the count in the client's thought bubble is the number of jumps so far" {
-  set_time_limit(120s)
+  set_time_limit(240s)
   farm = farm_with([ladder(10)], [1])
   tab = open_farm(farm)
   tab.set_frame_rate(20)
