@@ -27,6 +27,20 @@ test "the count rises a jump at a time, and the client pays in the morning" {
   expect verdict(tab) == ["No sheep to count", "It will take 16 more sheep."]
 }
 
+test "a slow screen shows every number of a quickening run" {
+  set_time_limit(120s)
+  tab = open_farm(farm_with([ladder(8), ladder(16), ladder(30)], [1, 1, 1]))
+  tab.click("Lights out")
+  var seen = List<Text>()
+  while not tab.is_visible("Start the next day") {
+    sign = signs(tab)[3]
+    if seen.last() != sign { seen.push(sign) }
+    wait(200ms)
+  }
+
+  expect seen == List.filled_by(31, count => "{count}/30")
+}
+
 test "a stalled night names the closest sheep, and pays only Gran's allowance" {
   tab = open_farm(farm_with([ladder(9)[1..].list()], [1]))
   tab.click("Lights out")
