@@ -8,7 +8,7 @@ import ./rules/advice { woken }
 import ./rules/farm { Deal, Farm, newcomer }
 import ./rules/sheep { Sheep }
 import ./rules/street { House, lowest_height }
-import ./rules/timing { end_of_night }
+import ./rules/timing { end_of_night, next_moment }
 import ./words
 
 fn any_seed() -> u32 { u32(Random.below(1_000_000_000)) }
@@ -124,7 +124,8 @@ task play_night {
   var last_frame = await Window.next_frame()
   loop {
     now = await Window.next_frame()
-    @played_ms += (now - last_frame).round().to_int_clamped(0, longest_frame)
+    frame_ms = (now - last_frame).round().to_int_clamped(0, longest_frame)
+    @played_ms = next_moment(@night, @played_ms, frame_ms)
     last_frame = now
   }
 }

@@ -90,6 +90,24 @@ pub proof fn shown_count_follows_jumps(run: Run, elapsed: Int) {
   if before < after { prove jump_time(before) == elapsed }
 }
 
+// The moment to show next, when the screen has taken `frame_ms` since it showed `elapsed`.
+pub fn next_moment(night: Night, elapsed: Int, frame_ms: Size) -> Int {
+  // However slow the screen is, no bedroom's count skips a number.
+  claim every bedroom in night.bedrooms {
+    Progress(bedroom.run, result).count <= Progress(bedroom.run, elapsed).count + 1
+  }
+
+  // The night goes on, and never faster than the clock.
+  claim if frame_ms == 0 { result == elapsed } else { elapsed < result <= elapsed + frame_ms }
+
+  // It's held back only as far as it has to be.
+  claim result == elapsed + frame_ms or any bedroom in night.bedrooms {
+    Progress(bedroom.run, result + 1).count > Progress(bedroom.run, elapsed).count + 1
+  }
+
+  elapsed + frame_ms
+}
+
 // The show starts at nothing, and once a client is shown asleep or awake, that doesn't change.
 pub proof fn an_ending_lasts(run: Run, earlier: Int, later: Int) {
   require earlier <= later
