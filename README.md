@@ -76,8 +76,8 @@ These hold for every flock, fence and deal, in calls that don't panic.
 
 **The playback** (site/src/rules/timing.stet)
 
-- The count that's worked out for display rises by one at each jump's moment, and at no other. A
-  screen that draws fewer than 46 frames a second can skip numbers in a long run.
+- The count that's worked out for display rises by one at each jump's moment, and at no other. No
+  frame skips a number: on a slow screen, the night is held back just enough to show each one.
 - A client is shown asleep from the jump that reaches the goal, and awake from when a needed jump
   doesn't come. Neither changes after that, and by morning both are the night's true outcome.
 

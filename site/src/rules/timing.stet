@@ -6,7 +6,7 @@ import ./run { Run }
 const first_jump = 1200
 
 // The run starts at a stroll and builds to a torrent, but jumps are never closer than this. It's
-// longer than a frame, so an ordinary screen shows every number.
+// longer than a frame, so an ordinary screen plays the night at full speed.
 const least_gap = 22
 
 // The pause after the last jump, in which the last sheep lands and the last client nods off.
@@ -105,7 +105,19 @@ pub fn next_moment(night: Night, elapsed: Int, frame_ms: Size) -> Int {
     Progress(bedroom.run, result + 1).count > Progress(bedroom.run, elapsed).count + 1
   }
 
-  elapsed + frame_ms
+  // Every bedroom keeps the same time, so the longest run has all the jumps that could be missed.
+  jumps = night.bedrooms.map(it => it.run.tally.count).max() else 0
+  jump_after_next = count_at(elapsed, jumps) + 1
+  if jump_after_next >= jumps { return elapsed + frame_ms }
+
+  next = min(elapsed + frame_ms, jump_time(jump_after_next) - 1)
+  prove every bedroom in night.bedrooms {
+    shown = Progress(bedroom.run, elapsed).count
+    (shown == bedroom.run.tally.count or elapsed < jump_time(shown))
+      and Progress(bedroom.run, next).count <= jump_after_next
+  }
+
+  next
 }
 
 // The show starts at nothing, and once a client is shown asleep or awake, that doesn't change.
