@@ -1,3 +1,4 @@
+import json
 import test_tabs { css, role }
 
 import ../player { figures, go_to, open_farm, signs }
@@ -50,6 +51,25 @@ test "a quiet street wins the game once, and sets a record to beat" {
   expect tab.is_visible("Lights out") and figures(tab) == ["1", "8", "45"]
   tab.click("How to play")
   expect tab.is_visible("Your best is 1 night.")
+}
+
+test "Play again asks first, and says what would be lost, even if it's another tab's game" {
+  set_time_limit(120s)
+  tab = open_farm(farm_with(House.all.map(house => ladder(house.goal)), [1, 1, 1, 1, 1, 1]))
+  tab.click("Lights out")
+  tab.click("Skip to morning")
+  later_game = json.encode(farm_with([ladder(12), ladder(20)], [1, 1], coins: 321))
+  tab.store(:local, "farm", later_game)
+
+  tab.click("Play again")
+  expect tab.stored(:local, "farm") == later_game
+  expect tab.is_visible("You’ll lose your 32 sheep and 321 coins.")
+  tab.click("Cancel")
+  expect tab.stored(:local, "farm") == later_game and tab.is_visible("The whole lane slept!")
+
+  tab.click("Play again")
+  tab.click("Start over")
+  expect figures(tab) == ["1", "8", "45"] and tab.is_visible("Market")
 }
 
 test "the page stays muted after a reload" {
