@@ -11,6 +11,9 @@ import ./views/stage { Stage }
 import ./views/top { Top }
 import ./views/verdict { Verdict }
 
+// Whichever control starts a new game, the player has agreed to lose the old one.
+claim before game.start_over() { dialog.confirm returned true }
+
 view Page() {
   <div class="game dark">
     <Top/>
