@@ -74,6 +74,10 @@ These hold for every flock, fence and deal, in calls that don't panic.
 - A lesson or a lower fence never raises the number that a sheep must see. It can change who goes
   when, so with black sheep about it can still shorten a run, as the forecast then shows.
 
+**A new game** (site/src/app.stet)
+
+- No control starts one without the player's yes. What the question says is only tested.
+
 **The playback** (site/src/rules/timing.stet)
 
 - The count that's worked out for display rises by one at each jump's moment, and at no other. No

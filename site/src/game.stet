@@ -1,6 +1,7 @@
 // The state of the page.
 import storage
 import extra/undo
+import widgets/dialog
 import widgets/toasts
 
 import ./picture/crowd
@@ -138,7 +139,21 @@ pub fn begin_day() {
   @evening = none
 }
 
-pub fn start_over() {
+// Returns whether a new game was started. The question is about the saved game, since another tab
+// may have played on while this one shows an old night.
+pub fn offer_new_game() -> Bool {
+  @saved.read_again()
+  is_sure = await dialog.confirm(
+    "Start a new game?",
+    detail: words.loss(@saved.value),
+    accept: "Start over",
+    is_destructive: true,
+  )
+  if is_sure { start_over() }
+  is_sure
+}
+
+fn start_over() {
   @saved.set(Farm(any_seed()))
   @history.clear()
   @evening = none

@@ -154,6 +154,10 @@ pub table refusal(why: Refusal) -> Str {
   :lowest_fence   => "That fence is as low as it goes."
 }
 
+pub fn loss(farm: Farm) -> Text {
+  "You’ll lose your {farm.flock.size} sheep and {coins(farm.coins)}."
+}
+
 pub fn record(nights: Int) -> Text { "Your best is {nights.with_noun("night", "nights")}." }
 
 // The line at the top of the page. When there's no news, it says what to aim for.

@@ -7,15 +7,7 @@ import ../words
 
 pub view Help(on.close) {
   fn start_over() {
-    is_sure = await dialog.confirm(
-      "Start a new game?",
-      detail: "You’ll lose this flock and your coins.",
-      accept: "Start over",
-      is_destructive: true,
-    )
-    if not is_sure { return }
-    game.start_over()
-    await on.close()
+    if await game.offer_new_game() { await on.close() }
   }
 
   <dialog.Dialog class="help" aria-label="How to play" on.close={on.close()}>

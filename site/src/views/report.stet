@@ -48,7 +48,7 @@ view Victory() {
       "jumped tonight. "
       if game.best is some(nights) { {words.record(nights)} }
     </p>
-    <button class="primary" on.click={game.start_over()}>"Play again"</button>
+    <button class="primary" on.click={_ = await game.offer_new_game()}>"Play again"</button>
   </div>
 }
 
