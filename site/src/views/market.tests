@@ -103,3 +103,14 @@ test "Undo can't erase a night that another tab has played, even before this one
   tab.reload()
   expect figures(tab) == ["2", "10", "90"]
 }
+
+test "a tab that hasn't heard of another's night doesn't buy from tomorrow's market" {
+  tab = open_farm(shopper(100))
+  var elsewhere = shopper(100)
+  elsewhere.pass_night()
+  tab.store(:local, "farm", json.encode(elsewhere), is_heard: false)
+
+  tab.click("Buy 2 timid sheep")
+  expect figures(tab) == ["2", "7", "115"]
+  expect tab.is_visible("Another tab has played on, so that wasn’t done.")
+}
