@@ -1,0 +1,43 @@
+import json
+import test_tabs { css }
+
+import ./player { figures, open_farm }
+import ./rules/farm { farm_with }
+import ./rules/helpers { ladder, plain }
+
+with test_tabs
+
+// Every kind of deal can be made here, and the last sheep is in the pasture.
+fn busy_farm() -> Farm {
+  var busy = farm_with([ladder(3) + [plain(9), plain(3)]], [2], coins: 500)
+  busy.make(:move([4], none)) catch _ { panic("the pasture is always open") }
+  busy
+}
+
+type Elsewhere = deal | night | new_game
+
+test "no control changes a game that the tab isn't showing, and the tab catches up" {
+  set_time_limit(240s)
+  control = each(
+    "Buy A bold leader",
+    css(".train"),
+    css(".sell"),
+    css(".lower button"),
+    css(".fetch button"),
+    css(".dismiss button"),
+    "Lights out",
+  )
+  var newer = busy_farm()
+  match each(Elsewhere.deal, Elsewhere.night, Elsewhere.new_game) {
+    :deal => newer.make(:train([3]))
+    :night => newer.pass_night()
+    :new_game => newer = Farm(2)
+  }
+
+  tab = open_farm(busy_farm())
+  tab.store(:local, "farm", json.encode(newer), is_heard: false)
+  tab.click(control)
+  expect json.decode<Farm>(tab.stored(:local, "farm") else "") == newer
+  expect figures(tab) == ["{newer.night}", "{newer.flock.size}", "{newer.coins}"]
+  expect tab.is_visible("Another tab has played on, so that wasn’t done.")
+}
