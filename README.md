@@ -42,6 +42,7 @@ Where the brief was silent:
   when nobody pays, Gran sends 15 coins. A flock can't pass 999.
 - A night is settled and saved at lights out, so a reload skips the show and changes nothing else.
 - Undo takes back the day's deals. A reload, or a deal in another tab, clears it.
+- Tabs share one game. A tab that has fallen behind refuses a deal or lights out, and catches up.
 
 ## What's proved
 

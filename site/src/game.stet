@@ -66,24 +66,43 @@ pub fn show(place: House?) { @chosen = place }
 
 pub fn pick(id: Int?) { @picked = id }
 
-pub fn make(deal: Deal) {
-  if not @is_day { return }
+// Saves `next` in place of the farm on the screen, unless that's no longer the one that's saved. A
+// tab that was frozen may not have heard yet that another has played on.
+fn save(next: Farm) -> Bool {
+  on_screen = copy @farm
+  is_current = @saved.change(it => {
+    if it != on_screen { return false }
+    it = copy next
+    true
+  })
 
-  before = @saved.change(it => {
-    earlier = copy it
-    it.make(deal)
-    earlier
-  }) catch why {
-    return toasts.show(words.refusal(why), kind: :warning)
+  if not is_current {
+    toasts.show("Another tab has played on, so that wasn’t done.", kind: :warning)
   }
 
-  if before != @farm { @history.record(before) }
+  is_current
+}
+
+// Returns whether the deal changed the farm.
+pub fn make(deal: Deal) -> ignorable Bool {
+  if not @is_day { return false }
+
+  before = copy @farm
+  var after = copy before
+  after.make(deal) catch why {
+    toasts.show(words.refusal(why), kind: :warning)
+    return false
+  }
+
+  if after == before or not save(after) { return false }
+  @history.record(before)
+  true
 }
 
 pub fn sell(ids: List<Int>) {
   sold = @farm.pick(ids)
   before = copy @night
-  make(:sell(ids))
+  if not make(:sell(ids)) { return }
   wakes = woken(before, @night).size
   if wakes > 0 { toasts.show(words.regret(sold, wakes), kind: :warning) }
 }
@@ -91,26 +110,22 @@ pub fn sell(ids: List<Int>) {
 pub live can_undo = @history.can_undo()
 
 pub fn undo_deal() {
-  latest = copy @farm
-  var restored = copy latest
-  if not @history.undo(edit restored) { return }
-
-  // A tab that was frozen may not have heard yet that another has played on.
-  @saved.change(it => if it == latest { it = copy restored })
+  var restored = copy @farm
+  if @history.undo(edit restored) { _ = save(restored) }
 }
 
 pub fn lights_out() {
   if not @is_day { return }
 
+  before = copy @farm
+  var after = copy before
+  after.pass_night()
+  if not save(after) { return }
+
   @history.clear()
   @played_ms = 0
-  @evening = @saved.change(it => {
-    before = copy it
-    it.pass_night()
-    before
-  })
-
-  if @saved.value.won_on is some(nights) { @record.change(it => it = min(nights, it else nights)) }
+  @evening = before
+  if after.won_on is some(nights) { @record.change(it => it = min(nights, it else nights)) }
 
   // There's nothing to watch in the pasture.
   if @shown is none { @chosen = @night.bedrooms.last()?.house }

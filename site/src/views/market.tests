@@ -95,6 +95,8 @@ test "Undo can't erase a night that another tab has played, even before this one
   if each(false, true) {
     wait(1s)
     tab.click("Buy 2 timid sheep")
+    wait(1s)
+    tab.click("Buy {elsewhere.market[5].sheep.size} timid sheep")
     expect figures(tab)[..2] == ["2", "{10 + elsewhere.market[5].sheep.size}"]
   }
 
