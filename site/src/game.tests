@@ -1,7 +1,7 @@
 import json
-import test_tabs { css }
+import test_tabs { css, wait }
 
-import ./player { figures, open_farm }
+import ./player { figures, open_farm, swap_farm }
 import ./rules/farm { farm_with }
 import ./rules/helpers { ladder, plain }
 
@@ -40,4 +40,27 @@ test "no control changes a game that the tab isn't showing, and the tab catches 
   expect json.decode<Farm>(tab.stored(:local, "farm") else "") == newer
   expect figures(tab) == ["{newer.night}", "{newer.flock.size}", "{newer.coins}"]
   expect tab.is_visible("Another tab has played on, so that wasn’t done.")
+}
+
+test "however a button is pressed twice, it deals only in the sheep or the lot that it showed" {
+  set_time_limit(240s)
+
+  // After each of these, another sheep is the closest, or another lot is first in the market.
+  control = each(css(".train"), css(".sell"), css(".market li:first-child button"))
+  start = farm_with([[plain(0), plain(2), plain(30)]], [1], coins: 500)
+  tab = open_farm(start)
+  tab.click(control)
+  after_one_press = tab.stored(:local, "farm")
+  expect after_one_press != json.encode(start)
+
+  swap_farm(tab, start)
+  wait(1s)
+  if each(true, false) {
+    tab.double_click(control)
+  } else {
+    tab.press_in(control, "enter")
+    tab.press("enter")
+  }
+
+  expect tab.stored(:local, "farm") == after_one_press
 }
