@@ -15,7 +15,9 @@ pub view Card() {
   <section class="panel sheep-card" aria-label="Sheep" tabindex="-1">
     if game.featured is some(member) {
       <About member={member}/>
-      <Choices member={member}/>
+
+      // The key stops a double click from dealing in the next sheep that's shown here.
+      <Choices key={member.id} member={member}/>
     } else {
       <Legend/>
     }
@@ -70,8 +72,7 @@ view Choices(member: Sheep) {
       <small class="muted">"She has nothing to learn."</small>
     }
 
-    // The key stops a double click from selling the next sheep that's shown here.
-    <button key={member.id} class="small sell" on.click={game.sell([member.id])}>
+    <button class="small sell" on.click={game.sell([member.id])}>
       "Sell" <Price coins={sale_price([member])} is_income/>
     </button>
     <div><Effect deal={:sell([member.id])}/></div>
