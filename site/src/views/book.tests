@@ -46,3 +46,13 @@ test "a tick doesn't follow a sheep to another bedroom" {
   go_to(tab, "Young Tobias")
   expect tab.is_disabled(css(".sell-all"))
 }
+
+fn tick_by_keyboard(tab: BrowserTab, name: Str) {
+  tab.press_in(in_row(name, role(:checkbox)), "space")
+}
+
+test "the keyboard can find out how far short a sheep is, and what a lesson would bring her to" {
+  tab = open_farm(Farm(1))
+  tick_by_keyboard(tab, "Gertie")
+  expect tab.texts(css(".prospect, .train")) == ["She’s 4 short tonight.", "Train to 5 for 7"]
+}
