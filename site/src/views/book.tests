@@ -1,6 +1,6 @@
 import test_tabs { BrowserTab, css, in_row, role }
 
-import ../player { figures, go_to, open_farm, signs }
+import ../player { click_sheep, figures, go_to, open_farm, signs }
 import ../rules/farm { Farm, farm_with }
 import ../rules/helpers { ladder, plain }
 import ../rules/sheep { Nature }
@@ -55,4 +55,25 @@ test "the keyboard can find out how far short a sheep is, and what a lesson woul
   tab = open_farm(Farm(1))
   tick_by_keyboard(tab, "Gertie")
   expect tab.texts(css(".prospect, .train")) == ["She’s 4 short tonight.", "Train to 5 for 7"]
+}
+
+test "the keyboard brings up the same card as a click, for every sheep in a bedroom" {
+  set_time_limit(120s)
+  loyal = Nature { wariness: 2, ribbon: :blue, quirk: :loyal }
+  farm = farm_with([ladder(each(3, 9)) + [loyal, plain(20)]], [1])
+  tab = open_farm(farm)
+  untouched = tab.texts(css(".sheep-card"))
+  var by_keyboard = List<List<Text>>()
+  for member in farm.flock {
+    tick_by_keyboard(tab, names.name(member))
+    by_keyboard.push(tab.texts(css(".sheep-card")))
+    tick_by_keyboard(tab, names.name(member))
+    expect tab.texts(css(".sheep-card")) == untouched
+  }
+
+  tab.reload()
+  for at, member in farm.flock {
+    click_sheep(tab, farm, member.id)
+    expect by_keyboard[at] == tab.texts(css(".sheep-card"))
+  }
 }
