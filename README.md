@@ -7,7 +7,8 @@ night, in as few nights as you can. A plain strategy takes about twenty.
 By day, click a house to look into its bedroom. The page forecasts the night, and each purchase,
 lesson, sale and lower fence says what it would do to the count. Click a sheep to train or sell her,
 and drag her to a house to move her. The flock book below does the same for many at once, and by the
-keyboard. Then press **Lights out** and watch. The game is saved in the browser.
+keyboard: tick one sheep alone to see her card. Then press **Lights out** and watch. The game is
+saved in the browser.
 
 It's written in Stet, whose pages are experimental. It has been tried only in Chromium.
 

@@ -68,6 +68,18 @@ pub view Book() {
   // A ticked sheep who has since been sold or sent away isn't dealt in again.
   live ticked = @entries.filter(row => @table.selected.has("{row.id}")).map(row => row.id)
 
+  // A sheep who's ticked alone goes on the card, which is how the keyboard picks her.
+  live ticked_alone: Int? = if @ticked is [only] { only } else { none }
+  var last_ticked_alone: Int? = none
+
+  task pick_ticked {
+    restart on @ticked_alone
+
+    // Opening the book doesn't drop a sheep who was picked on the stage.
+    if @ticked_alone != @last_ticked_alone { game.pick(@ticked_alone) }
+    @last_ticked_alone = @ticked_alone
+  }
+
   <section class="panel book" aria-label="Flock book">
     <h2>"Flock book " <small class="muted">{words.place(game.shown)}</small></h2>
     <Dealings ids={@ticked}/>
