@@ -49,6 +49,18 @@ test "the chalkboard has a bar for each sheep, as tall as her number" {
   expect bar_heights(tab) == [0, 1, 3, 4, 6, -1, -1, -1]
 }
 
+// Whether there's chalk just above this column's stair, on a board of eight.
+fn is_above_stairs(tab: BrowserTab, column: Int) -> Bool {
+  color(tab, 62.0 + 37.0 * F64(column), 318.5 - 14.0 * F64(column)) is "#7fe0b0" | "#ff9db0"
+    | "#ffd678"
+}
+
+test "the chalkboard shows a gap at the very last sheep" {
+  tab = open_farm(farm_with([ladder(7) + [plain(30)]], [1]))
+  wait(400ms)
+  expect is_above_stairs(tab, 7)
+}
+
 test "by morning, only the wakeful have their windows lit" {
   tab = open_farm(farm_with([ladder(8), ladder(3)], [1, 1]))
   wait(400ms)
