@@ -61,6 +61,17 @@ test "the chalkboard shows a gap at the very last sheep" {
   expect is_above_stairs(tab, 7)
 }
 
+test "a bar is above its stair just when she must see more sheep than stand before her" {
+  set_time_limit(120s)
+  gap = each(0, 1, 30)
+  tab = open_farm(Farm(1))
+  for gap_at in 0..8 {
+    needs = List.filled_by(8, column => if column < gap_at { column } else { gap_at + gap })
+    swap_farm(tab, farm_with([needs.map(it => plain(it))], [1]))
+    for column, need in needs { expect is_above_stairs(tab, column) == (need > column) }
+  }
+}
+
 test "by morning, only the wakeful have their windows lit" {
   tab = open_farm(farm_with([ladder(8), ladder(3)], [1, 1]))
   wait(400ms)
