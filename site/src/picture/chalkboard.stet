@@ -11,6 +11,9 @@ const bottom = 336.0
 const width = 296.0
 const height = 112.0
 
+// A bar can stand this far above the top stair, so that a gap shows there too.
+const headroom = 6.0
+
 table chalk(mood: Mood) -> Str {
   :willing => "#7fe0b0"
   :balking => "#ff9db0"
@@ -31,7 +34,7 @@ pub fn draw_chalkboard(pen: Pen, figures: [Figure], goal: Int) {
   polygon(pen, "rgb(255 255 255 / 0.1)", stairs + [(left + width, bottom)])
   for column, figure in figures {
     // One is added to the bars and the stairs alike, so that a leader has a bar at all.
-    tall = F64(min(figure.need + 1, columns)) * up
+    tall = min(F64(figure.need + 1) * up, height + headroom)
     gap = if across > 4.0 { across * 0.12 } else { 0.0 }
     pen.fill_style = chalk(figure.mood)
     pen.fill_rect(left + F64(column) * across + gap, bottom - tall, across - 2.0 * gap, tall)
