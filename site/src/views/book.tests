@@ -47,6 +47,15 @@ test "a tick doesn't follow a sheep to another bedroom" {
   expect tab.is_disabled(css(".sell-all"))
 }
 
+test "a tick doesn't carry over to the sheep with the same id in a new game" {
+  tab = open_farm(Farm(1))
+  tick(tab, "Agnes")
+  tab.click("How to play")
+  tab.click("New game")
+  tab.click("Start over")
+  expect tab.texts(css(".dealings b")) == ["Tick sheep to deal in them together"]
+}
+
 fn tick_by_keyboard(tab: BrowserTab, name: Str) {
   tab.press_in(in_row(name, role(:checkbox)), "space")
 }
