@@ -1,7 +1,7 @@
 import json
-import test_tabs { css, wait }
+import test_tabs { css, in_row, open_tab, role, wait }
 
-import ./player { figures, open_farm, swap_farm }
+import ./player { figures, go_to, open_farm, swap_farm }
 import ./rules/farm { farm_with }
 import ./rules/helpers { ladder, plain }
 
@@ -63,4 +63,23 @@ test "however a button is pressed twice, it deals only in the sheep or the lot t
   }
 
   expect tab.stored(:local, "farm") == after_one_press
+}
+
+test "a new game looks as it would in a fresh tab, whichever tab starts it" {
+  set_time_limit(120s)
+  tab = open_farm(farm_with([ladder(8), ladder(5)], [1, 1]))
+  (client, leader) = each(("Mrs Crumb", "Agnes"), ("Young Tobias", "Hazel"))
+  go_to(tab, client)
+  tab.type(css(".book input[type=search]"), "red")
+  wait(1s)
+  tab.click(in_row(leader, role(:checkbox)))
+
+  starter = if each(true, false) { tab } else { open_tab("/") }
+  starter.click("How to play")
+  starter.click("New game")
+  starter.click("Start over")
+  wait(1s)
+  afterward = (tab.screen(), tab.value(css(".book input[type=search]")))
+  tab.reload()
+  expect afterward == (tab.screen(), "")
 }
