@@ -22,7 +22,7 @@ view Page() {
       <aside>
         if game.elapsed is some(elapsed) { <Report elapsed={elapsed}/> } else { <Card/><Market/> }
       </aside>
-      if game.is_day { <Book key={game.shown}/> }
+      if game.is_day { <Book key={(game.farm.seed, game.shown)}/> }
     </main>
     <dialog.ConfirmDialog/>
     <toasts.ToastList/>

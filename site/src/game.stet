@@ -19,7 +19,7 @@ var first_seed = any_seed()
 // Today's deals. Once another tab has made one, undoing these would erase it.
 var history = undo.History<Farm>.new()
 
-live saved = storage.slot("farm", Farm(@first_seed), on.outside_change: @history.clear())
+live saved = storage.slot("farm", Farm(@first_seed), on.outside_change: forget_old_farm())
 
 // The fewest nights in which a game has been won.
 live record = storage.slot<Int?>("best", none)
@@ -65,6 +65,12 @@ pub live featured: Sheep? = if @figures.first_where(it => it.sheep.id == @picked
 pub fn show(place: House?) { @chosen = place }
 
 pub fn pick(id: Int?) { @picked = id }
+
+// The farm has been replaced, so its ids may now be other sheep's.
+fn forget_old_farm() {
+  @history.clear()
+  @picked = none
+}
 
 // Saves `next` in place of the farm on the screen, unless that's no longer the one that's saved. A
 // tab that was frozen may not have heard yet that another has played on.
@@ -170,8 +176,7 @@ pub fn offer_new_game() -> Bool {
 
 fn start_over() {
   @saved.set(Farm(any_seed()))
-  @history.clear()
+  forget_old_farm()
   @evening = none
   @chosen = House.baker
-  @picked = none
 }
