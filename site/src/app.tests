@@ -71,6 +71,13 @@ test "the page fits a phone, with the main button in view" {
   expect button.x + button.width <= 360.0 and button.y + button.height <= 740.0
 }
 
+test "Lights out is whole on the narrowest phone, beside a full purse" {
+  tab = open_farm(farm_with([ladder(8)], [1], coins: 1234))
+  tab.resize(320, 568)
+  button = tab.bounding_box("Lights out")
+  expect button.x + button.width <= 320.0
+}
+
 test "a damaged save gives way to a new game" {
   tab = open_blank_tab()
   tab.store(:local, "farm", `{"coins":-5}`)

@@ -1,4 +1,4 @@
-import test_tabs { BrowserTab, becomes_true, css, wait }
+import test_tabs { BrowserTab, becomes_true, css, open_blank_tab, wait }
 
 import ../picture/crowd { Grid, beyond_fence, lined_up }
 import ../picture/pen { Point }
@@ -274,4 +274,18 @@ test "the client's eyes close only if the count is reached" {
   tab.click("Lights out")
   tab.click("Skip to morning")
   expect has_open_eyes(tab) == (sheep < 8)
+}
+
+// The skirting board is a thin line near the bottom of the wall, so any stretch moves it.
+fn is_drawn_to_scale(tab: BrowserTab) -> Bool {
+  wait(400ms)
+  color(tab, 560.0, 386.0) == "#cdbfb0"
+}
+
+test "a stage that's just 300 pixels wide shows the whole picture" {
+  tab = open_blank_tab()
+  tab.resize(322, 600)
+  tab.visit("/")
+  expect tab.bounding_box(stage()).width == 300.0
+  expect is_drawn_to_scale(tab)
 }
