@@ -113,9 +113,10 @@ fn paint(canvas: HTMLCanvasElement) {
 fn fit(canvas: HTMLCanvasElement, pen: Pen) {
   width = (F64(canvas.client_width) * window.device_pixel_ratio).to_int_clamped(1, 2400)
   scale = F64(width) / stage_width
-  if canvas.width != width {
+  height = (stage_height * scale).to_int_clamped(1, 2400)
+  if canvas.width != width or canvas.height != height {
     canvas.width = width
-    canvas.height = (stage_height * scale).to_int_clamped(1, 2400)
+    canvas.height = height
   }
 
   pen.set_transform(scale, 0, 0, scale, 0, 0)

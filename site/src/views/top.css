@@ -29,3 +29,9 @@ dd { margin: 0; font-size: 1.25rem; font-weight: 700; font-variant-numeric: tabu
     background: var(--night);
   }
 }
+
+@media (width < 400px) {
+  .purse { padding-right: 0; line-height: 1 }
+  .purse div { flex-direction: column; gap: 0 }
+  .purse dt { font-size: 0.75rem }
+}
