@@ -56,7 +56,7 @@ These hold for every flock, fence and deal, in calls that don't panic.
 - The wariest willing sheep goes next, and the longest owned breaks a tie.
 - A bedroom's jumpers and waiters are exactly the sheep who were sent there. No sheep jumps twice, or
   in two of a night's bedrooms, and no two sheep share an id.
-- A run's count is its number of jumps.
+- A run's count is its number of jumps, and it never goes past the client's goal.
 - A stalled run with sheep left always has a closest, and no waiting sheep could go after fewer
   further jumps than she could. The longest owned breaks a tie.
 - A house is disturbed exactly when the one before it lies awake.

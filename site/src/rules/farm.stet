@@ -75,6 +75,11 @@ pub fn Farm.tonight(self) -> Night {
     Int(bedroom.house) == at and bedroom.rails == @fences[at] and is_true_to(bedroom, @flock, @news)
   }
 
+  // Whoever lies awake disturbs the next house along, and nobody else does.
+  claim every at, bedroom in result.bedrooms {
+    bedroom.is_disturbed == (at > 0 and not result.bedrooms[at - 1].run.is_asleep())
+  }
+
   // Every sheep who isn't in the pasture is in one of those bedrooms.
   claim every member in @flock {
     if member.bedroom is some(house) { Int(house) < result.bedrooms.size }

@@ -18,6 +18,7 @@ pub spec fn is_true_to(bedroom: Bedroom, flock: [Sheep], news: News) -> Bool {
     and bedroom.fee == bedroom.house.fee_on(news)
     and is_permutation(jumpers + run.waiting, flock.filter(it => it.bedroom == bedroom.house))
     and (every turn, jumper in jumpers { may_jump(jumper.nature, run.height, jumpers[..turn]) })
+    and jumpers.size <= run.goal
     and (jumpers.size == run.goal
       or every other in run.waiting { not may_jump(other.nature, run.height, jumpers) })
     and (if is_in_id_order(flock) {
