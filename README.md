@@ -16,6 +16,21 @@ It's written in Stet, whose pages are experimental. It has been tried only in Ch
     stet test           # needs Chromium too
     stet prove
 
+## Open questions for the owner
+
+- **Should a lesson ever do harm?** Sheep go in a fixed order, so with black sheep about, a lesson, a
+  lower fence or a purchase can shorten a run. That's rare, and the forecast warns of it. The
+  alternative is a flock that finds its best order.
+- **Should the dog search harder?** He tries the whole pasture at once, so a black sheep can make him
+  miss one who would help by herself. That's rare too.
+- **Should Undo outlast a reload?** It doesn't, though the help says "until lights out".
+- **Should a win be announced after a reload?** A reload during the winning night skips the victory
+  screen. The win and the record are kept, but only the help mentions the record.
+- **Should the player be told of a save that can't be read?** A new game starts without a word, and
+  the old text is kept in the browser under `farm.unread`.
+- **Should a save that's edited by hand be checked further?** With the largest possible purse, it
+  loads, and then Lights out fails. Play can't reach that, and New game gets out of it.
+
 ## The rules
 
 From the brief:
@@ -78,7 +93,8 @@ These hold for every flock, fence and deal, in calls that don't panic.
 
 **A new game** (site/src/app.stet)
 
-- No control starts one without the player's yes. What the question says is only tested.
+- The function that starts over runs only after the player's yes. What the question says is only
+  tested.
 
 **The playback** (site/src/rules/timing.stet)
 
@@ -115,10 +131,11 @@ Otherwise a new game starts.
   small stamps.
 - The numbers on a flank and in the thought bubble. Fonts vary, so each is matched with the same
   number drawn another way, and told apart from wrong ones. Other lettering isn't read back.
-- That sheep are seen to cross the fence one at a time, in the run's order, as the count rises.
+- That sheep are seen to cross the fence one at a time, in the run's order, as the count rises, and
+  that the page shows every number on a slow screen.
 - That no deal is made at night, and that a deal's forecast is the night that follows it.
-- The market, prices, the news, the sheepdog, saving, Undo, two tabs at once, dragging, and fitting a
-  phone.
+- The market, prices, the news, the sheepdog, saving, Undo, two tabs at once, double clicks, dragging,
+  the keyboard, and fitting a screen from 320 pixels wide.
 - That one purchase can release over 200 sheep, and that the game can be won, each for three seeds.
 
 Beside their proofs, the order of jumps and the closest are tested against a slow model, up to the
