@@ -31,6 +31,28 @@ pub fn verdict(tab: BrowserTab) -> List<Text> { tab.texts(css(".verdict h2, .exp
 
 pub fn go_to(tab: BrowserTab, name: Str) { tab.click(css("button.plot", showing: name)) }
 
+pub fn play_night(tab: BrowserTab) {
+  tab.click("Lights out")
+  tab.click("Skip to morning")
+  tab.click("Start the next day")
+}
+
+pub fn start_new_game(tab: BrowserTab) {
+  tab.click("How to play")
+  tab.click("New game")
+  tab.click("Start over")
+}
+
+// Whether all of it is on a screen of 320 by 568.
+pub fn fits_phone(tab: BrowserTab, target: Str) -> Bool {
+  box = tab.bounding_box(target)
+  0.0 <= box.x
+    and box.x + box.width <= 320.0
+    and 0.0 <= box.y
+    and box.y + box.height <= 568.0
+    and not tab.overflows_horizontally(target)
+}
+
 pub fn stage() -> Text { css(".stage canvas") }
 
 // Turns a point of the stage into pixels of the canvas.

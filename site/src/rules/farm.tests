@@ -12,6 +12,13 @@ pub fn stocked(farm: Farm, market: List<Lot>) -> Farm { Farm { ..farm, market } 
 
 pub fn with_news(farm: Farm, news: News) -> Farm { Farm { ..farm, news } }
 
+// All six houses will sleep tonight, and none has a sheep to spare.
+pub fn about_to_win(night: Int) -> Farm {
+  require night >= 1
+
+  Farm { ..farm_with(House.all.map(house => leaders(house.goal)), [1, 1, 1, 1, 1, 1]), night }
+}
+
 fn first_count(farm: Farm) -> Int { farm.tonight().bedrooms[0].run.tally.count }
 
 test "the first flock stalls at three, and one lesson releases it" {

@@ -1,8 +1,8 @@
 import json
-import test_tabs { css, role }
+import test_tabs { BrowserTab, css, role, wait }
 
-import ../player { figures, go_to, open_farm, signs }
-import ../rules/farm { farm_with, with_news }
+import ../player { figures, fits_phone, go_to, open_farm, play_night, signs, start_new_game }
+import ../rules/farm { about_to_win, farm_with, with_news }
 import ../rules/helpers { ladder }
 import ../rules/street { House }
 
@@ -90,4 +90,47 @@ test "the record is the fewer of the old one's nights and this game's" {
   tab.click("Lights out")
   tab.click("Skip to morning")
   expect tab.has_text(css(".victory"), "Your best is {best}.")
+}
+
+// The lines of the page that speak of a win or a record.
+fn talk_of_winning(tab: BrowserTab) -> List<Text> {
+  tab.screen()
+    .lines()
+    .filter(line => ["Won", "best", "lane slept"].any(it => line.contains(it)))
+    .map(it => Text(it))
+}
+
+test "a win is told after a reload in the winning night, and on the day after that" {
+  set_time_limit(120s)
+  tab = open_farm(about_to_win(20))
+  tab.click("Lights out")
+  wait(2s)
+  expect talk_of_winning(tab).is_empty()
+
+  tab.reload()
+  var next_day = about_to_win(20)
+  next_day.pass_night()
+  expect figures(tab)[0] == "21" and tab.is_visible(words.bulletin(next_day))
+  expect talk_of_winning(tab) == ["Won in 20 nights. Your best is 20 nights."]
+
+  play_night(tab)
+  expect figures(tab)[0] == "22"
+  expect talk_of_winning(tab) == ["Won in 20 nights. Your best is 20 nights."]
+}
+
+test "a win is told beside an older record, fits a phone, and goes with a new game" {
+  set_time_limit(120s)
+  tab = open_farm(about_to_win(20))
+  tab.store(:local, "best", "15")
+  play_night(tab)
+  expect talk_of_winning(tab) == ["Won in 20 nights. Your best is 15 nights."]
+
+  tab.resize(320, 568)
+  expect fits_phone(tab, css(".won")) and fits_phone(tab, "Lights out")
+  expect not tab.overflows_horizontally(css("html"))
+
+  start_new_game(tab)
+  expect talk_of_winning(tab).is_empty()
+  tab.click("How to play")
+  expect tab.is_visible("Your best is 15 nights.")
 }
