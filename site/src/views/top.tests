@@ -1,10 +1,12 @@
 import json
-import test_tabs { BrowserTab, css, role, wait }
+import test_tabs { BrowserTab, css, open_tab, role, wait }
 
-import ../player { figures, fits_phone, go_to, open_farm, play_night, signs, start_new_game }
+import ../player {
+  figures, fits_phone, go_to, open_farm, play_night, signs, start_new_game, swap_farm,
+}
 import ../rules/farm { about_to_win, farm_with, with_news }
 import ../rules/helpers { ladder }
-import ../rules/street { House }
+import ../rules/street { House, News }
 
 with test_tabs
 
@@ -133,4 +135,75 @@ test "a win is told beside an older record, fits a phone, and goes with a new ga
   expect talk_of_winning(tab).is_empty()
   tab.click("How to play")
   expect tab.is_visible("Your best is 15 nights.")
+}
+
+type Waking = next_day | reload_at_night | reload_at_morning | other_tab
+
+// Plays a night, and returns a tab that shows the day after it.
+fn wake(tab: BrowserTab, how: Waking) -> BrowserTab {
+  tab.click("Lights out")
+  if how is :next_day | :reload_at_morning { tab.click("Skip to morning") }
+  match how {
+    :next_day => tab.click("Start the next day")
+    :reload_at_night | :reload_at_morning => tab.reload()
+    :other_tab => {
+      other = open_tab("/")
+      other.set_frame_rate(5)
+      tab.close()
+      return other
+    }
+  }
+
+  tab
+}
+
+test "however a day is reached, it tells of a win just if there has been one, and of the first" {
+  set_time_limit(240s)
+  how = each(Waking.all)
+
+  // The first three nights are calm, and on the first the Countess is one sheep short.
+  var farm = about_to_win(1)
+  farm.make(:move([533], none))
+  var tab = wake(open_farm(farm), how)
+  expect figures(tab)[0] == "2" and talk_of_winning(tab).is_empty()
+
+  go_to(tab, "The Countess")
+  tab.click("Fetch 1 from the pasture")
+  expect signs(tab)[6] == "300/300" and talk_of_winning(tab).is_empty()
+
+  // The whole lane sleeps on nights 2 and 3. Neither a later night nor a deal changes the line.
+  for night in 3..=5 {
+    tab = wake(tab, how)
+    expect figures(tab)[0] == "{night}"
+    expect talk_of_winning(tab) == ["Won in 2 nights. Your best is 2 nights."]
+    if night == 4 { tab.click(css(".market li:first-child button")) }
+    expect talk_of_winning(tab) == ["Won in 2 nights. Your best is 2 nights."]
+  }
+}
+
+test "a won game's best is never worse than itself, even if the record has gone" {
+  set_time_limit(120s)
+  (record, best) = each((none, 20), (some("damaged"), 20), (some("25"), 20), (some("19"), 19))
+  var farm = about_to_win(20)
+  farm.pass_night()
+  tab = open_farm(farm)
+  tab.store(:local, "best", record)
+  expect talk_of_winning(tab) == ["Won in 20 nights. Your best is {best} nights."]
+}
+
+test "a win stands beside each kind of news, on a phone and on a wide screen" {
+  set_time_limit(120s)
+  width = each(320, 980)
+  var farm = about_to_win(1)
+  farm.pass_night()
+  tab = open_farm(farm)
+  tab.resize(width, 568)
+  for news in [News.calm, :full_moon, :thunder, :espresso(:captain), :cocoa(:countess)] {
+    day = with_news(farm, news)
+    swap_farm(tab, day)
+    expect talk_of_winning(tab) == ["Won in 1 night. Your best is 1 night."]
+    expect tab.texts(css(".news")) == [words.bulletin(day)]
+    expect not tab.bounding_box(css(".won")).overlaps(tab.bounding_box(css(".news")))
+    expect not tab.overflows_horizontally(css("html"))
+  }
 }
