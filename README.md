@@ -24,8 +24,6 @@ It's written in Stet, whose pages are experimental. It has been tried only in Ch
 - **Should the dog search harder?** He tries the whole pasture at once, so a black sheep can make him
   miss one who would help by herself. That's rare too.
 - **Should Undo outlast a reload?** It doesn't, though the help says "until lights out".
-- **Should a win be announced after a reload?** A reload during the winning night skips the victory
-  screen. The win and the record are kept, but only the help mentions the record.
 - **Should the player be told of a save that can't be read?** A new game starts without a word, and
   the old text is kept in the browser under `farm.unread`.
 - **Should a save that's edited by hand be checked further?** With the largest possible purse, it
@@ -54,6 +52,8 @@ Where the brief was silent:
 - A client who lies awake makes the next house along need a quarter more sheep. That's how one sale
   can wake a whole street. An espresso also adds a quarter, and doubles the fee. Cocoa takes one off.
 - The next house signs on once the newest client has slept. The game can go on after it's won.
+- On every day after a win, a line beside the news gives the night of that game's first win, and the
+  best so far. That counts this game, even if the saved record has gone. A new game has no such line.
 - Hay costs a coin a night for each full ten sheep, and what can't be paid is forgiven. After a night
   when nobody pays, Gran sends 15 coins. A flock can't pass 999.
 - A night is settled and saved at lights out, so a reload skips the show and changes nothing else.

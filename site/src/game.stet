@@ -23,7 +23,14 @@ live saved = storage.slot("farm", Farm(@first_seed), on.outside_change: forget_o
 
 // The fewest nights in which a game has been won.
 live record = storage.slot<Int?>("best", none)
-pub live best = @record.value
+
+// The record is saved apart from the game, so a win counts here even if the record has been lost.
+pub live best = fewest(@record.value, @farm.won_on)
+
+fn fewest(record: Int?, won_on: Int?) -> Int? {
+  nights = won_on else return record
+  min(nights, record else nights)
+}
 
 // A night is settled and saved at lights out, so nothing that happens as it plays can change it.
 // Meanwhile the page shows the farm as it was that evening.
@@ -131,7 +138,7 @@ pub fn lights_out() {
   @history.clear()
   @played_ms = 0
   @evening = before
-  if after.won_on is some(nights) { @record.change(it => it = min(nights, it else nights)) }
+  if after.won_on is some(nights) { @record.change(it => it = fewest(it, nights)) }
 
   // There's nothing to watch in the pasture.
   if @shown is none { @chosen = @night.bedrooms.last()?.house }

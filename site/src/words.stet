@@ -158,6 +158,8 @@ pub fn loss(farm: Farm) -> Text {
   "You’ll lose your {farm.flock.size} sheep and {coins(farm.coins)}."
 }
 
+pub fn win(nights: Int) -> Text { "Won in {nights.with_noun("night", "nights")}." }
+
 pub fn record(nights: Int) -> Text { "Your best is {nights.with_noun("night", "nights")}." }
 
 // The line at the top of the page. When there's no news, it says what to aim for.

@@ -1,7 +1,10 @@
 .top { display: flex; flex-wrap: wrap; align-items: center; gap: 6px 18px; min-height: 54px; padding: 6px 0 }
 h1 { margin: 0; font-size: 1.6rem; color: #fbf6ea }
-.news { flex: 1 1 16rem; margin: 0; color: var(--lamp); font-size: 0.9rem; line-height: 1.2; outline: none }
+.notices { flex: 1 1 16rem; display: grid; gap: 2px; font-size: 0.9rem }
+.notices p { margin: 0; line-height: 1.2 }
+.news { color: var(--lamp); outline: none }
 .news.calm { color: var(--muted-foreground) }
+.won { color: var(--willing); font-weight: 700 }
 
 .figures { display: flex; gap: 16px; margin: 0 }
 .figures div { display: flex; align-items: baseline; gap: 6px }
@@ -16,7 +19,7 @@ dd { margin: 0; font-size: 1.25rem; font-weight: 700; font-variant-numeric: tabu
 @media (width < 980px) {
   h1 { flex: 1 1 auto; font-size: 1.25rem }
   .top { column-gap: 10px }
-  .news { order: 1; flex-basis: 100% }
+  .notices { order: 1; flex-basis: 100% }
   .figures { gap: 10px }
   .top > .figures dd { font-size: 1rem }
 

@@ -11,14 +11,19 @@ pub view Top() {
 
   <header class="top">
     <h1>"Sheep for the Sleepless"</h1>
-    <p
-      id="news"
-      tabindex="-1"
-      class="news"
-      class.calm={game.farm.news == :calm and game.farm.night > 1}
-    >
-      {words.bulletin(game.farm)}
-    </p>
+    <div class="notices">
+      <p
+        id="news"
+        tabindex="-1"
+        class="news"
+        class.calm={game.farm.news == :calm and game.farm.night > 1}
+      >
+        {words.bulletin(game.farm)}
+      </p>
+      if game.farm.won_on is some(nights) and game.best is some(best) {
+        <p class="won">"{words.win(nights)} {words.record(best)}"</p>
+      }
+    </div>
     <dl class="figures">
       <div><dt>"Night"</dt><dd>{game.farm.night}</dd></div>
       <div><dt>"Flock"</dt><dd>{game.farm.flock.size}</dd></div>

@@ -94,12 +94,10 @@ test "the record is the fewer of the old one's nights and this game's" {
   expect tab.has_text(css(".victory"), "Your best is {best}.")
 }
 
-// The lines of the page that speak of a win or a record.
+// The pieces of the page that speak of a win or a record.
 fn talk_of_winning(tab: BrowserTab) -> List<Text> {
-  tab.screen()
-    .lines()
-    .filter(line => ["Won", "best", "lane slept"].any(it => line.contains(it)))
-    .map(it => Text(it))
+  tab.texts(css("p, h2, span"))
+    .filter(text => ["Won", "best", "lane slept"].any(it => text.contains(it)))
 }
 
 test "a win is told after a reload in the winning night, and on the day after that" {
