@@ -205,3 +205,11 @@ test "a win stands beside each kind of news, on a phone and on a wide screen" {
     expect not tab.overflows_horizontally(css("html"))
   }
 }
+
+test "the help doesn't give a win away while its night is playing" {
+  tab = open_farm(about_to_win(20))
+  tab.click("Lights out")
+  wait(2s)
+  tab.click("How to play")
+  expect talk_of_winning(tab).is_empty()
+}
