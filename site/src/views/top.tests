@@ -213,3 +213,28 @@ test "the help doesn't give a win away while its night is playing" {
   tab.click("How to play")
   expect talk_of_winning(tab).is_empty()
 }
+
+test "all through the winning night, the page says of winning just what it said that evening" {
+  set_time_limit(120s)
+  (record, best) = each((none, 20), (some("25"), 20), (some("15"), 15))
+  tab = open_farm(about_to_win(20))
+  tab.store(:local, "best", record)
+  tab.click("How to play")
+  that_evening = talk_of_winning(tab)
+  expect that_evening
+    == (if record is some(nights) { ["Your best is {nights} nights."] } else { [] })
+
+  tab.click("Back to the flock")
+  tab.click("Lights out")
+  tab.click("How to play")
+  for _ in 0..4 {
+    expect talk_of_winning(tab) == that_evening
+    wait(1s)
+  }
+
+  tab.click("Back to the flock")
+  tab.click("Skip to morning")
+  expect tab.has_text(css(".victory"), "Your best is {best} nights.")
+  tab.click("How to play")
+  expect tab.has_text(role(:dialog), "Your best is {best} nights.")
+}
