@@ -54,6 +54,7 @@ Where the brief was silent:
 - The next house signs on once the newest client has slept. The game can go on after it's won.
 - On every day after a win, a line beside the news gives the night of that game's first win, and the
   best so far. That counts this game, even if the saved record has gone. A new game has no such line.
+- While the winning night plays, the help gives the record as it was that evening.
 - Hay costs a coin a night for each full ten sheep, and what can't be paid is forgiven. After a night
   when nobody pays, Gran sends 15 coins. A flock can't pass 999.
 - A night is settled and saved at lights out, so a reload skips the show and changes nothing else.

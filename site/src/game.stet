@@ -24,17 +24,15 @@ live saved = storage.slot("farm", Farm(@first_seed), on.outside_change: forget_o
 // The fewest nights in which a game has been won.
 live record = storage.slot<Int?>("best", none)
 
-// The record is saved apart from the game, so a win counts here even if the record has been lost.
-pub live best = fewest(@record.value, @farm.won_on)
-
 fn fewest(record: Int?, won_on: Int?) -> Int? {
   nights = won_on else return record
   min(nights, record else nights)
 }
 
 // A night is settled and saved at lights out, so nothing that happens as it plays can change it.
-// Meanwhile the page shows the farm as it was that evening.
+// Meanwhile the page shows the farm and the record as they were that evening.
 var evening: Farm? = none
+var evening_record: Int? = none
 var played_ms = 0
 
 pub live farm = @evening else @saved.value
@@ -45,7 +43,11 @@ pub live is_day = @evening is none
 pub live elapsed: Int? = if @is_day { none } else { @played_ms }
 live night_ms = end_of_night(@night)
 pub live is_morning = not @is_day and @played_ms >= @night_ms
+live is_playing = not @is_day and not @is_morning
 pub live coins = @farm.coins + (if @is_morning { @farm.accounts(@night).net() } else { 0 })
+
+// The record is saved apart from the game, so a win counts here even if the record has been lost.
+pub live best = fewest(if @is_playing { @evening_record } else { @record.value }, @farm.won_on)
 
 // The house that the player last chose to look at, or none for the pasture.
 var chosen: House? = House.baker
@@ -138,6 +140,7 @@ pub fn lights_out() {
   @history.clear()
   @played_ms = 0
   @evening = before
+  @evening_record = @record.value
   if after.won_on is some(nights) { @record.change(it => it = fewest(it, nights)) }
 
   // There's nothing to watch in the pasture.
@@ -148,7 +151,7 @@ pub fn lights_out() {
 const longest_frame = 250
 
 task play_night {
-  run while not @is_day and not @is_morning
+  run while @is_playing
 
   var last_frame = await Window.next_frame()
   loop {
