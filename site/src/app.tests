@@ -1,6 +1,7 @@
-import test_tabs { css, open_blank_tab, open_tab }
+import json
+import test_tabs { BrowserTab, css, open_blank_tab, open_tab, wait }
 
-import ./player { figures, go_to, open_farm, signs, stage, verdict }
+import ./player { figures, go_to, open_farm, open_save, signs, stage, verdict }
 import ./rules/advice { played_until }
 import ./rules/farm { Farm, farm_with }
 import ./rules/helpers { ladder }
@@ -83,6 +84,38 @@ test "a damaged save gives way to a new game" {
   tab.store(:local, "farm", `{"coins":-5}`)
   tab.visit("/")
   expect figures(tab) == ["1", "8", "45"]
+}
+
+fn tells_of_lost_save(tab: BrowserTab) -> Bool {
+  tab.is_visible("Your saved game couldn't be read, so this is a new one.")
+}
+
+test "a save that's cut short is told of until the first deal, and is kept with the record" {
+  set_time_limit(120s)
+  whole = json.encode(played_until(1, 12))
+  damaged = whole.first_bytes(whole.size - 20)
+  tab = open_save(damaged)
+  tab.store(:local, "best", "15")
+  expect figures(tab) == ["1", "8", "45"] and tells_of_lost_save(tab)
+  tab.set_frame_rate(1)
+  wait(1m)
+  expect tells_of_lost_save(tab)
+  tab.reload()
+  expect tells_of_lost_save(tab)
+
+  tab.click(css(".train"))
+  expect not tells_of_lost_save(tab)
+  tab.reload()
+  expect figures(tab) == ["1", "8", "41"] and not tells_of_lost_save(tab)
+  expect tab.stored(:local, "farm.unread") == damaged
+  tab.click("How to play")
+  expect tab.is_visible("Your best is 15 nights.")
+}
+
+test "a first visit speaks of neither a win nor a lost save" {
+  tab = open_tab("/")
+  expect figures(tab)[0] == "1" and not tells_of_lost_save(tab)
+  expect not tab.has_text(css("body"), "Won")
 }
 
 test "the game goes on when nothing can be saved" {

@@ -7,9 +7,11 @@ import ./picture/pen { Point }
 import ./rules/farm { Farm }
 
 // Opens the page with this game saved. Few frames are drawn, to keep the tests quick.
-pub fn open_farm(farm: Farm) -> BrowserTab {
+pub fn open_farm(farm: Farm) -> BrowserTab { open_save(json.encode(farm)) }
+
+pub fn open_save(text: Str) -> BrowserTab {
   tab = open_blank_tab()
-  tab.store(:local, "farm", json.encode(farm))
+  tab.store(:local, "farm", text)
   tab.set_frame_rate(5)
   tab.visit("/")
   tab
