@@ -24,8 +24,6 @@ It's written in Stet, whose pages are experimental. It has been tried only in Ch
 - **Should the dog search harder?** He tries the whole pasture at once, so a black sheep can make him
   miss one who would help by herself. That's rare too.
 - **Should Undo outlast a reload?** It doesn't, though the help says "until lights out".
-- **Should the player be told of a save that can't be read?** A new game starts without a word, and
-  the old text is kept in the browser under `farm.unread`.
 - **Should a save that's edited by hand be checked further?** With the largest possible purse, it
   loads, and then Lights out fails. Play can't reach that, and New game gets out of it.
 
@@ -58,6 +56,9 @@ Where the brief was silent:
 - Hay costs a coin a night for each full ten sheep, and what can't be paid is forgiven. After a night
   when nobody pays, Gran sends 15 coins. A flock can't pass 999.
 - A night is settled and saved at lights out, so a reload skips the show and changes nothing else.
+- If the page opens on a save that it can't read, it starts a new game, and says so until the first
+  deal, lights out or New game. The record is kept, and the old text then moves to `farm.unread` in
+  the browser's storage, or to `farm.unread.2` and so on if that's taken.
 - Undo takes back the day's deals. A reload, or a deal in another tab, clears it.
 - Tabs share one game. A tab that has fallen behind refuses a deal or lights out, and catches up.
 

@@ -21,6 +21,10 @@ var history = undo.History<Farm>.new()
 
 live saved = storage.slot("farm", Farm(@first_seed), on.outside_change: forget_old_farm())
 
+// Whether the farm is an unplayed stand-in for a save that can't be read. Unreadable text alone
+// doesn't mean that, since the slot goes on with any farm that it has already read or been given.
+pub live has_lost_save = @saved.is_unreadable and @saved.found is none
+
 // The fewest nights in which a game has been won.
 live record = storage.slot<Int?>("best", none)
 

@@ -4,6 +4,7 @@ h1 { margin: 0; font-size: 1.6rem; color: #fbf6ea }
 .notices p { margin: 0; line-height: 1.2 }
 .news { color: var(--lamp); outline: none }
 .news.calm { color: var(--muted-foreground) }
+.lost { color: var(--balking); font-weight: 700 }
 .won { color: var(--willing); font-weight: 700 }
 
 .figures { display: flex; gap: 16px; margin: 0 }
