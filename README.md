@@ -23,7 +23,6 @@ It's written in Stet, whose pages are experimental. It has been tried only in Ch
   alternative is a flock that finds its best order.
 - **Should the dog search harder?** He tries the whole pasture at once, so a black sheep can make him
   miss one who would help by herself. That's rare too.
-- **Should Undo outlast a reload?** It doesn't, though the help says "until lights out".
 - **Should a save that's edited by hand be checked further?** With the largest possible purse, it
   loads, and then Lights out fails. Play can't reach that, and New game gets out of it.
 
@@ -59,7 +58,7 @@ Where the brief was silent:
 - If the page opens on a save that it can't read, it starts a new game, and says so until the first
   deal, lights out or New game. The record is kept, and the old text then moves to `farm.unread` in
   the browser's storage, or to `farm.unread.2` and so on if that's taken.
-- Undo takes back the day's deals. A reload, or a deal in another tab, clears it.
+- Undo takes back the day's deals. Lights out, a reload or a deal in another tab ends it.
 - Tabs share one game. A tab that has fallen behind refuses a deal or lights out, and catches up.
 
 ## What's proved

@@ -46,7 +46,7 @@ pub view Help(on.close) {
       <li>
         <b>"Hay"</b>
         " costs a coin a night for every {sheep_per_bale} sheep. You can undo any deal until "
-        "lights out."
+        "lights out, a reload or a deal in another tab."
       </li>
     </ul>
     <footer class="row">
