@@ -1,11 +1,11 @@
 // Reads sheep back from the pixels of the page, as a player would see them.
 import test_tabs { BrowserTab, TestColor, css, wait }
 
-import ./crowd { Grid, beyond_fence, lined_up }
+import ./crowd { Grid, beyond_fence, lined_up, put_to_grass }
 import ./pen { Point }
-import ../player { click_sheep, in_pixels, open_farm, stage, swap_farm }
-import ../rules/farm { Farm, farm_with, stocked, with_news }
-import ../rules/helpers { ids, plain }
+import ../player { click_sheep, go_to, in_pixels, open_farm, stage, swap_farm }
+import ../rules/farm { Farm, countess_alone, farm_with, stocked, with_news }
+import ../rules/helpers { ids, ladder, plain }
 import ../rules/market { Lot }
 
 with test_tabs
@@ -32,7 +32,7 @@ fn Sighting.color(self, tab: BrowserTab, x: F64, y: F64) -> TestColor {
 const palette = [
   ("white", 0xfbf6ea), ("black", 0x26222f), ("red", 0xe5484d), ("blue", 0x3e8bff),
   ("gold", 0xf5b81f), ("green", 0x2fb36b), ("charm", 0xc59bff), ("crown", 0xffcf4d),
-  ("willing", 0x1f7a55), ("balking", 0xa83a52), ("closest", 0xb85c00),
+  ("willing", 0x1f7a55), ("balking", 0xa83a52), ("closest", 0xb85c00), ("resting", 0x5c6285),
 ]
 
 // The name of the paint at a point. A stamp is resampled, which shifts its colors a little.
@@ -112,6 +112,44 @@ test "in a stalled crowd, the closest sheep's tag differs from her twin's" {
   crowd = lined_up(farm.tonight().bedrooms[0].run)
   tags = [1, 2].map(at => on_stage(tab, crowd[at].at, crowd[at].size).paint(tab, -10.0, -44.0))
   expect crowd[1].size < 36.0 and tags == ["closest", "balking"]
+}
+
+// Whether a sheep who stands in front of this one may hide her tag.
+fn is_tag_hidden(figure: Figure, crowd: [Figure]) -> Bool {
+  (x, y) = (figure.at.x - 0.1 * figure.size, figure.at.y - 0.44 * figure.size)
+  crowd.any(
+    other => other.sheep.id != figure.sheep.id
+      and other.at.y >= figure.at.y
+      and (other.at.x - x).abs() < 0.56 * other.size
+      and other.at.y - y < 0.8 * other.size
+  )
+}
+
+// The ids of the sheep whose tags should be in plain view, and aren't.
+fn missing(tab: BrowserTab, crowd: [Figure]) -> List<Int> {
+  wait(400ms)
+  in_view = crowd.filter(it => not is_tag_hidden(it, crowd))
+  expect in_view.size > crowd.size / 2
+  in_view
+    .filter(it => on_stage(tab, it.at, it.size).paint(tab, -10.0, -44.0) != it.mood.name)
+    .map(it => it.sheep.id)
+}
+
+test "the Countess's bedroom shows her 400 sheep, down to the front row" {
+  set_time_limit(240s)
+  farm = countess_alone()
+  tab = open_closely(farm)
+  go_to(tab, "The Countess")
+  expect missing(tab, lined_up(farm.tonight().bedrooms[5].run)).is_empty()
+}
+
+test "the pasture shows the largest flock" {
+  set_time_limit(240s)
+  var farm = farm_with([ladder(999)], [1])
+  farm.make(:move(ids(farm.flock), none))
+  tab = open_closely(farm)
+  go_to(tab, "Pasture")
+  expect missing(tab, put_to_grass(farm.flock)).is_empty()
 }
 
 // Which points of her tag are inked. Fonts vary, so a number is known by matching another.

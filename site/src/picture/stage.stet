@@ -35,6 +35,13 @@ spec fn is_thought(large: Str, small: Str, run: Run, elapsed: Int?) -> Bool {
 }
 
 pub fn draw_stage(pen: Pen, scene: Scene, edit sprites: Sprites) {
+  // Every sheep in the scene is drawn, and there are no more drawings than sheep.
+  claim every figure in scene.figures {
+    any Sprites.draw(figure: drawn) returned _ { drawn.sheep == figure.sheep }
+  }
+
+  claim Sprites.draw.calls.size == scene.figures.size
+
   claim (draw_thought called) == (scene.bedroom is not none)
   claim before draw_thought(_, large, small) {
     scene.bedroom is some(bedroom) and is_thought(large, small, bedroom.run, scene.elapsed)
@@ -65,7 +72,15 @@ pub fn draw_stage(pen: Pen, scene: Scene, edit sprites: Sprites) {
   if scene.bedroom is some(bedroom) { draw_bedroom(pen, scene, bedroom) } else { draw_pasture(pen) }
 
   figures = scene.figures_now().sorted_by(it => it.at.y + it.lift)
-  for figure in figures { sprites.draw(pen, figure, scene.seconds) }
+  prove every figure in scene.figures { any drawn in figures { drawn.sheep == figure.sheep } }
+  for at, figure in figures {
+    invariant every done in figures[..at] {
+      any Sprites.draw(figure: drawn) returned _ { drawn.sheep == done.sheep }
+    }
+
+    sprites.draw(pen, figure, scene.seconds)
+  }
+
   for figure in figures {
     if figure.sheep.id == scene.picked { draw_ring(pen, figure) }
   }

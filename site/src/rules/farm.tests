@@ -19,6 +19,9 @@ pub fn about_to_win(night: Int) -> Farm {
   Farm { ..farm_with(House.all.map(house => leaders(house.goal)), [1, 1, 1, 1, 1, 1]), night }
 }
 
+// All six houses have signed on, and only the Countess has any sheep.
+pub fn countess_alone() -> Farm { farm_with([[], [], [], [], [], ladder(400)], [1, 1, 1, 1, 1, 1]) }
+
 fn first_count(farm: Farm) -> Int { farm.tonight().bedrooms[0].run.tally.count }
 
 test "the first flock stalls at three, and one lesson releases it" {
