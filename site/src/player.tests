@@ -63,6 +63,12 @@ pub fn in_pixels(tab: BrowserTab, point: Point) -> Point {
   Point { x: point.x * scale, y: point.y * scale }
 }
 
+pub fn color(tab: BrowserTab, x: F64, y: F64) -> Text {
+  at = in_pixels(tab, Point { x, y })
+  found = tab.color_at(stage(), at.x, at.y)
+  "#{found.r.hex(2)}{found.g.hex(2)}{found.b.hex(2)}"
+}
+
 // Points at a sheep in the first bedroom.
 pub fn point_at_sheep(tab: BrowserTab, farm: Farm, id: Int) {
   figure = lined_up(farm.tonight().bedrooms[0].run).first_where(it => it.sheep.id == id)

@@ -59,6 +59,13 @@ pub fn draw_stage(pen: Pen, scene: Scene, edit sprites: Sprites) {
     draw_speech called
   }
 
+  // All six houses are drawn, once each, and as a stranger's just until its client signs on.
+  claim every house in House.all { draw_house(house: house) called }
+  claim draw_house.calls.size == 6
+  claim before draw_house(_, house, occupant, _) {
+    (occupant == :stranger) == (scene.night.bedroom(house) is none)
+  }
+
   // A house is dark and snoring just when its client is shown asleep.
   claim before draw_house(_, house, occupant, _) {
     (occupant == :asleep)

@@ -2,7 +2,9 @@ import test_tabs { BrowserTab, becomes_true, css, open_blank_tab, wait }
 
 import ../picture/crowd { Grid, beyond_fence, lined_up }
 import ../picture/pen { Point }
-import ../player { click_sheep, in_pixels, open_farm, point_at_sheep, signs, stage, swap_farm }
+import ../player {
+  click_sheep, color, in_pixels, open_farm, point_at_sheep, signs, stage, swap_farm,
+}
 import ../rules/farm { Farm, farm_with, with_news }
 import ../rules/helpers { ladder, plain }
 import ../rules/sheep { Nature }
@@ -11,12 +13,6 @@ with test_tabs
 
 const fleece = "#fbf6ea"
 const black_fleece = "#26222f"
-
-fn color(tab: BrowserTab, x: F64, y: F64) -> Text {
-  at = in_pixels(tab, Point { x, y })
-  found = tab.color_at(stage(), at.x, at.y)
-  "#{found.r.hex(2)}{found.g.hex(2)}{found.b.hex(2)}"
-}
 
 test "each sheep's tag shows whether she'll go, and the closest stands out" {
   tab = open_farm(Farm(1))
