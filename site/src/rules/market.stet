@@ -30,7 +30,15 @@ pub Lot is Json
 // How many sheep the most demanding client usually counts. The lots grow to suit it.
 pub type Scale = Int where 8 <= it <= 300
 
+// A lot costs what its sheep would sell for, plus its breed's markup, rounded up.
+spec fn Lot.has_its_price(self) -> Bool {
+  worth = @sheep.sum(resale)
+  100 * (@price - 1) < worth * (100 + @breed.markup) <= 100 * @price
+}
+
 pub fn stock(edit rng: Rng, scale: Scale) -> List<Lot> {
+  claim every lot in result { lot.has_its_price() }
+
   awkward: Breed = if rng.chance(0.5) { :family } else { :superstitious }
   breeds: [Breed; 6] = [:leader, :black_leader, :keen, :followers, awkward, :timid]
   var lots = List<Lot>()
@@ -39,6 +47,9 @@ pub fn stock(edit rng: Rng, scale: Scale) -> List<Lot> {
 }
 
 pub fn Lot.of(breed: Breed, take sheep: List<Nature>) -> Lot {
+  claim result.breed == breed and is_permutation(result.sheep, old sheep)
+  claim result.has_its_price()
+
   sheep.sort_by(nature => nature.wariness)
   worth = sheep.sum(resale)
   Lot { breed, sheep, price: worth + (worth * breed.markup).ceil_div(100) }

@@ -1,8 +1,54 @@
+import ./farm { Farm, farm_with }
 import ./helpers { leaders, numbered, plain }
 import ./run { Run }
 
 expect Lot.of(:leader, [plain(0)]).price == 40
 expect Lot.of(:timid, [plain(50), plain(20)]).price == 6
+
+fn price_of(breed: Breed, wariness: [Wariness]) -> Int {
+  Lot.of(breed, wariness.map(it => plain(it))).price
+}
+
+test "a lot of each breed costs what was worked out by hand" {
+  expect price_of(:leader, [0]) == 40
+  expect price_of(:black_leader, [0]) == 26
+  expect price_of(:keen, [1, 2]) == 27
+  expect price_of(:followers, [3, 3, 4, 4]) == 34
+  expect price_of(:family, [1, 1, 2, 3]) == 29
+  expect price_of(:superstitious, [2, 3, 3, 4]) == 28
+  expect price_of(:timid, [3, 3, 4, 4, 5, 5, 5]) == 41
+}
+
+// What the dealer asks for sheep that would sell for 100 coins. The claims read the markups from
+// the code, so this is what catches a change to one.
+table price_of_a_hundred(breed: Breed) -> Int {
+  :leader        => 200
+  :black_leader  => 130
+  :keen          => 190
+  :followers     => 170
+  :family        => 110
+  :superstitious => 125
+  :timid         => 115
+}
+
+test "each breed's markup is right to the last percent" {
+  breed = each(Breed.all)
+  expect Lot.of(breed, leaders(5)).price == price_of_a_hundred(breed)
+}
+
+test "each day's lots cost their resale price and their markup, rounded up" (seed: u32) {
+  var first = Farm(seed), later = farm_with([], List.filled(1 + Int(seed % 6), 1))
+  var lots = copy first.market
+  for _ in 0..3 {
+    first.pass_night()
+    later.pass_night()
+    lots += first.market + later.market
+  }
+
+  for lot in lots {
+    expect lot.price == (lot.sheep.sum(resale) * price_of_a_hundred(lot.breed)).ceil_div(100)
+  }
+}
 
 test "each lot is what its name says" (seed: u32, scale: Scale) {
   var rng = random.new(seed)
