@@ -16,16 +16,6 @@ It's written in Stet, whose pages are experimental. It has been tried only in Ch
     stet test           # needs Chromium too
     stet prove
 
-## Open questions for the owner
-
-- **Should a lesson ever do harm?** Sheep go in a fixed order, so with black sheep about, a lesson, a
-  lower fence or a purchase can shorten a run. That's rare, and the forecast warns of it. The
-  alternative is a flock that finds its best order.
-- **Should the dog search harder?** He tries the whole pasture at once, so a black sheep can make him
-  miss one who would help by herself. That's rare too.
-- **Should a save that's edited by hand be checked further?** With the largest possible purse, it
-  loads, and then Lights out fails. Play can't reach that, and New game gets out of it.
-
 ## The rules
 
 From the brief:
@@ -46,6 +36,13 @@ Where the brief was silent:
   sheep has jumped, there's no closest, and the page says how many more are needed.
 - Each rail above the first adds 20% to what a sheep must see. Thunder adds 10%, and a full moon
   takes 10% off. The result is rounded down. A lesson takes a quarter off her wariness, rounded up.
+- With black sheep about, the fixed order of jumps means that a lesson, a lower fence or a purchase
+  can shorten a run. It's rare, and the forecast warns of it.
+- The dog tries the whole pasture at once, and fetches those who would jump if the count would rise.
+  So a black sheep in the pasture can hide one who would help alone.
+- A lot costs what its sheep would sell for, plus its breed's markup, rounded up. That's 100% for a
+  bold leader, 30% for black leaders, 90% for keen sheep, 70% for followers, 10% for a family, 25%
+  for superstitious sheep and 15% for timid ones.
 - A client who lies awake makes the next house along need a quarter more sheep. That's how one sale
   can wake a whole street. An espresso also adds a quarter, and doubles the fee. Cocoa takes one off.
 - The next house signs on once the newest client has slept. The game can go on after it's won.
@@ -56,8 +53,10 @@ Where the brief was silent:
   when nobody pays, Gran sends 15 coins. A flock can't pass 999.
 - A night is settled and saved at lights out, so a reload skips the show and changes nothing else.
 - If the page opens on a save that it can't read, it starts a new game, and says so until the first
-  deal, lights out or New game. The record is kept, and the old text then moves to `farm.unread` in
-  the browser's storage, or to `farm.unread.2` and so on if that's taken.
+  deal, lights out or New game. The old text then moves to `farm.unread` in the browser's storage, or
+  to `farm.unread.2` and so on if that's taken. The record is kept.
+- A save that's edited by hand to figures that play can't reach isn't checked beyond the farm's own
+  rules. With the largest possible purse it loads, and then Lights out fails, until New game.
 - Undo takes back the day's deals. Lights out, a reload or a deal in another tab ends it.
 - Tabs share one game. A tab that has fallen behind refuses a deal or lights out, and catches up.
 
@@ -82,15 +81,16 @@ These hold for every flock, fence and deal, in calls that don't panic.
 - A night changes no sheep and no fence. The next house signs on exactly when the newest client has
   slept, and the game is won on the first night that all six sleep.
 
-**A deal** (site/src/rules/farm.stet)
+**A deal** (site/src/rules/farm.stet and market.stet)
 
-- It goes through exactly when it's on offer and can be paid for, at just its price. How lots,
-  lessons and sales are priced is only tested.
+- It goes through exactly when it's on offer and can be paid for, at just its price.
 - It changes only the purse and the sheep, lot or fence that it names. A purchase adds just that
   lot's sheep, in the place they were sent, as the newest of the flock.
 - A refused deal changes nothing, and no deal raises your coins plus what the flock would sell for.
 - A lesson or a lower fence never raises the number that a sheep must see. It can change who goes
   when, so with black sheep about it can still shorten a run, as the forecast then shows.
+- Each lot that the dealer stocks costs its sheep's resale price plus its breed's markup, rounded up.
+  The markups themselves, and what sheep sell for and lessons cost, are only tested.
 
 **A new game** (site/src/app.stet)
 
@@ -112,7 +112,10 @@ These hold for every flock, fence and deal, in calls that don't panic.
   if she's superstitious, and a crown just if she's a leader.
 - A leap is timed by the jumper's own turn, and the playback moves no sheep who won't jump.
 - The thought bubble is given the goal by day, and the playback's count by night. The speech bubble
-  is given only to the closest. A house is drawn asleep just when its client is.
+  is given only to the closest.
+- Each frame draws every sheep that it's given, however many there are.
+- Each frame draws all six houses. One is drawn as a stranger's just until its client signs on, as
+  asleep just when its client is shown asleep, and otherwise as awake.
 
 The proofs about the picture stop at which drawing function is called, and with what. They don't
 cover pixels, colors or positions, the stamps of small sheep, or the portraits' numbers. No proof
@@ -121,13 +124,17 @@ says that the page passes these functions the right bedroom and time, or what it
 ## What's checked as it runs
 
 A saved game is read back only if it keeps the farm's rules, such as that no two sheep share an id.
-Otherwise a new game starts.
+Otherwise it counts as a save that can't be read.
 
 ## What's only tested
 
 - That the page shows what the rules worked out. Page tests read back the figures, sentences and
-  table, and sample the canvas for tags, chalkboard bars, rails, windows, the client's eyes and who
-  has the speech bubble.
+  table, and sample the canvas for tags, chalkboard bars, rails, every house's windows, the client's
+  eyes and who has the speech bubble.
+- That a day tells of a win just when there has been one, that the winning night doesn't, and that a
+  save that can't be read is told of and kept.
+- That each sheep in a crowd of up to 999 has her own place in the picture. In a bedroom of 400 and a
+  pasture of 999, each tag that's clear of other sheep is read from the pixels.
 - Each sheep's coat, ribbon, scarf, charm and crown, from the pixels of the stage, her card and the
   small stamps.
 - The numbers on a flank and in the thought bubble. Fonts vary, so each is matched with the same
@@ -135,8 +142,8 @@ Otherwise a new game starts.
 - That sheep are seen to cross the fence one at a time, in the run's order, as the count rises, and
   that the page shows every number on a slow screen.
 - That no deal is made at night, and that a deal's forecast is the night that follows it.
-- The market, prices, the news, the sheepdog, saving, Undo, two tabs at once, double clicks, dragging,
-  the keyboard, and fitting a screen from 320 pixels wide.
+- The market, prices, the news, the sheepdog, saving, Undo and what the help says of it, two tabs at
+  once, double clicks, dragging, the keyboard, and fitting a screen from 320 pixels wide.
 - That one purchase can release over 200 sheep, and that the game can be won, each for three seeds.
 
 Beside their proofs, the order of jumps and the closest are tested against a slow model, up to the

@@ -1,8 +1,9 @@
 import random
 
 import ./farm { farm_with, rail_price, training_price }
-import ./helpers { ids, ladder, leaders }
+import ./helpers { ids, ladder, leaders, plain }
 import ./market { Scale }
+import ./sheep { Nature }
 
 test "a deal can be tried out before it can be afforded" {
   farm = farm_with([ladder(8)[1..].list()], [1], coins: 0)
@@ -21,6 +22,17 @@ test "the dog fetches only from the pasture, and only sheep that will jump" {
   var farm = farm_with([ladder(12), leaders(3)], [1, 1])
   farm.make(:move([2, 3, 11], none))
   expect worth_fetching(farm, farm.tonight().bedrooms[0]) == [2, 3]
+}
+
+test "a black sheep in the pasture can hide one who would help alone" {
+  superstitious = [1, 2].map(it => Nature { ..plain(it), quirk: :superstitious })
+  var farm =
+    farm_with([[Nature { ..plain(1), is_black: true }, plain(3), plain(0)] + superstitious], [1])
+  farm.make(:move([0, 1], none))
+  expect worth_fetching(farm, farm.tonight().bedrooms[0]).is_empty()
+
+  farm.make(:sell([0]))
+  expect worth_fetching(farm, farm.tonight().bedrooms[0]) == [1]
 }
 
 // A farm whose one bedroom and pasture hold a day's market between them.
