@@ -205,6 +205,13 @@ test "word of a lost save is in view on the narrowest phone, with the news" {
   expect not tab.overflows_horizontally(css("html"))
 }
 
+test "a double click on Train is one deal, though the page moves up as word of a lost save goes" {
+  tab = open_save("baa")
+  tab.resize(each(320, 1280), 900)
+  tab.double_click(css(".train"))
+  expect figures(tab) == ["1", "8", "41"]
+}
+
 test "the game goes on when nothing can be saved" {
   tab = open_farm(Farm(1))
   tab.set_storage_full(true)
