@@ -5,9 +5,10 @@ and no sheep will jump until she has seen enough others go first. Get every hous
 night, in as few nights as you can. A plain strategy takes about twenty.
 
 By day, click a house to look into its bedroom. The page forecasts the night, and each purchase,
-lesson, sale and lower fence says what it would do to the count. Click a sheep to train or sell her,
-and drag her to a house to move her. The flock book below does the same for many at once, and by the
-keyboard: tick one sheep alone to see her card. Then press **Lights out** and watch. The game is
+lesson, sale, lower fence and move says what it would do to the count, and whom it would settle or
+wake. Click a sheep to train or sell her, and drag her to a house to move her. The flock book below
+does the same for many at once, and by the keyboard: tick one sheep alone to see her card. **Round
+up the lane** has the dog divide the whole flock. Then press **Lights out** and watch. The game is
 saved in the browser.
 
 It's written in Stet, whose pages are experimental. It has been tried only in Chromium.
@@ -59,6 +60,42 @@ Where the brief was silent:
   rules. With the largest possible purse it loads, and then Lights out fails, until New game.
 - Undo takes back the day's deals. Lights out, a reload or a deal in another tab ends it.
 - Tabs share one game. A tab that has fallen behind refuses a deal or lights out, and catches up.
+
+The round-up:
+
+- The dog goes along the clients from the first, and at each tries all the sheep not yet placed, at
+  tonight's fence and goal. The goal includes pacing if he passed over the house before. If the
+  client would sleep, the jumpers stay. If not, he passes the house over. All who are left go to the
+  first house that he passed over, or to the pasture if there's none.
+- It's offered by day, if the night that would really follow has higher fees, or has the same
+  sleepers and a higher count for the first wakeful client. Otherwise the dog can't do better.
+- It's one free deal. It never lowers tonight's fees, and changes nothing but where sheep are.
+  Straight after it, the dog can't do better.
+- The stage then shows the first wakeful client's bedroom, or stays put if all would sleep.
+- **A player can sometimes divide better.** The dog tries just one division, and never saves a sheep
+  for a later house. He'll spend the only leader on Mrs Crumb, though Young Tobias pays more.
+
+Forecasts:
+
+- What a forecast says of a count, the fees, and who settles or wakes is what the night then brings.
+  To settle is to put to sleep someone who would have lain awake.
+- A "Send to" entry gives the count of the bedroom that the sheep would go to, and the pasture's
+  entry that of the one they'd leave. Any other deal gives the count of the bedroom on the stage.
+- After the count come ", asleep" if it settles that client, ", settles 2 others" and ", wakes 1
+  client", each only if true.
+- A forecast that wakes anyone looks like a warning, and that includes the round-up's. Otherwise one
+  that settles anyone looks like good news, even if the count falls because the pacing has stopped.
+- A sale, or a move by menu or drag, warns afterwards if it has woken anyone.
+
+A stall:
+
+- The chalkboard marks the closest sheep's bar, and its caption gives the cause. That's too few sheep
+  if all have jumped, and a gap if the closest wouldn't go even were no sheep loyal or superstitious.
+  Otherwise it's too few friends or a black sheep, whichever holds back the closest of those who have
+  seen their number jump. So it never blames a gap unless a bar stands above the stairs.
+- The speech bubble covers no sheep's number or charm, and its tail points to the closest.
+- On a narrow screen the houses have short names, and the flock book's columns as far as "Tonight"
+  are in view. The book scrolls sideways for the rest.
 
 ## What's proved
 
