@@ -79,7 +79,10 @@ pub fn draw_stage(pen: Pen, scene: Scene, edit sprites: Sprites) {
   if scene.bedroom is some(bedroom) { draw_bedroom(pen, scene, bedroom) } else { draw_pasture(pen) }
 
   figures = scene.figures_now().sorted_by(it => it.at.y + it.lift)
-  prove every figure in scene.figures { any drawn in figures { drawn.sheep == figure.sheep } }
+  prove every figure in scene.figures {
+    any drawn in figures { drawn.sheep == figure.sheep }
+  }
+
   for at, figure in figures {
     invariant every done in figures[..at] {
       any Sprites.draw(figure: drawn) returned _ { drawn.sheep == done.sheep }

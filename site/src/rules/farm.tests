@@ -20,7 +20,9 @@ pub fn about_to_win(night: Int) -> Farm {
 }
 
 // All six houses have signed on, and only the Countess has any sheep.
-pub fn countess_alone() -> Farm { farm_with([[], [], [], [], [], ladder(400)], [1, 1, 1, 1, 1, 1]) }
+pub fn countess_alone() -> Farm {
+  farm_with([[], [], [], [], [], ladder(400)], [1, 1, 1, 1, 1, 1])
+}
 
 fn first_count(farm: Farm) -> Int { farm.tonight().bedrooms[0].run.tally.count }
 
