@@ -152,6 +152,7 @@ pub table refusal(why: Refusal) -> Str {
   :too_many_sheep => "There’s no room for so many sheep."
   :not_a_client   => "That house hasn’t signed on yet."
   :lowest_fence   => "That fence is as low as it goes."
+  :no_better      => "The dog can’t do better."
 }
 
 pub fn loss(farm: Farm) -> Text {

@@ -2,6 +2,7 @@
 import json { Json }
 import random
 
+import ./dog { divided, is_better }
 import ./market { Breed, Lot }
 import ./night { Night, is_true_to }
 import ./prices { lesson_price, resale, trained }
@@ -20,7 +21,7 @@ pub const allowance = 15
 // The first flock stalls after three, and one lesson or one sheep releases the rest.
 const starting_wariness: [Wariness; 8] = [0, 1, 2, 4, 4, 5, 6, 7]
 
-pub type Refusal = too_dear | sold_out | too_many_sheep | not_a_client | lowest_fence
+pub type Refusal = too_dear | sold_out | too_many_sheep | not_a_client | lowest_fence | no_better
 
 pub type Farm {
   pub readonly seed: u32,
@@ -114,6 +115,7 @@ pub type Deal =
   | train(ids: List<Int>)
   | move(ids: List<Int>, to: House?)
   | lower_fence(house: House)
+  | round_up
 
 // What a deal costs. A sale's price is below zero.
 spec fn Farm.price_of(self, deal: Deal) -> Int {
@@ -121,7 +123,7 @@ spec fn Farm.price_of(self, deal: Deal) -> Int {
     :buy(breed, _) => @market.first_where(lot => lot.breed == breed)?.price else 0
     :sell(ids) => -@flock.filter(it => ids.has(it.id)).sum(it => resale(it.nature))
     :train(ids) => @flock.filter(it => ids.has(it.id)).sum(it => lesson_price(it.nature))
-    :move(_, _) => 0
+    :move(_, _) | :round_up => 0
     :lower_fence(house) => 20 + house.goal / 2
   }
 }
@@ -135,6 +137,7 @@ spec fn Farm.is_on_offer(self, deal: Deal) -> Bool {
     :sell(_) | :train(_) => true
     :move(_, to) => is_open(to, @fences)
     :lower_fence(house) => Int(house) < @fences.size and @fences[Int(house)] > 1
+    :round_up => is_better(@tonight(), Night(divided(@flock, @fences, @news), @fences, @news))
   }
 }
 
@@ -192,6 +195,7 @@ pub fn Farm.make(edit self, deal: Deal) {
       :train(ids) => is_lesson(before.flock, @flock, ids)
       :move(ids, to) => is_move(before.flock, @flock, ids, to)
       :lower_fence(house) => is_lowering(before.fences, @fences, house) and @flock == before.flock
+      :round_up => @flock == divided(before.flock, @fences, @news)
     }
   }
 
@@ -211,6 +215,7 @@ pub fn Farm.make(edit self, deal: Deal) {
     :train(ids) => @train(ids)
     :move(ids, to) => @move(ids, to)
     :lower_fence(house) => @lower_fence(house)
+    :round_up => @round_up()
   }
 }
 
@@ -270,6 +275,17 @@ fn Farm.lower_fence(edit self, house: House) {
   if rail_price(house) > @coins { fail Refusal.too_dear }
   @coins -= rail_price(house)
   @fences[Int(house)] = rails - 1
+}
+
+// It's judged by the night that would really follow. That can differ from the dog's trials, since
+// the house that he passed over may sleep once a black sheep has gone elsewhere.
+fn Farm.round_up(edit self) {
+  claim if fails { identical(self, old self) }
+  claim @worth() == old @worth()
+
+  flock = divided(@flock, @fences, @news)
+  if not is_better(@tonight(), Night(flock, @fences, @news)) { fail Refusal.no_better }
+  @flock = flock
 }
 
 // The night's accounts. A bale of hay costs a coin, and the merchant forgives what can't be paid.

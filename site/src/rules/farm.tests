@@ -1,4 +1,4 @@
-import ./helpers { housed, ids, ladder, leaders }
+import ./helpers { housed, ids, ladder, leaders, numbered }
 
 // A farm partway through a game, with a client for each group of sheep.
 pub fn farm_with(groups: [List<Nature>], fences: Fences, coins: Size = 100) -> Farm {
@@ -6,6 +6,11 @@ pub fn farm_with(groups: [List<Nature>], fences: Fences, coins: Size = 100) -> F
 
   flock = housed(groups)
   Farm { ..Farm(1), flock, fences, coins, next_id: flock.size }
+}
+
+// A farm whose sheep are all in the pasture.
+pub fn at_grass(natures: [Nature], fences: Fences) -> Farm {
+  Farm { ..Farm(1), flock: numbered(natures), fences, coins: 100, next_id: natures.size }
 }
 
 pub fn stocked(farm: Farm, market: List<Lot>) -> Farm { Farm { ..farm, market } }

@@ -83,6 +83,8 @@ pub fn Night.look_into(self, chosen: House?) -> Bedroom? {
   @bedroom(house) else @bedrooms[0]
 }
 
+pub fn Night.first_awake(self) -> Bedroom? { @bedrooms.first_where(it => not it.run.is_asleep()) }
+
 pub fn Night.takings(self) -> Int { @bedrooms.sum(it => it.payment()) }
 
 pub fn Night.sleepers(self) -> Int { @bedrooms.count(it => it.run.is_asleep()) }

@@ -69,7 +69,7 @@ fn is_willing(nature: Nature, height: Int, gone: [Sheep]) -> Bool {
   (seen + 1) * 100 > nature.wariness * height
 }
 
-fn model_jumpers(flock: [Sheep], height: Int, goal: Int) -> List<Sheep> {
+pub fn model_jumpers(flock: [Sheep], height: Int, goal: Int) -> List<Sheep> {
   var gone = List<Sheep>(), left = flock.list()
   while gone.size < goal {
     willing = left.filter(it => is_willing(it.nature, height, gone))
