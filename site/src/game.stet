@@ -126,6 +126,11 @@ pub fn sell(ids: List<Int>) {
   if wakes > 0 { toasts.show(words.regret(sold, wakes), kind: :warning) }
 }
 
+pub fn round_up() {
+  if not make(:round_up) { return }
+  if @night.first_awake() is some(bedroom) { @chosen = bedroom.house }
+}
+
 pub live can_undo = @history.can_undo()
 
 pub fn undo_deal() {

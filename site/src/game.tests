@@ -25,6 +25,7 @@ test "no control changes a game that the tab isn't showing, and the tab catches 
     css(".lower button"),
     css(".fetch button"),
     css(".dismiss button"),
+    "Round up the lane",
     "Lights out",
   )
   var newer = busy_farm()

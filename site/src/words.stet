@@ -1,8 +1,9 @@
 // The sentences in which the page describes sheep and bedrooms.
 import ./names { name }
+import ./rules/advice { settled, woken }
 import ./rules/farm { Farm, Refusal }
 import ./rules/market { Lot }
-import ./rules/night { Bedroom }
+import ./rules/night { Bedroom, Night }
 import ./rules/run { Run }
 import ./rules/sheep { Height, Nature, Sheep }
 import ./rules/street { House, lowest_height }
@@ -178,7 +179,24 @@ pub fn bulletin(farm: Farm) -> Text {
   }
 }
 
-pub fn regret(sold: [Sheep], woken: Int) -> Text {
+fn clients(count: Int) -> Text { count.with_noun("client", "clients") }
+
+// What's gained by a round-up that's worth making.
+pub fn gain(before: Night, after: Night) -> Text {
+  if after.takings() == before.takings()
+      and before.first_awake() is some(was)
+      and after.first_awake() is some(now) {
+    return "{was.house.client}’s count {was.run.tally.count} → {now.run.tally.count}"
+  }
+
+  (settles, wakes) = (settled(before, after).size, woken(before, after).size)
+  var text = "Fees {before.takings()} → {after.takings()}"
+  if settles > 0 { text.add(", settles {clients(settles)}") }
+  if wakes > 0 { text.add(", wakes {clients(wakes)}") }
+  text
+}
+
+pub fn regret(sold: [Sheep], wakes: Int) -> Text {
   whom = if sold is [only] { name(only) } else { "{sold.size} sheep" }
-  "Selling {whom} leaves {woken.with_noun("client", "clients")} awake."
+  "Selling {whom} leaves {clients(wakes)} awake."
 }

@@ -19,6 +19,9 @@ pub fn woken(before: Night, after: Night) -> List<House> {
     .map(it => it.house)
 }
 
+// The clients who would have lain awake, and now sleep.
+pub fn settled(before: Night, after: Night) -> List<House> { woken(after, before) }
+
 // The dog tries the whole pasture in a bedroom, and fetches just the sheep that would jump there.
 // He fetches none unless the count would rise.
 pub fn worth_fetching(farm: Farm, bedroom: Bedroom) -> List<Int> {

@@ -40,6 +40,13 @@ pub view Help(on.close) {
         "pasture."
       </li>
       <li>
+        <b>"Round up the lane,"</b>
+        " and the dog divides the whole flock afresh, for nothing. From the first house along, he "
+        "leaves each client just the sheep who would bring sleep, or else passes the house over. "
+        "The rest go to the first house he passed, or to the pasture. He goes only if it would "
+        "help, and you can sometimes divide better."
+      </li>
+      <li>
         <b>"Wakefulness spreads."</b>
         " Whoever lies awake paces the floor, and the next house along needs a quarter more sheep."
       </li>

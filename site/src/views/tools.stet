@@ -1,10 +1,11 @@
-// What can be done for a whole bedroom at once.
+// What can be done for a whole bedroom, or the whole lane, at once.
 import icons { Icon }
 
 import ../game
-import ../rules/advice { worth_fetching }
+import ../rules/advice { night_after, woken, worth_fetching }
 import ../rules/farm { rail_price }
 import ../rules/night { Bedroom }
+import ../words
 import ./effect { Effect }
 import ./price { Price }
 
@@ -60,5 +61,23 @@ view Dismiss(bedroom: Bedroom) {
       if @ids.is_empty() { "Put out to pasture" } else { "Put {@ids.size} out to pasture" }
     </button>
     <small class="muted">"Frees those who won’t jump here"</small>
+  </div>
+}
+
+pub view RoundUp() {
+  live trial = night_after(game.farm, :round_up)
+
+  <div class="round-up">
+    <button disabled={@trial is none} aria-describedby="gain" on.click={game.round_up()}>
+      <Icon name={icons.dog}/>"Round up the lane"
+    </button>
+    if @trial is some(night) {
+      wakes = not woken(game.night, night).is_empty()
+      <small id="gain" class="effect" class.better={not wakes} class.worse={wakes}>
+        {words.gain(game.night, night)}
+      </small>
+    } else {
+      <small id="gain" class="muted">"The dog can’t do better"</small>
+    }
   </div>
 }

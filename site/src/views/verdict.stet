@@ -3,7 +3,7 @@ import ../game
 import ../rules/night { Bedroom }
 import ../rules/timing { Progress }
 import ../words
-import ./tools { Tools }
+import ./tools { RoundUp, Tools }
 
 pub view Verdict() {
   <section class="verdict" aria-label="Forecast">
@@ -13,6 +13,7 @@ pub view Verdict() {
       <h2>"{game.grazing.size} sheep in the pasture"</h2>
       <p>"They eat hay and earn nothing. Their numbers are for the lowest fence."</p>
     }
+    if game.is_day { <RoundUp/> }
   </section>
 }
 

@@ -1,0 +1,139 @@
+import json
+import test_tabs { BrowserTab, css }
+
+import ../player { figures, go_to, open_farm, signs, stage, verdict }
+import ../rules/dog { spooked_farm }
+import ../rules/farm { Farm, at_grass, farm_with, with_news }
+import ../rules/helpers { ladder, plain }
+import ../rules/street { House }
+
+with test_tabs
+
+const button = "Round up the lane"
+
+// What's written beside the button, which is enabled just when that's a gain.
+pub fn offer(tab: BrowserTab) -> Text {
+  text = tab.texts(css(".round-up small")).join("|")
+  expect tab.is_disabled(button) == (text == "The dog can’t do better")
+  text
+}
+
+// The ids of the sheep in one place, as they were saved.
+fn saved_in(tab: BrowserTab, place: House?) -> List<Int> {
+  farm = json.try_decode<Farm>(tab.stored(:local, "farm") else "") else panic("nothing's saved")
+  farm.flock.filter(it => it.bedroom == place).map(it => it.id)
+}
+
+fn ids_from(first: Int, size: Size) -> List<Int> { List.filled_by(size, at => first + at) }
+
+test "a round-up from the pasture settles two clients for nothing, and one Undo takes it back" {
+  tab = open_farm(at_grass(ladder(8) + ladder(16) + [plain(50)], [1, 1]))
+  go_to(tab, "Pasture")
+  expect offer(tab) == "Fees 0 → 95, settles 2 clients" and tab.count(css(".round-up .better")) == 1
+
+  tab.click(button)
+  expect signs(tab) == ["1", "8/8", "16/16"] and tab.name_of(stage()) == "The pasture"
+  expect saved_in(tab, House.baker) == ids_from(0, 8)
+  expect saved_in(tab, House.student) == ids_from(8, 16)
+  expect figures(tab) == ["1", "25", "100"] and offer(tab) == "The dog can’t do better"
+
+  tab.click("Undo")
+  expect signs(tab) == ["25", "0/8", "0/20"] and tab.is_disabled("Undo")
+}
+
+fn tobias_passed_over() -> Farm {
+  at_grass(ladder(8) + ladder(38) + [plain(50), plain(60)], [1, 2, 1])
+}
+
+test "after a round-up the stage shows the first wakeful client, who has the sheep left over" {
+  tab = open_farm(tobias_passed_over())
+  expect offer(tab) == "Fees 0 → 105, settles 2 clients"
+
+  tab.click(button)
+  expect signs(tab) == ["0", "8/8", "0/16", "38/38"]
+  expect tab.name_of(stage()) == "Young Tobias’s bedroom"
+  expect saved_in(tab, House.student) == [46, 47]
+  expect verdict(tab)[1].starts_with("Biscuit is closest to going.")
+
+  tab.reload()
+  expect signs(tab) == ["0", "8/8", "0/16", "38/38"]
+}
+
+test "the dog won't lower the fees, but will wake a client to raise them" {
+  farm = farm_with([[], ladder(20)], [1, 1])
+  expect offer(open_farm(farm)) == "The dog can’t do better"
+
+  tab = open_farm(with_news(farm, :espresso(:baker)))
+  expect offer(tab) == "Fees 50 → 90, settles 1 client, wakes 1 client"
+  expect tab.count(css(".round-up .worse")) == 1
+  tab.click(button)
+  expect signs(tab) == ["0", "10/10", "0/16"] and saved_in(tab, House.student) == ids_from(10, 10)
+}
+
+test "a round-up that settles nobody is offered if it raises the first wakeful client's count" {
+  var farm = Farm(1)
+  expect offer(open_farm(farm)) == "The dog can’t do better"
+
+  farm.make(:move([0], none))
+  tab = open_farm(farm)
+  expect offer(tab) == "Mrs Crumb’s count 0 → 3"
+  tab.click(button)
+  expect signs(tab) == ["0", "3/8"] and saved_in(tab, House.baker) == ids_from(0, 8)
+}
+
+test "the count that's offered is the first wakeful client's, whichever place is on the stage" {
+  tab = open_farm(farm_with([ladder(8), ladder(2), ladder(5)], [1, 1, 1]))
+  for place in ["Pasture", "Mrs Crumb", "Young Tobias", "Nurse Okafor"] {
+    go_to(tab, place)
+    expect offer(tab) == "Young Tobias’s count 2 → 7"
+  }
+}
+
+test "the offer is for the night that really follows, and not for the dog's trials" {
+  tab = open_farm(spooked_farm())
+  expect offer(tab) == "Fees 0 → 155, settles 3 clients"
+  tab.click(button)
+  expect signs(tab) == ["0", "8/8", "16/16", "30/30"]
+  expect tab.name_of(stage()) == "Mrs Crumb’s bedroom"
+}
+
+test "the largest flock is rounded up and wins, with no round-up in the night" {
+  set_time_limit(120s)
+  natures = House.all.flat_map(house => ladder(house.goal)) + List.filled(465, plain(500))
+  tab = open_farm(at_grass(natures, [1, 1, 1, 1, 1, 1]))
+  expect offer(tab) == "Fees 0 → 605, settles 6 clients"
+  tab.click(button)
+  expect signs(tab) == ["465", "8/8", "16/16", "30/30", "60/60", "120/120", "300/300"]
+
+  tab.click("Lights out")
+  expect not tab.is_visible(button)
+  tab.click("Skip to morning")
+  expect not tab.is_visible(button) and tab.is_visible("The whole lane slept!")
+  tab.click("Start the next day")
+  expect tab.is_visible(button)
+}
+
+test "a tab that has fallen behind refuses a round-up, and its stage stays put" {
+  var newer = tobias_passed_over()
+  newer.make(:sell([47]))
+  tab = open_farm(tobias_passed_over())
+  go_to(tab, "Pasture")
+  tab.store(:local, "farm", json.encode(newer), is_heard: false)
+  tab.click(button)
+  expect signs(tab) == ["47", "0/8", "0/20", "0/38"] and tab.name_of(stage()) == "The pasture"
+  expect tab.is_disabled("Undo")
+}
+
+test "a double click is one round-up, though another button comes under the pointer" {
+  tab = open_farm(tobias_passed_over())
+  tab.resize(each(320, 1280), 900)
+  go_to(tab, "Pasture")
+  tab.double_click(button)
+  expect signs(tab) == ["0", "8/8", "0/16", "38/38"] and figures(tab)[2] == "100"
+}
+
+test "the help explains the round-up" {
+  tab = open_farm(Farm(1))
+  tab.click("How to play")
+  expect tab.has_text(css(".help"), "Round up the lane, and the dog divides the whole flock")
+}
