@@ -1,6 +1,6 @@
 // The sentences in which the page describes sheep and bedrooms.
 import ./names { name }
-import ./rules/advice { settled, woken }
+import ./rules/advice { Forecast, settled, woken }
 import ./rules/farm { Farm, Refusal }
 import ./rules/market { Lot }
 import ./rules/night { Bedroom, Night }
@@ -180,6 +180,15 @@ pub fn bulletin(farm: Farm) -> Text {
 }
 
 fn clients(count: Int) -> Text { count.with_noun("client", "clients") }
+
+pub fn effect(forecast: Forecast) -> Text {
+  (from, to, others) = (forecast.from, forecast.to, forecast.others_settled)
+  var text = if to == from { "Count stays at {to}" } else { "Count {from} → {to}" }
+  if forecast.settles_client { text.add(", asleep") }
+  if others > 0 { text.add(", settles {others.with_noun("other", "others")}") }
+  if forecast.woken > 0 { text.add(", wakes {clients(forecast.woken)}") }
+  text
+}
 
 // What's gained by a round-up that's worth making.
 pub fn gain(before: Night, after: Night) -> Text {

@@ -80,3 +80,12 @@ test "the bulletin says which way the news cuts, and by how much" {
   expect bulletin(with_news(Farm(1), :cocoa(:nurse)))
     == "Nurse Okafor had cocoa: 8 fewer sheep will do tonight."
 }
+
+test "a forecast gives the count, and then who settles and who wakes" {
+  quiet = Forecast { from: 3, to: 3, settles_client: false, others_settled: 0, woken: 0 }
+  expect effect(quiet) == "Count stays at 3"
+  expect effect(Forecast { ..quiet, to: 0, others_settled: 1 }) == "Count 3 → 0, settles 1 other"
+  expect effect(Forecast { ..quiet, settles_client: true }) == "Count stays at 3, asleep"
+  expect effect(Forecast { from: 0, to: 8, settles_client: true, others_settled: 2, woken: 1 })
+    == "Count 0 → 8, asleep, settles 2 others, wakes 1 client"
+}

@@ -1,5 +1,6 @@
 import random
 
+import ./dog { scattered_farm }
 import ./farm { farm_with, rail_price, training_price }
 import ./helpers { ids, ladder, leaders, plain }
 import ./market { Scale }
@@ -133,4 +134,58 @@ test "the forecast beside a deal is the night that follows it" (seed: u32, deal:
   }
 
   expect forecast == farm.tonight()
+}
+
+fn foresee(farm: Farm, deal: Deal, house: House) -> Forecast {
+  after = night_after(farm, deal) else panic("it was refused")
+  Forecast.of(house, farm.tonight(), after) else panic("that's no client")
+}
+
+test "a count that rises because the neighbour wakes settles nobody, and is bad news" {
+  farm = farm_with([ladder(8), ladder(20)], [1, 1])
+  forecast = foresee(farm, :move([0], House.student), :student)
+  expect forecast
+    == Forecast { from: 16, to: 20, settles_client: false, others_settled: 0, woken: 1 }
+  expect forecast.tone() == :worse
+}
+
+test "a count that falls because the neighbour settles can bring sleep, and is good news" {
+  // The black leader is all that keeps Mrs Crumb awake.
+  spooked = List.filled(8, Nature { ..plain(0), quirk: :superstitious })
+  farm = farm_with([[Nature { ..plain(0), is_black: true }] + spooked, ladder(18)], [1, 1])
+  forecast = foresee(farm, :move([0], House.student), :student)
+  expect forecast
+    == Forecast { from: 18, to: 16, settles_client: true, others_settled: 1, woken: 0 }
+  expect forecast.tone() == :better
+}
+
+test "where nobody settles or wakes, the count sets the tone" {
+  farm = farm_with([ladder(3)], [1])
+  deals: List<Deal> = [:buy(:leader, House.baker), :buy(:leader, none), :sell([2])]
+  expect deals.map(it => foresee(farm, it, :baker).tone()) == [Tone.better, :same, :worse]
+}
+
+test "each figure of a forecast is borne out by the night" (seed: u32, pick: u8) {
+  before = scattered_farm(seed)
+  house = House.all[pick % before.fences.size]
+  named = ids(before.flock.filter(it => (it.id + pick) % 3 == 0))
+  deal: Deal = each(
+    Deal.buy(:leader, house),
+    Deal.sell(named),
+    Deal.train(named),
+    Deal.move(named, house),
+    Deal.move(named, none),
+  )
+  forecast = foresee(before, deal, house)
+
+  var farm = before.with_credit()
+  farm.make(deal)
+  (was, now) = (before.tonight().bedrooms, farm.tonight().bedrooms)
+  changes = List.filled_by(was.size, at => (was[at].payment() > 0, now[at].payment() > 0))
+  here = Int(house)
+  expect (forecast.from, forecast.to) == (was[here].run.tally.count, now[here].run.tally.count)
+  expect forecast.settles_client == (changes[here] == (false, true))
+  expect forecast.others_settled
+    == (changes[..here] + changes[here + 1..]).count(it => it == (false, true))
+  expect forecast.woken == changes.count(it => it == (true, false))
 }

@@ -116,3 +116,10 @@ test "a tab that hasn't heard of another's night doesn't buy from tomorrow's mar
   expect figures(tab) == ["2", "7", "115"]
   expect tab.is_visible("Another tab has played on, so that wasn’t done.")
 }
+
+test "a leader's forecast counts the neighbours whom she'd settle" {
+  tab = open_farm(farm_with([ladder(8)[1..].list(), ladder(16), ladder(30)], [1, 1, 1]))
+  expect tab.texts(css(".market .effect.better"))[0] == "Count 0 → 8, asleep, settles 2 others"
+  tab.click("Buy A bold leader")
+  expect signs(tab) == ["0", "8/8", "16/16", "30/30"]
+}
