@@ -118,12 +118,15 @@ pub fn make(deal: Deal) -> ignorable Bool {
   true
 }
 
-pub fn sell(ids: List<Int>) {
-  sold = @farm.pick(ids)
+pub fn sell(ids: List<Int>) { make_and_warn(:sell(ids), "Selling", @farm.pick(ids)) }
+
+pub fn send(ids: List<Int>, to: House?) { make_and_warn(:move(ids, to), "Moving", @farm.pick(ids)) }
+
+fn make_and_warn(deal: Deal, doing: Str, whom: [Sheep]) {
   before = copy @night
-  if not make(:sell(ids)) { return }
+  if not make(deal) { return }
   wakes = woken(before, @night).size
-  if wakes > 0 { toasts.show(words.regret(sold, wakes), kind: :warning) }
+  if wakes > 0 { toasts.show(words.regret(doing, whom, wakes), kind: :warning) }
 }
 
 pub fn round_up() {

@@ -205,7 +205,7 @@ pub fn gain(before: Night, after: Night) -> Text {
   text
 }
 
-pub fn regret(sold: [Sheep], wakes: Int) -> Text {
-  whom = if sold is [only] { name(only) } else { "{sold.size} sheep" }
-  "Selling {whom} leaves {clients(wakes)} awake."
+pub fn regret(doing: Str, dealt: [Sheep], wakes: Int) -> Text {
+  whom = if dealt is [only] { name(only) } else { "{dealt.size} sheep" }
+  "{doing} {whom} leaves {clients(wakes)} awake."
 }

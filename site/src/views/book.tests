@@ -7,7 +7,7 @@ import ../rules/sheep { Nature }
 
 with test_tabs
 
-fn tick(tab: BrowserTab, name: Str) { tab.click(in_row(name, role(:checkbox))) }
+pub fn tick(tab: BrowserTab, name: Str) { tab.click(in_row(name, role(:checkbox))) }
 
 test "the book lists the bedroom's sheep, with their conditions at its fence" {
   loyal = Nature { wariness: 10, ribbon: :blue, quirk: :loyal, is_black: true }

@@ -58,7 +58,8 @@ test "a sheep that's sent next door works there instead" {
   tab = open_farm(farm)
   click_sheep(tab, farm, 0)
   tab.click(css(".sheep-card .send"))
-  expect tab.texts(role(:menuitem)) == ["The pasture", "Young Tobias"]
+  expect tab.texts(role(:menuitem))
+    == ["The pasture Count 8 → 0, wakes 1 client", "Young Tobias Count 0 → 1, wakes 1 client"]
   tab.click(role(:menuitem, "Young Tobias"))
   expect signs(tab) == ["0", "0/8", "1/20"]
 }

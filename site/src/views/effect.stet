@@ -2,14 +2,16 @@
 import ../game
 import ../rules/advice { Forecast, night_after }
 import ../rules/farm { Deal }
+import ../rules/street { House }
 import ../words
 
-pub view Effect(deal: Deal) {
+// With no `elsewhere`, the count is that of the bedroom on the stage.
+pub view Effect(deal: Deal, elsewhere: House? = none, ...small) {
   live trial = night_after(game.farm, deal)
 
-  house = game.shown else return
+  house = (if elsewhere is none { game.shown } else { elsewhere }) else return
   night = @trial else return
   forecast = Forecast.of(house, game.night, night) else return
 
-  <small class="effect {forecast.tone().name}">{words.effect(forecast)}</small>
+  <small class="effect {forecast.tone().name}" ...>{words.effect(forecast)}</small>
 }

@@ -1,19 +1,35 @@
-// A menu of the other places to which some sheep can be sent.
+// A menu of the other places to which some sheep can be sent, each with its forecast.
 import icons { Icon }
 import widgets/menus
 
 import ../game
 import ../rules/street { House }
+import ./effect { Effect }
 
 pub view Send(ids: List<Int>) {
   <menus.Menu class="small send" disabled={ids.is_empty()}>
     view label() { "Send to" <Icon name={icons.chevron_down}/> }
-    if game.shown is not none {
-      <menus.MenuItem on.click={game.make(:move(ids, none))}>"The pasture"</menus.MenuItem>
-    }
+    if game.shown is not none { <Entry ids={ids} to={none}/> }
     for house in House.all[..game.farm.fences.size] {
       if house == game.shown { continue }
-      <menus.MenuItem on.click={game.make(:move(ids, house))}>{house.client}</menus.MenuItem>
+      <Entry ids={ids} to={house}/>
     }
   </menus.Menu>
+}
+
+// The pasture has no count, so its entry gives that of the bedroom they'd leave.
+view Entry(ids: List<Int>, to: House?) {
+  live name = to?.client else "The pasture"
+  live number = if to is some(house) { Int(house) + 1 } else { 0 }
+
+  <menus.MenuItem
+    aria-label={@name}
+    aria-describedby="sent-{@number}"
+    on.click={game.send(ids, to)}
+  >
+    <span class="entry">
+      <span>{@name}</span>
+      <Effect id="sent-{@number}" deal={:move(copy ids, to)} elsewhere={to}/>
+    </span>
+  </menus.MenuItem>
 }

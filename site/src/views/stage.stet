@@ -57,8 +57,8 @@ fn let_go(at: Point) {
   held = @grip.take() else return
   if not game.figures.any(it => it.sheep.id == held.id) { return }
   match plot_at(at) {
-    :pasture => game.make(:move([held.id], none))
-    :house(house) => game.make(:move([held.id], house))
+    :pasture => game.send([held.id], none)
+    :house(house) => game.send([held.id], house)
     :elsewhere => {}
   }
 }

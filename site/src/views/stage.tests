@@ -78,7 +78,7 @@ test "by morning, only the wakeful have their windows lit" {
   expect [color(tab, 188.0, 102.0), color(tab, 329.0, 103.0)] == ["#161736", "#ffd678"]
 }
 
-fn start_dragging_leader(tab: BrowserTab, farm: Farm, x: F64, y: F64) {
+pub fn start_dragging_leader(tab: BrowserTab, farm: Farm, x: F64, y: F64) {
   point_at_sheep(tab, farm, 0)
   tab.pointer_down()
   to = in_pixels(tab, Point { x, y })

@@ -1,0 +1,1 @@
+.entry { display: grid; line-height: 1.25 }
