@@ -6,6 +6,7 @@ import ./rules/market { Lot }
 import ./rules/night { Bedroom, Night }
 import ./rules/run { Run }
 import ./rules/sheep { Height, Nature, Sheep }
+import ./rules/stall { Cause }
 import ./rules/street { House, lowest_height }
 
 pub fn coat(nature: Nature) -> Str {
@@ -85,6 +86,15 @@ pub fn explanation(run: Run) -> Text {
 
   if run.waiting.is_empty() { return "Every sheep here is needed." }
   "{run.waiting.size.with_noun("sheep isn’t", "sheep aren’t")} needed here."
+}
+
+// What the chalkboard says under its bars.
+pub table caption(cause: Cause?) -> Str {
+  some(:gap)             => "A gap: a bar is above the stairs"
+  some(:too_few_friends) => "Too few friends for a loyal sheep"
+  some(:black_sheep)     => "A black sheep spooks the next in line"
+  some(:too_few_sheep)   => "Too few sheep: all of them jump"
+  none                   => "Enough of them will jump"
 }
 
 pub fn coins(amount: Int) -> Text { amount.with_noun("coin", "coins") }

@@ -89,3 +89,12 @@ test "a forecast gives the count, and then who settles and who wakes" {
   expect effect(Forecast { from: 0, to: 8, settles_client: true, others_settled: 2, woken: 1 })
     == "Count 0 → 8, asleep, settles 2 others, wakes 1 client"
 }
+
+test "the chalkboard's caption names its own cause, and no other" {
+  names = ["gap", "too few friends", "black sheep", "too few sheep"]
+  for at, cause in [Cause.gap, :too_few_friends, :black_sheep, :too_few_sheep] {
+    expect names.filter(it => caption(cause).lower_ascii().contains(it)) == [names[at]]
+  }
+
+  expect caption(none) == "Enough of them will jump"
+}

@@ -10,6 +10,7 @@ import ./room { ceiling, draw_fence, draw_pasture, draw_room }
 import ./sprites { Sprites }
 import ../rules/night { Bedroom, Night }
 import ../rules/run { Run }
+import ../rules/stall { cause_of }
 import ../rules/street { House, News }
 import ../rules/timing { Progress }
 import ../words
@@ -115,7 +116,7 @@ fn Scene.figures_now(self) -> List<Figure> {
 
 fn draw_bedroom(pen: Pen, scene: Scene, bedroom: Bedroom) {
   draw_room(pen, bedroom.house, scene.news)
-  draw_chalkboard(pen, scene.figures, bedroom.run.goal)
+  draw_chalkboard(pen, scene.figures, bedroom.run.goal, words.caption(cause_of(bedroom.run)))
   if scene.elapsed is some(elapsed) {
     draw_counting(pen, bedroom, elapsed, scene.seconds)
   } else {
