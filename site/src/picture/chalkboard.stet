@@ -33,14 +33,30 @@ pub fn draw_chalkboard(pen: Pen, figures: [Figure], goal: Int, caption: Str) {
   stairs = staircase(columns, across, up)
   polygon(pen, "rgb(255 255 255 / 0.1)", stairs + [(left + width, bottom)])
   for column, figure in figures {
-    // One is added to the bars and the stairs alike, so that a leader has a bar at all.
-    tall = min(F64(figure.need + 1) * up, height + headroom)
+    tall = bar_height(figure, up)
     gap = if across > 4.0 { across * 0.12 } else { 0.0 }
     pen.fill_style = chalk(figure.mood)
     pen.fill_rect(left + F64(column) * across + gap, bottom - tall, across - 2.0 * gap, tall)
   }
 
   line(pen, "#ffffff", 1.5, stairs)
+  if figures.find_where(it => it.mood == :closest) is some(column) {
+    draw_marker(pen, left + (F64(column) + 0.5) * across, bar_height(figures[column], up))
+  }
+}
+
+// One is added to the bars and the stairs alike, so that a leader has a bar at all.
+fn bar_height(figure: Figure, up: F64) -> F64 { min(F64(figure.need + 1) * up, height + headroom) }
+
+// Among hundreds, the closest sheep's bar is thinner than a pixel. So it's drawn again, wider, with
+// an arrow below it, and one above if there's room. They're white, so as not to pass for more bar.
+fn draw_marker(pen: Pen, x: F64, tall: F64) {
+  top = bottom - tall
+  box(pen, chalk(:closest), x - 2.5, top, 5.0, tall)
+  polygon(pen, "#ffffff", [(x, bottom), (x - 8.0, bottom + 7.0), (x + 8.0, bottom + 7.0)])
+  if tall + 16.0 <= height + headroom {
+    polygon(pen, "#ffffff", [(x, top - 2.0), (x - 9.0, top - 16.0), (x + 9.0, top - 16.0)])
+  }
 }
 
 fn staircase(steps: Int, across: F64, up: F64) -> List<(F64, F64)> {

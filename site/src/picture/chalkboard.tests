@@ -1,8 +1,8 @@
-// Reads the chalkboard's caption back from the pixels of the page.
-import test_tabs { BrowserTab }
+// Reads the chalkboard's caption and marker back from the pixels of the page.
+import test_tabs { BrowserTab, wait }
 
-import ../player { color, open_farm, swap_farm }
-import ../rules/farm { Farm, farm_with }
+import ../player { color, go_to, open_farm, swap_farm, verdict }
+import ../rules/farm { Farm, countess_stalled, farm_with }
 import ../rules/helpers { ladder, plain }
 import ../rules/sheep { Nature }
 
@@ -36,5 +36,33 @@ test "the caption is the same for stalls with the same cause, and differs for an
     shown = caption_for(tab, one)
     expect shown.has(true) and shown == caption_for(tab, other) and not seen.has(shown)
     seen.push(shown)
+  }
+}
+
+// Where there's an arrow under the bars, to the nearest four units.
+fn arrows(tab: BrowserTab) -> List<Int> {
+  wait(400ms)
+  List.filled_by(75, at => 44 + 4 * at).filter(x => color(tab, F64(x), 339.5) == "#ffffff")
+}
+
+test "among 400 bars, the closest sheep's is plainly marked" {
+  set_time_limit(120s)
+  tab = open_farm(countess_stalled())
+  go_to(tab, "The Countess")
+  expect verdict(tab)[0] == "Stalls at 200 of 375" and verdict(tab)[1].starts_with("Barbara IV is")
+
+  // Hers is the middle bar, and half as tall as the board.
+  expect arrows(tab) == [192]
+  expect [191.4, 193.4].all(x => color(tab, x, 310.0) == "#ffd678")
+  expect color(tab, 192.4, 268.0) == "#ffffff"
+}
+
+test "a bar as tall as the board is marked too, and none is where no sheep is closest" {
+  set_time_limit(120s)
+  tab = open_farm(farm_with([ladder(3) + [plain(900)]], [1]))
+  expect arrows(tab) == [172]
+  for size in [5, 9] {
+    swap_farm(tab, farm_with([ladder(size)], [1]))
+    expect arrows(tab).is_empty()
   }
 }

@@ -29,6 +29,11 @@ pub fn countess_alone() -> Farm {
   farm_with([[], [], [], [], [], ladder(400)], [1, 1, 1, 1, 1, 1])
 }
 
+// The same, but her sheep lack one of wariness 200, and stall there.
+pub fn countess_stalled() -> Farm {
+  farm_with([[], [], [], [], [], ladder(401).filter(it => it.wariness != 200)], [1, 1, 1, 1, 1, 1])
+}
+
 fn first_count(farm: Farm) -> Int { farm.tonight().bedrooms[0].run.tally.count }
 
 test "the first flock stalls at three, and one lesson releases it" {
