@@ -109,7 +109,9 @@ fn draw_tag(pen: Pen, figure: Figure, has_number: Bool) {
   if not has_number { return disc(pen, color, -10.0, -44.0, 11.0) }
 
   text = "{figure.need}"
-  width = 16.0 + 14.0 * F64(text.size)
+  width = tag_width(figure.need)
   box(pen, color, -11.0 - width / 2.0, -57.0, width, 30.0, corner: 15.0)
   label(pen, "white", text, -11.0, -41.0, 23.0)
 }
+
+pub fn tag_width(need: Int) -> F64 { 16.0 + 14.0 * F64("{need}".size) }

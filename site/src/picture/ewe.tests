@@ -1,10 +1,11 @@
 // Reads sheep back from the pixels of the page, as a player would see them.
 import test_tabs { BrowserTab, TestColor, css, wait }
 
+import ./bubble { Bubble }
 import ./crowd { Grid, beyond_fence, lined_up, put_to_grass }
 import ./pen { Point }
-import ../player { click_sheep, go_to, in_pixels, open_farm, stage, swap_farm }
-import ../rules/farm { Farm, countess_alone, farm_with, stocked, with_news }
+import ../player { click_sheep, color, go_to, in_pixels, open_farm, stage, swap_farm, verdict }
+import ../rules/farm { Farm, countess_alone, countess_stalled, farm_with, stocked, with_news }
 import ../rules/helpers { ids, ladder, plain }
 import ../rules/market { Lot }
 
@@ -33,6 +34,7 @@ const palette = [
   ("white", 0xfbf6ea), ("black", 0x26222f), ("red", 0xe5484d), ("blue", 0x3e8bff),
   ("gold", 0xf5b81f), ("green", 0x2fb36b), ("charm", 0xc59bff), ("crown", 0xffcf4d),
   ("willing", 0x1f7a55), ("balking", 0xa83a52), ("closest", 0xb85c00), ("resting", 0x5c6285),
+  ("bubble", 0xffd678), ("bubble's edge", 0x3a2500),
 ]
 
 // The name of the paint at a point. A stamp is resampled, which shifts its colors a little.
@@ -179,5 +181,60 @@ test "the number on a sheep's flank allows for the fence and the weather" {
   expect shown == flanks(tab, farm_with([[plain(30)]], [1]))
   for wrong in [20, 28, 31] {
     for at, other in flanks(tab, farm_with([[plain(wrong)]], [1])) { expect shown[at] != other }
+  }
+}
+
+// Points all over a sheep's tag and charm, where the speech bubble's paint has been found.
+fn overpainted(tab: BrowserTab, figure: Figure) -> List<(F64, F64)> {
+  var points: List<(F64, F64)> = if figure.size < 36.0 {
+    [(-10.0, -44.0), (-17.0, -44.0), (-3.0, -44.0), (-10.0, -51.0), (-10.0, -37.0)]
+  } else {
+    [(-11.0, -42.0), (-23.0, -42.0), (1.0, -42.0), (-11.0, -54.0), (-11.0, -30.0)]
+  }
+
+  if figure.sheep.nature.quirk == :superstitious {
+    points.extend([(31.0, -84.0), (45.0, -84.0), (38.0, -91.0), (38.0, -78.0)])
+  }
+
+  seen = on_stage(tab, figure.at, figure.size)
+  points.filter(((x, y)) => seen.paint(tab, x, y) is "bubble" | "bubble's edge")
+}
+
+// The ring is the bubble's color, so this moves it to a sheep who's out of the way.
+fn move_ring(tab: BrowserTab, figure: Figure) {
+  at = in_pixels(tab, figure.middle())
+  tab.point_at(stage(), at.x, at.y)
+  tab.pointer_down()
+  tab.pointer_up()
+  wait(400ms)
+}
+
+test "the bubble covers neither the charm of the sheep who speaks, nor any number" {
+  set_time_limit(120s)
+  black = Nature { ..plain(0), is_black: true }
+  spooked = Nature { ..plain(1), quirk: :superstitious }
+  others = if each(true, false) { ladder(8)[2..].list() } else { List.filled(13, spooked) }
+  farm = farm_with([[black, spooked] + others], [1])
+  tab = open_closely(farm)
+  expect verdict(tab)[0] == "Stalls at 1 of 8"
+
+  crowd = lined_up(farm.tonight().bedrooms[0].run)
+  move_ring(tab, crowd[crowd.size - 1])
+  body = Bubble(crowd[1], "Not after a black one!", crowd).body
+  expect color(tab, body.middle.x - body.reach - 6.0, body.middle.y) == "#ffd678"
+  expect on_stage(tab, crowd[1].at, crowd[1].size).looks(tab) == "white, red bow, charm"
+  for figure in crowd.filter(it => it.at.x > 200.0) { expect overpainted(tab, figure).is_empty() }
+}
+
+test "in a stalled crowd of 400, the bubble hides no sheep's tag" {
+  set_time_limit(240s)
+  farm = countess_stalled()
+  tab = open_closely(farm)
+  go_to(tab, "The Countess")
+  crowd = lined_up(farm.tonight().bedrooms[5].run)
+  move_ring(tab, crowd[0])
+  expect missing(tab, crowd.filter(it => it.at.x < 420.0)).is_empty()
+  for figure in crowd.filter(it => (it.at.x - crowd[200].at.x).abs() < 50.0) {
+    expect overpainted(tab, figure).is_empty()
   }
 }

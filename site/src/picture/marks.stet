@@ -2,8 +2,9 @@
 import browser
 import math { tau }
 
+import ./bubble { Bubble, outline }
 import ./crowd { Figure }
-import ./pen { Pen, Point, box, label, polygon }
+import ./pen { Pen, label, line, puffs }
 
 pub fn draw_ring(pen: Pen, figure: Figure) {
   radius = max(figure.size * 0.62, 20.0)
@@ -14,17 +15,16 @@ pub fn draw_ring(pen: Pen, figure: Figure) {
   pen.stroke()
 }
 
-pub fn draw_speech(pen: Pen, figure: Figure, text: Str) {
+pub fn draw_speech(pen: Pen, figure: Figure, text: Str, crowd: [Figure]) {
   claim label(text: text) called and label.calls.size == 1
 
-  width = 22.0 + 8.6 * F64(text.char_count())
-  tip = Point { x: figure.at.x + figure.size * 0.1, y: figure.at.y - figure.size * 0.74 }
-  left = max(tip.x - width / 2.0, 6.0)
-  box(pen, "#ffd678", left, tip.y - 38.0, width, 27.0, corner: 13.0)
-  polygon(pen, "#ffd678", [
-    (tip.x - 6.0, tip.y - 12.0),
-    (tip.x + 6.0, tip.y - 12.0),
-    (tip.x, tip.y),
-  ])
-  label(pen, "#3a2500", text, left + width / 2.0, tip.y - 24.0, 14.0)
+  bubble = Bubble(figure, text, crowd)
+  (middle, reach) = (bubble.body.middle, bubble.body.reach)
+  ends = [(middle.x - reach, middle.y), (middle.x + reach, middle.y)]
+  for (color, swell) in [("#3a2500", outline), ("#ffd678", 0.0)] {
+    puffs(pen, color, bubble.tail, swell)
+    line(pen, color, 2.0 * (bubble.body.radius + swell), ends)
+  }
+
+  label(pen, "#3a2500", text, middle.x, middle.y + 0.5, 14.0)
 }

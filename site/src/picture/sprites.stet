@@ -8,7 +8,7 @@ import ./pen { Pen, Point }
 import ../rules/sheep { Nature, Sheep }
 
 // Below this size, a number would only be a smudge.
-const smallest_numbered = 36.0
+pub const smallest_numbered = 36.0
 
 // A stamp is this many pixels square, and holds a sheep of `smallest_numbered` at twice the scale.
 const side = 80

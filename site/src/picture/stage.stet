@@ -49,7 +49,7 @@ pub fn draw_stage(pen: Pen, scene: Scene, edit sprites: Sprites) {
   }
 
   // Only the sheep who was lined up as the closest speaks, and she gives her own excuse.
-  claim before draw_speech(_, speaker, text) {
+  claim before draw_speech(_, speaker, text, _) {
     scene.bedroom is some(bedroom)
       and text == words.excuse(speaker.sheep, bedroom.run)
       and any figure in scene.figures { figure.sheep == speaker.sheep and figure.mood == :closest }
@@ -97,7 +97,7 @@ pub fn draw_stage(pen: Pen, scene: Scene, edit sprites: Sprites) {
   }
 
   closest = figures.first_where(it => it.mood == :closest) else return
-  draw_speech(pen, closest, words.excuse(closest.sheep, scene.bedroom?.run else return))
+  draw_speech(pen, closest, words.excuse(closest.sheep, scene.bedroom?.run else return), figures)
 }
 
 fn Scene.occupant(self, house: House) -> Occupant {

@@ -231,7 +231,7 @@ test "the count in the client's thought bubble is the number of jumps so far" {
 fn speakers(tab: BrowserTab, farm: Farm) -> List<Int> {
   wait(400ms)
   lined_up(farm.tonight().bedrooms[0].run)
-    .filter(it => color(tab, it.at.x + 0.1 * it.size, it.at.y - 0.74 * it.size - 7.0) == "#ffd678")
+    .filter(it => color(tab, it.at.x + 0.1 * it.size, it.at.y - 0.7 * it.size - 1.0) == "#ffd678")
     .map(it => it.sheep.id)
 }
 
