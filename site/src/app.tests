@@ -1,13 +1,14 @@
 import json
-import test_tabs { BrowserTab, css, open_blank_tab, open_tab, wait }
+import test_tabs { BrowserTab, css, in_row, open_blank_tab, open_tab, role, wait }
 
 import ./player {
   figures, fits_phone, go_to, open_farm, open_save, play_night, signs, stage, start_new_game,
   verdict,
 }
 import ./rules/advice { played_until }
-import ./rules/farm { Farm, farm_with }
+import ./rules/farm { Farm, countess_stalled, farm_with }
 import ./rules/helpers { ladder }
+import ./rules/sheep { Nature }
 import ./rules/street { House }
 
 with test_tabs
@@ -80,6 +81,70 @@ test "Lights out is whole on the narrowest phone, beside a full purse" {
   tab.resize(320, 568)
   button = tab.bounding_box("Lights out")
   expect button.x + button.width <= 320.0
+}
+
+test "on the narrowest phone, each house has a name that fits its plot" {
+  set_time_limit(120s)
+  tab = open_farm(if each(true, false) { countess_stalled() } else { Farm(1) })
+  expect tab.texts(css(".plot .short")).is_empty()
+
+  tab.resize(320, 568)
+  names = ["Pasture", "Crumb", "Tobias", "Okafor", "Brine", "Amari", "Countess"]
+  counts = tab.bounding_boxes(css(".plot b"))
+  for at, name in names {
+    label = css(".plot .short", text: name)
+    expect tab.is_visible(label) and fits_phone(tab, label)
+    expect tab.bounding_box(label).height >= 10.0
+      and not tab.bounding_box(label).overlaps(counts[at])
+  }
+
+  expect tab.name_of(css("button.plot:nth-child(2)")).starts_with("Mrs Crumb")
+}
+
+// Opens a panel's menu, with all of its six entries in view.
+fn expect_whole_menu(tab: BrowserTab, panel: Str) {
+  tab.click(css("{panel} .send"))
+  wait(400ms)
+  expect fits_phone(tab, role(:menu)) and not tab.overflows_horizontally(css("html"))
+  menu = tab.bounding_box(role(:menu))
+  forecasts = tab.bounding_boxes(css("[role=menuitem] .effect"))
+  expect forecasts.size == 6
+  expect forecasts.all(it => it.x + it.width <= menu.x + menu.width)
+  expect forecasts.all(it => it.y + it.height <= menu.y + menu.height)
+  tab.press("escape")
+}
+
+test "on the narrowest phone, the round-up, a menu and the Tonight column are whole" {
+  set_time_limit(120s)
+  tab = open_farm(countess_stalled())
+  go_to(tab, "The Countess")
+  tab.resize(320, 568)
+  tab.hover("Round up the lane")
+  expect fits_phone(tab, "Round up the lane") and fits_phone(tab, css(".round-up small"))
+  expect_whole_menu(tab, ".sheep-card")
+
+  tab.type(css(".book input[type=search]"), "Barbara IV")
+  wait(1s)
+  tab.click(in_row("Barbara IV", role(:checkbox)))
+  book = tab.bounding_box(css(".book .rows"))
+  for cell in [css("th", text: "Tonight"), css("td", text: "closest to going")] {
+    box = tab.bounding_box(cell)
+    expect fits_phone(tab, cell) and box.x + box.width <= book.x + book.width
+  }
+
+  expect_whole_menu(tab, ".book")
+}
+
+test "a long forecast wraps, so that its menu fits the narrowest phone" {
+  set_time_limit(120s)
+  groups = House.all.map(house => ladder(house.goal))
+  tab = open_farm(farm_with([List<Nature>()] + groups[1..], [1, 1, 1, 1, 1, 1]))
+  go_to(tab, "The Countess")
+  tab.resize(320, 568)
+  tab.click("Select all rows shown")
+  tab.click(css(".book .send"))
+  expect tab.texts(role(:menuitem))[1] == "Mrs Crumb Count 0 → 8, asleep, settles 4 others"
+  expect fits_phone(tab, role(:menu)) and fits_phone(tab, role(:menuitem, "Mrs Crumb"))
 }
 
 test "a damaged save gives way to a new game" {

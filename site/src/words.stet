@@ -128,6 +128,16 @@ fn fence(bedroom: Bedroom) -> Text {
   "With {cause}, sheep are {extra.abs()}% {if extra > 0 { "warier" } else { "bolder" }}."
 }
 
+// For a sign that's too narrow for the whole name.
+pub table short_name(house: House) -> Str {
+  :baker    => "Crumb"
+  :student  => "Tobias"
+  :nurse    => "Okafor"
+  :captain  => "Brine"
+  :judge    => "Amari"
+  :countess => "Countess"
+}
+
 pub fn destination(bedroom: House?) -> Text { bedroom?.client else "the pasture" }
 
 pub fn lot_title(lot: Lot) -> Text {

@@ -7,6 +7,7 @@
 }
 
 .plot {
+  position: relative;
   display: flex;
   flex-direction: column;
   justify-content: end;
@@ -39,11 +40,20 @@ button.plot[aria-pressed="true"] { background: linear-gradient(transparent, rgb(
 .wakes b { color: var(--balking) }
 .stranger { color: #8886b3 }
 .stranger b { font-size: 1em; font-weight: normal }
+.short { display: none }
 
 @container (width < 620px) {
   .sign { font-size: 2.3cqw; border-width: 2px }
   .sleeps b::before { content: none }
 
-  /* There's no room for the name, but a screen reader still gets it. */
+  /* The sign has no room for a name, so a short one goes in the sky. */
+  .short {
+    display: block;
+    position: absolute;
+    inset: 1px 0 auto;
+    font-size: min(3cqw, 12px);
+    text-shadow: 0 0 2px var(--night), 0 0 3px var(--night), 0 0 4px var(--night);
+  }
+
   .who { position: absolute; clip-path: inset(50%); width: 1px; overflow: hidden }
 }

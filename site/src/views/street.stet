@@ -3,12 +3,13 @@ import ../game
 import ../rules/night { Bedroom }
 import ../rules/street { House }
 import ../rules/timing { Progress }
+import ../words
 
 pub view Street() {
   <nav class="street" aria-label="Lullaby Lane">
     <button class="plot plain" aria-pressed={game.shown is none} on.click={game.show(none)}>
       <span class="sign">
-        <span class="who">"Pasture"</span>
+        <Name full="Pasture" short="Pasture"/>
         <b>{game.grazing.size}</b>
       </span>
     </button>
@@ -18,7 +19,8 @@ pub view Street() {
       } else {
         <div class="plot stranger">
           <span class="sign">
-            <span class="who">{house.client}</span><b>"needs {house.goal}"</b>
+            <Name full={house.client} short={words.short_name(house)}/>
+            <b>"needs {house.goal}"</b>
           </span>
         </div>
       }
@@ -38,8 +40,14 @@ view Client(bedroom: Bedroom) {
     on.click={game.show(bedroom.house)}
   >
     <span class="sign">
-      <span class="who">{bedroom.house.client}</span>
+      <Name full={bedroom.house.client} short={words.short_name(bedroom.house)}/>
       <b>"{@progress.count}/{bedroom.run.goal}"</b>
     </span>
   </button>
+}
+
+// The style sheet shows whichever fits, and a screen reader always gets the full one.
+view Name(full: Str, short: Str) {
+  <span class="who">{full}</span>
+  <span class="short" aria-hidden="true">{short}</span>
 }
