@@ -126,7 +126,9 @@ fn make_and_warn(deal: Deal, doing: Str, whom: [Sheep]) {
   before = copy @night
   if not make(deal) { return }
   wakes = woken(before, @night).size
-  if wakes > 0 { toasts.show(words.regret(doing, whom, wakes), kind: :warning) }
+  if wakes > 0 {
+    toasts.show(words.regret(doing, whom, wakes), kind: :warning)
+  }
 }
 
 pub fn round_up() {

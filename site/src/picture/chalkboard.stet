@@ -23,6 +23,9 @@ table chalk(mood: Mood) -> Str {
 
 // The figures have to be in order, from the boldest.
 pub fn draw_chalkboard(pen: Pen, figures: [Figure], goal: Int, caption: Str) {
+  claim label(text: caption) called
+  claim (draw_marker called) == figures.any(it => it.mood == :closest)
+
   box(pen, "#8a6238", 26.0, 190.0, 332.0, 174.0, corner: 6.0)
   box(pen, "#1f2f30", 32.0, 196.0, 320.0, 162.0, corner: 3.0)
   label(pen, "#e8efe9", "How many each sheep must see", 192.0, 210.0, 13.0)

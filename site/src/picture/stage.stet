@@ -60,6 +60,12 @@ pub fn draw_stage(pen: Pen, scene: Scene, edit sprites: Sprites) {
     draw_speech called
   }
 
+  // The chalkboard's caption is for the bedroom that's on the stage.
+  claim (draw_chalkboard called) == (scene.bedroom is not none)
+  claim before draw_chalkboard(caption: caption) {
+    scene.bedroom is some(bedroom) and caption == words.caption(cause_of(bedroom.run))
+  }
+
   // All six houses are drawn, once each, and as a stranger's just until its client signs on.
   claim every house in House.all { draw_house(house: house) called }
   claim draw_house.calls.size == 6

@@ -7,9 +7,24 @@ import ./street { House }
 // The night that would follow a deal, whether or not the player can afford it yet. It's none if the
 // deal is refused for another reason.
 pub fn night_after(farm: Farm, deal: Deal) -> Night? {
-  var trial = farm.with_credit()
-  trial.make(deal) catch _ { return none }
-  trial.tonight()
+  (try after_deal(farm.with_credit(), deal)).tonight()
+}
+
+fn after_deal(take farm: Farm, deal: Deal) -> Farm? {
+  farm.make(deal) catch _ { return none }
+  farm
+}
+
+// The night that's foreseen for a deal is the one that follows it.
+pub proof fn forecasts_come_true(farm: Farm, deal: Deal) {
+  claim if after_deal(farm, deal) is some(dealt) and night_after(farm, deal) is some(night) {
+    night == dealt.tonight()
+  }
+
+  // Every deal that goes through has a forecast, unless it may cost more than the credit.
+  claim if after_deal(farm, deal) is not none and farm.coins <= 1_000_000 {
+    night_after(farm, deal) is not none
+  }
 }
 
 // The clients who sleep on one night and not on the other.
@@ -25,8 +40,36 @@ pub fn settled(before: Night, after: Night) -> List<House> { woken(after, before
 // What a deal does to one client's count, and to sleep along the whole street.
 pub data Forecast { from: Int, to: Int, settles_client: Bool, others_settled: Int, woken: Int }
 
+// Both nights have the same clients, from the first house along.
+fn are_of_one_street(before: Night, after: Night) -> Bool {
+  before.bedrooms.size == after.bedrooms.size and every at, bedroom in before.bedrooms {
+    Int(bedroom.house) == at and Int(after.bedrooms[at].house) == at
+  }
+}
+
+spec fn sleeps(night: Night, at: Int) -> Bool {
+  night.bedrooms.get(at) is some(bedroom) and bedroom.run.tally.jumpers.size >= bedroom.run.goal
+}
+
 // It's none if the house hasn't signed on.
 pub fn Forecast.of(house: House, before: Night, after: Night) -> Forecast? {
+  require are_of_one_street(before, after)
+  spec here = Int(house)
+  spec places = range_list(0, before.bedrooms.size)
+
+  claim (result is none) == (here >= before.bedrooms.size)
+  claim if result is some(forecast) {
+    forecast.from == before.bedrooms[here].run.tally.jumpers.size
+      and forecast.to == after.bedrooms[here].run.tally.jumpers.size
+      and forecast.settles_client == (not sleeps(before, here) and sleeps(after, here))
+  }
+
+  claim if result is some(forecast) {
+    forecast.others_settled
+        == places.count(at => at != here and not sleeps(before, at) and sleeps(after, at))
+      and forecast.woken == places.count(at => sleeps(before, at) and not sleeps(after, at))
+  }
+
   settles = settled(before, after)
   Forecast {
     from: (try before.bedroom(house)).run.tally.count,
@@ -42,6 +85,8 @@ pub type Tone = better | same | worse
 // Sleep matters more than the count, which can rise because a neighbour has woken, or fall because
 // one has settled.
 pub fn Forecast.tone(self) -> Tone {
+  claim if @woken > 0 { result == :worse }
+
   if @woken > 0 { return :worse }
   if @settles_client or @others_settled > 0 or @to > @from { return :better }
   if @to < @from { :worse } else { :same }

@@ -7,15 +7,37 @@ import ./street { Fences, House, News }
 // The flock as the dog would leave it. He gathers them all first, so where they were doesn't
 // matter.
 pub fn divided(flock: [Sheep], fences: Fences, news: News) -> List<Sheep> {
-  gathered = flock.map(it => Sheep { ..it, bedroom: none })
-  plan = Plan(gathered, fences, news)
-  gathered.map(it => Sheep { ..it, bedroom: plan.place_of(it.id) })
+  claim is_same_flock(flock, result)
+  claim every member in result {
+    if member.bedroom is some(house) { Int(house) < fences.size }
+  }
+
+  plan = Plan(gathered(flock), fences, news)
+  flock.map(it => Sheep { ..it, bedroom: plan.place_of(it.id) })
+}
+
+fn gathered(flock: [Sheep]) -> List<Sheep> { flock.map(it => Sheep { ..it, bedroom: none }) }
+
+// They're the same sheep in the same order, wherever they are.
+pub spec fn is_same_flock(before: [Sheep], after: [Sheep]) -> Bool {
+  after.size == before.size
+    and every at, was in before { after[at].id == was.id and after[at].nature == was.nature }
+}
+
+pub proof fn dividing_again_moves_nobody(flock: [Sheep], fences: Fences, news: News) {
+  spec once = divided(flock, fences, news)
+  claim divided(once, fences, news) == once
+
+  prove gathered(once) == gathered(flock)
 }
 
 // Where each jumper stays, by her id, and the house that gets all the others.
 data Plan { stays: Map<Int, House>, first_passed: House? }
 
 fn Plan.new(flock: [Sheep], fences: Fences, news: News) -> Plan {
+  claim every _, house in result.stays { Int(house) < fences.size }
+  claim if result.first_passed is some(house) { Int(house) < fences.size }
+
   var stays = Map<Int, House>(), first_passed: House? = none, is_disturbed = false
   for at, rails in fences {
     house = House.all[at]
@@ -39,6 +61,22 @@ fn Plan.place_of(self, id: Int) -> House? {
 
 // Whether a round-up that turns one night into the other is worth making.
 pub fn is_better(before: Night, after: Night) -> Bool {
+  spec same_sleepers = before.bedrooms.size == after.bedrooms.size
+    and every at, was in before.bedrooms {
+      was.run.is_asleep() == after.bedrooms[at].run.is_asleep()
+    }
+
+  claim if after.takings() != before.takings() {
+    result == (after.takings() > before.takings())
+  } else {
+    result
+      == (same_sleepers and any at, was in before.bedrooms {
+        not was.run.is_asleep()
+          and (every earlier in 0..at { before.bedrooms[earlier].run.is_asleep() })
+          and after.bedrooms[at].run.tally.count > was.run.tally.count
+      })
+  }
+
   if after.takings() != before.takings() { return after.takings() > before.takings() }
   if after.bedrooms.map(it => it.run.is_asleep()) != before.bedrooms.map(it => it.run.is_asleep()) {
     return false

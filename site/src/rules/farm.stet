@@ -2,7 +2,7 @@
 import json { Json }
 import random
 
-import ./dog { divided, is_better }
+import ./dog { divided, is_better, is_same_flock }
 import ./market { Breed, Lot }
 import ./night { Night, is_true_to }
 import ./prices { lesson_price, resale, trained }
@@ -195,13 +195,18 @@ pub fn Farm.make(edit self, deal: Deal) {
       :train(ids) => is_lesson(before.flock, @flock, ids)
       :move(ids, to) => is_move(before.flock, @flock, ids, to)
       :lower_fence(house) => is_lowering(before.fences, @fences, house) and @flock == before.flock
-      :round_up => @flock == divided(before.flock, @fences, @news)
+      :round_up =>
+        is_same_flock(before.flock, @flock) and @flock == divided(before.flock, @fences, @news)
     }
   }
 
   claim deal is :buy(_, _) or (@market == before.market and @next_id == before.next_id)
   claim deal is :lower_fence(_) or @fences == before.fences
   claim (@seed, @night, @news, @won_on) == (before.seed, before.night, before.news, before.won_on)
+
+  // A round-up never lowers tonight's fees, and straight after one, the dog can't do better.
+  claim if deal is :round_up { @tonight().takings() >= before.tonight().takings() }
+  claim if deal is :round_up { not @is_on_offer(:round_up) }
 
   // A deal that's refused changes nothing.
   claim if fails { identical(self, old self) }
@@ -283,6 +288,7 @@ fn Farm.round_up(edit self) {
   claim if fails { identical(self, old self) }
   claim @worth() == old @worth()
 
+  proof dog.dividing_again_moves_nobody(@flock, @fences, @news)
   flock = divided(@flock, @fences, @news)
   if not is_better(@tonight(), Night(flock, @fences, @news)) { fail Refusal.no_better }
   @flock = flock

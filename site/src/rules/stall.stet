@@ -5,6 +5,32 @@ pub type Cause = gap | too_few_friends | black_sheep | too_few_sheep
 
 // It's none if the client sleeps.
 pub fn cause_of(run: Run) -> Cause? {
+  spec count = run.tally.jumpers.size
+
+  claim (result is none) == (count >= run.goal)
+  claim (result == Cause.too_few_sheep) == (count < run.goal and run.waiting.is_empty())
+
+  // A gap is blamed only if the closest must see more than have jumped.
+  claim if result == Cause.gap {
+    run.closest() is some(closest) and closest.nature.need(run.height) > count
+  }
+
+  // A quirk is blamed only if it's all that holds some sheep back.
+  spec has_stalled = every other in run.waiting { run.shortfall(other) > 0 }
+  claim if has_stalled and result == Cause.too_few_friends {
+    any other in run.waiting {
+      need = other.nature.need(run.height)
+      other.nature.quirk == :loyal
+        and run.tally.jumpers.count(it => it.nature.ribbon == other.nature.ribbon) < need <= count
+    }
+  }
+
+  claim if has_stalled and result == Cause.black_sheep {
+    count > 0 and run.tally.jumpers[count - 1].nature.is_black and any other in run.waiting {
+      other.nature.quirk == :superstitious and other.nature.need(run.height) <= count
+    }
+  }
+
   if run.is_asleep() { return none }
   closest = run.closest() else return :too_few_sheep
 
