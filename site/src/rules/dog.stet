@@ -28,6 +28,7 @@ pub proof fn dividing_again_moves_nobody(flock: [Sheep], fences: Fences, news: N
   spec once = divided(flock, fences, news)
   claim divided(once, fences, news) == once
 
+  // The plan is made from the gathered flock, which is the same both times.
   prove gathered(once) == gathered(flock)
 }
 
