@@ -129,6 +129,30 @@ These hold for every flock, fence and deal, in calls that don't panic.
 - Each lot that the dealer stocks costs its sheep's resale price plus its breed's markup, rounded up.
   The markups themselves, and what sheep sell for and lessons cost, are only tested.
 
+**A round-up** (site/src/rules/dog.stet and farm.stet)
+
+- It's free, and changes nothing in the farm but where sheep are.
+- It goes through exactly when the night after the dog's division has higher fees, or has the same
+  fees and sleepers and a higher count for the first wakeful client. So it never lowers tonight's
+  fees, which is checked on every call.
+- Straight after one, the dog can't do better.
+- That his division follows the three steps above is only tested, against a slow model.
+
+**A forecast** (site/src/rules/advice.stet)
+
+- The night that's foreseen for any deal, including a round-up, is the night that follows it. With up
+  to a million coins in the purse, every deal that would go through has such a night.
+- The counts, and the numbers who settle and wake, are those of that night against the present one.
+  One that wakes anyone has a warning's tone. The wording and the colors are only tested, as is all
+  that's written beside the round-up's button.
+
+**A stall's cause** (site/src/rules/stall.stet)
+
+- There's a cause just when the client lies awake, and it's too few sheep just when all have jumped.
+- A gap is blamed only if the closest must see more than have jumped. Too few friends, or a black
+  sheep, is blamed only if that's all that holds some waiting sheep back. The choice between causes
+  that are both true is only tested.
+
 **A new game** (site/src/app.stet)
 
 - The function that starts over runs only after the player's yes. What the question says is only
@@ -150,6 +174,8 @@ These hold for every flock, fence and deal, in calls that don't panic.
 - A leap is timed by the jumper's own turn, and the playback moves no sheep who won't jump.
 - The thought bubble is given the goal by day, and the playback's count by night. The speech bubble
   is given only to the closest.
+- The chalkboard is given the caption for its own bedroom's cause, and draws a marker just when one
+  of its sheep is the closest.
 - Each frame draws every sheep that it's given, however many there are.
 - Each frame draws all six houses. One is drawn as a stranger's just until its client signs on, as
   asleep just when its client is shown asleep, and otherwise as awake.
@@ -175,11 +201,14 @@ Otherwise it counts as a save that can't be read.
 - Each sheep's coat, ribbon, scarf, charm and crown, from the pixels of the stage, her card and the
   small stamps.
 - The numbers on a flank and in the thought bubble. Fonts vary, so each is matched with the same
-  number drawn another way, and told apart from wrong ones. Other lettering isn't read back.
+  number drawn another way, and told apart from wrong ones. Other lettering isn't read as words.
 - That sheep are seen to cross the fence one at a time, in the run's order, as the count rises, and
   that the page shows every number on a slow screen.
-- That no deal is made at night, and that a deal's forecast is the night that follows it.
-- The market, prices, the news, the sheepdog, saving, Undo and what the help says of it, two tabs at
+- That the speech bubble is clear of every tag and charm and ends on the closest, in crowds of up to
+  999. It's read from the pixels in bedrooms of 8, 15 and 400.
+- The chalkboard's marker, from the pixels, and that its caption changes just when the cause does.
+- That no deal is made at night, and that a sale or a move that wakes anyone is warned of.
+- The market, prices, the news, the dog's fetching, saving, Undo and what the help says of it, two tabs at
   once, double clicks, dragging, the keyboard, and fitting a screen from 320 pixels wide.
 - That one purchase can release over 200 sheep, and that the game can be won, each for three seeds.
 
