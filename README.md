@@ -208,8 +208,8 @@ Otherwise it counts as a save that can't be read.
   999. It's read from the pixels in bedrooms of 8, 15 and 400.
 - The chalkboard's marker, from the pixels, and that its caption changes just when the cause does.
 - That no deal is made at night, and that a sale or a move that wakes anyone is warned of.
-- The market, prices, the news, the dog's fetching, saving, Undo and what the help says of it, two tabs at
-  once, double clicks, dragging, the keyboard, and fitting a screen from 320 pixels wide.
+- The market, prices, the news, the dog's fetching, saving, Undo and what the help says of it, two
+  tabs at once, double clicks, dragging, the keyboard, and fitting a screen from 320 pixels wide.
 - That one purchase can release over 200 sheep, and that the game can be won, each for three seeds.
 
 Beside their proofs, the order of jumps and the closest are tested against a slow model, up to the
