@@ -17,6 +17,14 @@ It's written in Stet, whose pages are experimental. It has been tried only in Ch
     stet test           # needs Chromium too
     stet prove
 
+## Open question for the owner
+
+- **Should a family or timid sheep get the whole fifth off at the fair?** Their markups are only 10%
+  and 15%, so a fifth off would usually let a player buy the lot and sell it straight back at a
+  profit. That breaks the rule that no deal makes money, so the dealer stops at what the sheep would
+  sell for. Seven timid sheep who usually cost 41 and sell for 35 cost 35 at the fair, and not 33.
+  Markups of 25% would allow the whole fifth, but would raise their usual prices.
+
 ## The rules
 
 From the brief:
@@ -41,9 +49,10 @@ Where the brief was silent:
   can shorten a run. It's rare, and the forecast warns of it.
 - The dog tries the whole pasture at once, and fetches those who would jump if the count would rise.
   So a black sheep in the pasture can hide one who would help alone.
-- A lot costs what its sheep would sell for, plus its breed's markup, rounded up. That's 100% for a
-  bold leader, 30% for black leaders, 90% for keen sheep, 70% for followers, 10% for a family, 25%
-  for superstitious sheep and 15% for timid ones.
+- A lot's usual price is what its sheep would sell for, plus its breed's markup, rounded up. That's
+  100% for a bold leader, 30% for black leaders, 90% for keen sheep, 70% for followers, 10% for a
+  family, 25% for superstitious sheep and 15% for timid ones.
+- No deal raises your coins plus what the flock would sell for, so only nights make you richer.
 - A client who lies awake makes the next house along need a quarter more sheep. That's how one sale
   can wake a whole street. An espresso also adds a quarter, and doubles the fee. Cocoa takes one off.
 - The next house signs on once the newest client has slept. The game can go on after it's won.
@@ -60,6 +69,19 @@ Where the brief was silent:
   rules. With the largest possible purse it loads, and then Lights out fails, until New game.
 - Undo takes back the day's deals. Lights out, a reload or a deal in another tab ends it.
 - Tabs share one game. A tab that has fallen behind refuses a deal or lights out, and catches up.
+
+The fair:
+
+- It's a fair day when the page reads Night 5, 10, 15 and so on, also after a win, and also in a game
+  that was saved before there were fairs.
+- The dealer then takes a fifth off each lot's usual price, and what he takes off is rounded down.
+  **He never goes below what the lot's sheep would sell for,** so a family or timid sheep usually get
+  less than a fifth off.
+- The market says "Fair day: a fifth off" on the day, and "The fair is tomorrow" on the day before.
+- A Buy button has the day's price, which decides whether the lot can be afforded, and is just what
+  the purchase takes. A usual price that's higher is struck through beside it, and a screen reader is
+  told which is which.
+- Neither a reload nor Undo changes what a lot costs that day.
 
 The round-up:
 
@@ -94,6 +116,7 @@ A stall:
   Otherwise it's too few friends or a black sheep, whichever holds back the closest of those who have
   seen their number jump. So it never blames a gap unless a bar stands above the stairs.
 - The speech bubble covers no sheep's number or charm, and its tail points to the closest.
+- The gold ring round the sheep on the card breaks off on either side of her charm.
 - On a narrow screen the houses have short names, and the flock book's columns as far as "Tonight"
   are in view. The book scrolls sideways for the rest.
 
