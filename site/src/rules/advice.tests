@@ -86,7 +86,8 @@ fn play_a_day(edit farm: Farm) {
 fn best_deal(farm: Farm, bedroom: Bedroom) -> Deal? {
   house = bedroom.house
   run = bedroom.run
-  var offers: List<(Deal, Int)> = farm.market.map(lot => (Deal.buy(lot.breed, house), lot.price))
+  var offers: List<(Deal, Int)> =
+    farm.market.map(lot => (Deal.buy(lot.breed, house), lot.price_on(farm.night)))
   if bedroom.rails > 1 { offers.push((:lower_fence(house), rail_price(house))) }
   if run.closest() is some(closest) {
     offers.push((:train([closest.id]), training_price([closest])))

@@ -120,7 +120,7 @@ pub type Deal =
 // What a deal costs. A sale's price is below zero.
 spec fn Farm.price_of(self, deal: Deal) -> Int {
   match deal {
-    :buy(breed, _) => @market.first_where(lot => lot.breed == breed)?.price else 0
+    :buy(breed, _) => @market.first_where(lot => lot.breed == breed)?.price_on(@night) else 0
     :sell(ids) => -@flock.filter(it => ids.has(it.id)).sum(it => resale(it.nature))
     :train(ids) => @flock.filter(it => ids.has(it.id)).sum(it => lesson_price(it.nature))
     :move(_, _) | :round_up => 0
@@ -230,11 +230,12 @@ fn Farm.buy(edit self, breed: Breed, to: House?) {
 
   stall = @market.find_where(lot => lot.breed == breed) else fail Refusal.sold_out
   if not is_open(to, @fences) { fail Refusal.not_a_client }
-  if @market[stall].price > @coins { fail Refusal.too_dear }
+  price = @market[stall].price_on(@night)
+  if price > @coins { fail Refusal.too_dear }
   if @flock.size + @market[stall].sheep.size > most_sheep { fail Refusal.too_many_sheep }
 
   lot = @market.remove(stall)
-  @coins -= lot.price
+  @coins -= price
   for at, nature in lot.sheep {
     invariant @flock.sum(it => resale(it.nature))
       == (old @flock).sum(it => resale(it.nature)) + lot.sheep[..at].sum(resale)

@@ -17,6 +17,12 @@ pub fn stocked(farm: Farm, market: List<Lot>) -> Farm { Farm { ..farm, market } 
 
 pub fn with_news(farm: Farm, news: News) -> Farm { Farm { ..farm, news } }
 
+pub fn on_night(farm: Farm, night: Int) -> Farm {
+  require night >= 1
+
+  Farm { ..farm, night }
+}
+
 // All six houses will sleep tonight, and none has a sheep to spare.
 pub fn about_to_win(night: Int) -> Farm {
   require night >= 1
@@ -60,6 +66,27 @@ test "a purchase needs the coins, the room and a client" {
   expect exact.make(:buy(:leader, House.student)) fails Refusal.not_a_client
   exact.make(:buy(:leader, none))
   expect exact.make(:buy(:black_leader, none)) fails Refusal.too_many_sheep
+}
+
+test "the fair's price decides whether a lot can be bought" {
+  var poor = on_night(farm_with([], [1], coins: 31), 5)
+  expect poor.make(:buy(:leader, none)) fails Refusal.too_dear
+
+  var exact = on_night(farm_with([], [1], coins: 32), 5)
+  exact.make(:buy(:leader, none))
+  expect exact.coins == 0
+}
+
+test "no lot can be bought at the fair and sold straight back at a profit" (seed: u32) {
+  var fair = on_night(farm_with([], List.filled(1 + Int(seed % 6), 1), coins: 5000), 4)
+  fair.pass_night()
+  for lot in fair.market {
+    var farm = copy fair
+    farm.make(:buy(lot.breed, none))
+    expect fair.coins - lot.price < farm.coins
+    farm.make(:sell(ids(farm.flock)))
+    expect farm.coins <= fair.coins
+  }
 }
 
 test "a sheep is sold once, even if she's named twice, and her id isn't used again" {

@@ -16,6 +16,7 @@ pub table Breed | markup: Size {
   timid         | 15
 }
 
+// `price` is the usual one, even on a fair day. `price_on` gives what the player pays.
 pub type Lot {
   pub readonly breed: Breed,
   pub readonly sheep: List<Nature>,
@@ -30,7 +31,7 @@ pub Lot is Json
 // How many sheep the most demanding client usually counts. The lots grow to suit it.
 pub type Scale = Int where 8 <= it <= 300
 
-// A lot costs what its sheep would sell for, plus its breed's markup, rounded up.
+// A lot usually costs what its sheep would sell for, plus its breed's markup, rounded up.
 spec fn Lot.has_its_price(self) -> Bool {
   worth = @sheep.sum(resale)
   100 * (@price - 1) < worth * (100 + @breed.markup) <= 100 * @price
@@ -53,6 +54,18 @@ pub fn Lot.of(breed: Breed, take sheep: List<Nature>) -> Lot {
   sheep.sort_by(nature => nature.wariness)
   worth = sheep.sum(resale)
   Lot { breed, sheep, price: worth + (worth * breed.markup).ceil_div(100) }
+}
+
+const days_between_fairs = 5
+
+// It's 0 on a fair day, which is the day before every fifth night.
+pub fn days_until_fair(night: Int) -> Int { (-night).floor_mod(days_between_fairs) }
+
+// What the lot costs on the day before that night. At the fair the dealer takes a fifth off, but he
+// never asks less than he'd pay to have the sheep back.
+pub fn Lot.price_on(self, night: Int) -> Int {
+  if days_until_fair(night) > 0 { return @price }
+  max(@price - @price / 5, @sheep.sum(resale))
 }
 
 fn raise(edit rng: Rng, breed: Breed, scale: Scale) -> List<Nature> {

@@ -50,6 +50,30 @@ test "each day's lots cost their resale price and their markup, rounded up" (see
   }
 }
 
+test "a lot is cheaper before every fifth night, and before no other" {
+  leader = Lot.of(:leader, [plain(0)])
+  prices = List.filled_by(16, at => leader.price_on(at + 1))
+  expect prices == [40, 40, 40, 40, 32, 40, 40, 40, 40, 32, 40, 40, 40, 40, 32, 40]
+  expect leader.price_on(1_000_000) == 32 and leader.price_on(Int.max_value()) == 40
+}
+
+fn fair_price_of(breed: Breed, wariness: [Wariness]) -> Int {
+  Lot.of(breed, wariness.map(it => plain(it))).price_on(5)
+}
+
+test "the fair takes a fifth off, and what it takes off is rounded down" {
+  expect fair_price_of(:black_leader, [0]) == 21
+  expect fair_price_of(:keen, [1, 2]) == 22
+  expect fair_price_of(:followers, [3, 3, 4, 4]) == 28
+  expect fair_price_of(:superstitious, [2, 3, 3, 4]) == 23
+}
+
+// A whole fifth off would make these 24 and 33.
+test "the fair stops at what a family or timid sheep would sell for" {
+  expect fair_price_of(:family, [1, 1, 2, 3]) == 26
+  expect fair_price_of(:timid, [3, 3, 4, 4, 5, 5, 5]) == 35
+}
+
 test "each lot is what its name says" (seed: u32, scale: Scale) {
   var rng = random.new(seed)
   lots = stock(edit rng, scale)

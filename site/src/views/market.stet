@@ -24,6 +24,7 @@ pub view Market() {
 
 view Stall(lot: Lot) {
   live deal = Deal.buy(lot.breed, game.shown)
+  live price = lot.price_on(game.farm.night)
   live has_room = game.farm.flock.size + lot.sheep.size <= most_sheep
   live title = words.lot_title(lot)
 
@@ -43,11 +44,11 @@ view Stall(lot: Lot) {
     <button
       class="small"
       aria-label="Buy {@title}"
-      aria-description={words.coins(lot.price)}
-      disabled={lot.price > game.farm.coins or not @has_room}
+      aria-description={words.coins(@price)}
+      disabled={@price > game.farm.coins or not @has_room}
       on.click={game.make(@deal)}
     >
-      "Buy" <Price coins={lot.price}/>
+      "Buy" <Price coins={@price}/>
     </button>
   </li>
 }

@@ -1,8 +1,8 @@
 import json
-import test_tabs { css, wait }
+import test_tabs { BrowserTab, css, wait }
 
-import ../player { figures, go_to, open_farm, signs }
-import ../rules/farm { Farm, farm_with, stocked }
+import ../player { figures, go_to, open_farm, open_save, signs, swap_farm }
+import ../rules/farm { Farm, farm_with, on_night, stocked }
 import ../rules/helpers { ladder, leaders, plain }
 import ../rules/market { Lot }
 import ../rules/sheep { Nature }
@@ -122,4 +122,91 @@ test "a leader's forecast counts the neighbours whom she'd settle" {
   expect tab.texts(css(".market .effect.better"))[0] == "Count 0 → 8, asleep, settles 2 others"
   tab.click("Buy A bold leader")
   expect signs(tab) == ["0", "8/8", "16/16", "30/30"]
+}
+
+const leader = Lot.of(:leader, [plain(0)])
+
+// Only Mrs Crumb has signed on, and her sheep lack only a leader.
+fn market_day(night: Int, lots: List<Lot>, coins: Size = 100) -> Farm {
+  on_night(stocked(farm_with([ladder(8)[1..].list()], [1], coins), lots), night)
+}
+
+fn prices(tab: BrowserTab) -> List<Text> { tab.texts(css(".market button .price")) }
+
+test "a leader is bought at the fair's price, and Undo puts her back at it" {
+  tab = open_farm(market_day(5, [leader]))
+  expect prices(tab) == ["for 32"] and tab.texts(css(".market .effect")) == ["Count 0 → 8, asleep"]
+  tab.click("Buy A bold leader")
+  expect figures(tab) == ["5", "8", "68"] and signs(tab) == ["0", "8/8"]
+  tab.click("Undo")
+  expect figures(tab) == ["5", "7", "100"] and prices(tab) == ["for 32"]
+}
+
+test "the fair's price decides whether a lot can be afforded" {
+  tab = open_farm(market_day(5, [leader], coins: 31))
+  expect tab.is_disabled("Buy A bold leader")
+  swap_farm(tab, market_day(5, [leader], coins: 32))
+  tab.click("Buy A bold leader")
+  expect figures(tab) == ["5", "8", "0"]
+}
+
+test "reloading doesn't take another fifth off" {
+  tab = open_farm(market_day(10, [
+    Lot.of(:black_leader, [Nature { ..plain(0), is_black: true }]),
+    Lot.of(:keen, [plain(1), plain(2)]),
+    Lot.of(:followers, [plain(3), plain(3), plain(4), plain(4)]),
+  ]))
+  expect prices(tab) == ["for 21", "for 22", "for 28"]
+  for _ in 0..2 {
+    tab.reload()
+    expect prices(tab) == ["for 21", "for 22", "for 28"]
+  }
+
+  for title in ["4 followers", "2 keen sheep", "A black leader"] { tab.click("Buy {title}") }
+  expect figures(tab) == ["10", "14", "29"]
+}
+
+test "each purchase at a fair takes its button's price, and leaves the others' as they were" {
+  set_time_limit(120s)
+  var farm = on_night(farm_with([], List.filled(each(1, 6), 1), coins: 990), 4)
+  farm.pass_night()
+  tab = open_farm(farm)
+  offers = prices(tab)
+  expect offers.size == 6
+  var purse = farm.coins
+  for at, offer in offers {
+    tab.click(css(".market li:first-child button"))
+    purse -= offer.replace("for ", "").to_int() else panic("that's no price")
+    expect figures(tab)[2] == purse.with_commas()
+    tab.reload()
+    expect prices(tab) == offers[at + 1..]
+    wait(1s)
+  }
+}
+
+test "the fair leaves the price of a fence, a lesson and a sale alone" {
+  tab = open_farm(on_night(farm_with([[], [], [plain(4)]], [1, 2, 3]), 15))
+  go_to(tab, "Nurse Okafor")
+  expect tab.texts(css(".lower .price")) == ["for 35"]
+  expect tab.texts(css(".sheep-card .price")) == ["for 4", "for +5"]
+  for (control, purse) in [(".lower button", "65"), (".train", "61"), (".sell", "66")] {
+    tab.click(css(control))
+    expect figures(tab)[2] == purse
+  }
+}
+
+// The program wrote this before there were fairs.
+const old_save = `{"seed":1,"night":10,"coins":100,"flock":[`
+  + `{"id":0,"nature":{"wariness":0,"ribbon":"red","quirk":"plain","is_black":false},`
+  + `"bedroom":"baker"},`
+  + `{"id":1,"nature":{"wariness":1,"ribbon":"red","quirk":"plain","is_black":false},`
+  + `"bedroom":"baker"},`
+  + `{"id":2,"nature":{"wariness":2,"ribbon":"red","quirk":"plain","is_black":false},`
+  + `"bedroom":"baker"}],"fences":[1],"news":"calm","market":[{"breed":"leader","sheep":[`
+  + `{"wariness":0,"ribbon":"red","quirk":"plain","is_black":false}],"price":40}],"next_id":3}`
+
+test "a game that was saved on a fair day, before there were fairs, opens at the fair's prices" {
+  tab = open_save(old_save)
+  expect tab.count(css(".lost")) == 0 and figures(tab) == ["10", "3", "100"]
+  expect signs(tab) == ["0", "3/8"] and prices(tab) == ["for 32"]
 }
