@@ -79,8 +79,8 @@ The fair:
   less than a fifth off.
 - The market says "Fair day: a fifth off" on the day, and "The fair is tomorrow" on the day before.
 - A Buy button has the day's price, which decides whether the lot can be afforded, and is just what
-  the purchase takes. A usual price that's higher is struck through beside it, and a screen reader is
-  told which is which.
+  the purchase takes. A usual price that's higher is struck through beside it, or just over it on a
+  narrow phone. A screen reader is told which is which.
 - Neither a reload nor Undo changes what a lot costs that day.
 
 The round-up:

@@ -140,6 +140,17 @@ pub table short_name(house: House) -> Str {
 
 pub fn destination(bedroom: House?) -> Text { bedroom?.client else "the pasture" }
 
+pub table fair_notice(days_until_fair: Int) -> Str? {
+  0    => "Fair day: a fifth off"
+  1    => "The fair is tomorrow"
+  else => none
+}
+
+// What a screen reader hears of a Buy button, after its name.
+pub fn lot_price(price: Int, usual: Int) -> Text {
+  if price < usual { "{coins(price)} at the fair, usually {usual}" } else { coins(price) }
+}
+
 pub fn lot_title(lot: Lot) -> Text {
   size = lot.sheep.size
   match lot.breed {

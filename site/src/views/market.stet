@@ -1,7 +1,7 @@
 // The day's lots, each with what it would do for the place that's on the stage.
 import ../game
 import ../rules/farm { Deal, most_sheep }
-import ../rules/market { Lot }
+import ../rules/market { Lot, days_until_fair }
 import ../words
 import ./effect { Effect }
 import ./portrait { Portrait }
@@ -13,6 +13,9 @@ pub view Market() {
       <h2>"Market"</h2>
       <small class="muted">"Delivers to {words.destination(game.shown)}"</small>
     </header>
+    if words.fair_notice(days_until_fair(game.farm.night)) is some(notice) {
+      <p class="fair">{notice}</p>
+    }
     if game.farm.market.is_empty() {
       <p class="muted">"Sold out. The dealer is back tomorrow."</p>
     }
@@ -41,14 +44,19 @@ view Stall(lot: Lot) {
         <small>"A flock can’t pass {most_sheep}."</small>
       }
     </div>
-    <button
-      class="small"
-      aria-label="Buy {@title}"
-      aria-description={words.coins(@price)}
-      disabled={@price > game.farm.coins or not @has_room}
-      on.click={game.make(@deal)}
-    >
-      "Buy" <Price coins={@price}/>
-    </button>
+    <span class="offer">
+      if @price < lot.price {
+        <span class="usual"><span class="sr-only">"Usual price "</span><s>{lot.price}</s></span>
+      }
+      <button
+        class="small"
+        aria-label="Buy {@title}"
+        aria-description={words.lot_price(@price, lot.price)}
+        disabled={@price > game.farm.coins or not @has_room}
+        on.click={game.make(@deal)}
+      >
+        "Buy" <Price coins={@price}/>
+      </button>
+    </span>
   </li>
 }

@@ -1,8 +1,10 @@
 import json
 import test_tabs { BrowserTab, css, wait }
 
-import ../player { figures, go_to, open_farm, open_save, signs, swap_farm }
-import ../rules/farm { Farm, farm_with, on_night, stocked }
+import ../player {
+  figures, fits_phone, go_to, open_farm, open_save, play_night, signs, start_new_game, swap_farm,
+}
+import ../rules/farm { Farm, about_to_win, farm_with, on_night, stocked, with_news }
 import ../rules/helpers { ladder, leaders, plain }
 import ../rules/market { Lot }
 import ../rules/sheep { Nature }
@@ -133,13 +135,21 @@ fn market_day(night: Int, lots: List<Lot>, coins: Size = 100) -> Farm {
 
 fn prices(tab: BrowserTab) -> List<Text> { tab.texts(css(".market button .price")) }
 
+fn struck(tab: BrowserTab) -> List<Text> { tab.texts(css(".market s")) }
+
+fn talk_of_fair(tab: BrowserTab) -> List<Text> {
+  tab.texts(css(".market p")).filter(it => it.lower_ascii().contains("fair"))
+}
+
 test "a leader is bought at the fair's price, and Undo puts her back at it" {
   tab = open_farm(market_day(5, [leader]))
-  expect prices(tab) == ["for 32"] and tab.texts(css(".market .effect")) == ["Count 0 → 8, asleep"]
+  expect talk_of_fair(tab) == ["Fair day: a fifth off"]
+  expect prices(tab) == ["for 32"] and struck(tab) == ["40"]
+  expect tab.texts(css(".market .effect")) == ["Count 0 → 8, asleep"]
   tab.click("Buy A bold leader")
   expect figures(tab) == ["5", "8", "68"] and signs(tab) == ["0", "8/8"]
   tab.click("Undo")
-  expect figures(tab) == ["5", "7", "100"] and prices(tab) == ["for 32"]
+  expect figures(tab) == ["5", "7", "100"] and prices(tab) == ["for 32"] and struck(tab) == ["40"]
 }
 
 test "the fair's price decides whether a lot can be afforded" {
@@ -159,7 +169,7 @@ test "reloading doesn't take another fifth off" {
   expect prices(tab) == ["for 21", "for 22", "for 28"]
   for _ in 0..2 {
     tab.reload()
-    expect prices(tab) == ["for 21", "for 22", "for 28"]
+    expect prices(tab) == ["for 21", "for 22", "for 28"] and struck(tab) == ["26", "27", "34"]
   }
 
   for title in ["4 followers", "2 keen sheep", "A black leader"] { tab.click("Buy {title}") }
@@ -209,4 +219,83 @@ test "a game that was saved on a fair day, before there were fairs, opens at the
   tab = open_save(old_save)
   expect tab.count(css(".lost")) == 0 and figures(tab) == ["10", "3", "100"]
   expect signs(tab) == ["0", "3/8"] and prices(tab) == ["for 32"]
+}
+
+test "the market speaks of the fair on the day and the day before, and strikes prices on the day" {
+  set_time_limit(120s)
+  tab = open_farm(Farm(1))
+  for night in 1..=11 {
+    swap_farm(tab, market_day(night, [leader]))
+    expect figures(tab)[0] == "{night}"
+    match night {
+      5 | 10 => expect talk_of_fair(tab) == ["Fair day: a fifth off"] and struck(tab) == ["40"]
+      4 | 9 => expect talk_of_fair(tab) == ["The fair is tomorrow"] and struck(tab).is_empty()
+      else => expect talk_of_fair(tab).is_empty() and struck(tab).is_empty()
+    }
+  }
+}
+
+test "the fair comes with Night 5, even after a reload in the show, and has gone by Night 6" {
+  set_time_limit(120s)
+  tab = open_farm(market_day(3, [leader]))
+  expect talk_of_fair(tab).is_empty()
+  play_night(tab)
+  expect talk_of_fair(tab) == ["The fair is tomorrow"]
+  expect prices(tab)[0] == "for 40" and struck(tab).is_empty()
+
+  tab.click("Lights out")
+  wait(1s)
+  tab.reload()
+  expect figures(tab)[0] == "5" and prices(tab)[0] == "for 32" and struck(tab).size == 6
+
+  play_night(tab)
+  expect figures(tab)[0] == "6" and prices(tab)[0] == "for 40"
+  expect talk_of_fair(tab).is_empty() and struck(tab).is_empty()
+}
+
+test "there are fairs after a win, beside the news, and a new game starts without one" {
+  set_time_limit(120s)
+  var farm = about_to_win(21)
+  for _ in 21..25 { farm.pass_night() }
+  tab = open_farm(with_news(farm, :thunder))
+  expect figures(tab)[0] == "25" and prices(tab)[0] == "for 32"
+  expect tab.texts(css(".notices p"))
+    == ["Thunder makes the sheep warier tonight.", "Won in 21 nights. Your best is 21 nights."]
+
+  start_new_game(tab)
+  expect prices(tab)[0] == "for 40" and talk_of_fair(tab).is_empty() and struck(tab).is_empty()
+}
+
+test "a screen reader is told which price is the fair's, and which the usual one" {
+  tab = open_farm(market_day(5, [leader]))
+  expect tab.attribute("Buy A bold leader", "aria-description")
+    == "32 coins at the fair, usually 40"
+  expect tab.texts(css(".market .usual")) == ["Usual price 40"]
+
+  swap_farm(tab, market_day(6, [leader]))
+  expect tab.attribute("Buy A bold leader", "aria-description") == "40 coins"
+  expect tab.count(css(".market .usual")) == 0
+}
+
+test "on the narrowest phone, the fair's line, both prices and the button are whole" {
+  set_time_limit(120s)
+  keen = Lot.of(:keen, List.filled(23, plain(10)) + List.filled(4, plain(20)))
+  tab = open_farm(on_night(stocked(farm_with([], List.filled(6, 1), coins: 600), [keen]), 20))
+  tab.resize(320, 568)
+  tab.hover("Buy 27 keen sheep")
+  expect prices(tab) == ["for 159"] and struck(tab) == ["198"]
+  parts = [css(".fair"), css(".market s"), css(".market .price"), "Buy 27 keen sheep"]
+  expect parts.all(it => fits_phone(tab, it)) and not tab.overflows_horizontally(css("html"))
+
+  usual = tab.bounding_box(css(".market s"))
+  for neighbour in [css(".market li div"), "Buy 27 keen sheep"] {
+    expect not usual.overlaps(tab.bounding_box(neighbour))
+  }
+}
+
+test "on a phone, the usual price leaves room for a lot's longest word" {
+  spooked = Lot.of(:superstitious, List.filled(53, Nature { ..plain(50), quirk: :superstitious }))
+  tab = open_farm(market_day(5, [spooked]))
+  tab.resize(each(320, 400), 568)
+  expect struck(tab) == ["133"] and not tab.overflows_horizontally(css(".market li div"))
 }
