@@ -35,6 +35,11 @@ pub view Help(on.close) {
         "tags will jump tonight, and red ones won’t."
       </li>
       <li>
+        <b>"The fair"</b>
+        " comes on the day before every fifth night, when the dealer takes a fifth off each lot, "
+        "though he never asks less than its sheep would sell for."
+      </li>
+      <li>
         <b>"A sheep works in one bedroom a night."</b>
         " Drag her to a house, tick several in the flock book, or have the dog fetch from the "
         "pasture."

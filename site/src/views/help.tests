@@ -48,3 +48,12 @@ test "the help names an event as the end of Undo just if it is one" {
   has_ended = tab.is_disabled("Undo")
   expect help_on_undo(tab).contains(event.phrase) == has_ended
 }
+
+test "the help explains the fair, and where its discount stops" {
+  tab = open_farm(Farm(1))
+  tab.click("How to play")
+  expect tab.texts(css(".help li")).filter(it => it.contains("fair")) == [
+    "The fair comes on the day before every fifth night, when the dealer takes a fifth off each "
+      + "lot, though he never asks less than its sheep would sell for.",
+  ]
+}
