@@ -155,7 +155,7 @@ test "a damaged save gives way to a new game" {
 }
 
 fn tells_of_lost_save(tab: BrowserTab) -> Bool {
-  tab.is_visible("Your saved game couldn't be read, so this is a new one.")
+  tab.is_visible("Your saved game couldn’t be read, so this is a new one.")
 }
 
 test "a save that's cut short is told of until the first deal, and is kept with the record" {

@@ -13,7 +13,7 @@ pub view Top() {
     <h1>"Sheep for the Sleepless"</h1>
     <div class="notices">
       if game.has_lost_save {
-        <p class="lost" role="alert">"Your saved game couldn't be read, so this is a new one."</p>
+        <p class="lost" role="alert">"Your saved game couldn’t be read, so this is a new one."</p>
       }
       <p
         id="news"
