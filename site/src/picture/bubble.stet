@@ -51,8 +51,12 @@ fn emblems_of(figure: Figure) -> List<Pill> {
     on_sheep(figure, -11.0, -42.0, tag_width(figure.need) / 2.0 - 15.0, 15.0)
   }
 
-  if figure.sheep.nature.quirk != :superstitious { return [tag] }
-  [tag, on_sheep(figure, 38.0, -82.0, 0.0, 15.0)]
+  if charm_of(figure) is some(charm) { [tag, charm] } else { [tag] }
+}
+
+pub fn charm_of(figure: Figure) -> Pill? {
+  if figure.sheep.nature.quirk != :superstitious { return none }
+  on_sheep(figure, 38.0, -82.0, 0.0, 15.0)
 }
 
 // The figures are in hundredths of her length. The pill has room for her to breathe and to pitch,

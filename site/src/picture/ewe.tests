@@ -238,3 +238,26 @@ test "in a stalled crowd of 400, the bubble hides no sheep's tag" {
     expect overpainted(tab, figure).is_empty()
   }
 }
+
+// Whether each of her charm's four leaves is its own color, at its middle and all round that.
+fn Sighting.has_whole_charm(self, tab: BrowserTab) -> Bool {
+  leaves = [(31.0, -84.0), (45.0, -84.0), (38.0, -91.0), (38.0, -78.0)]
+  around = [(0.0, 0.0), (-3.0, 0.0), (3.0, 0.0), (0.0, -3.0), (0.0, 3.0)]
+  leaves.all(((x, y)) => around.all(((dx, dy)) => @paint(tab, x + dx, y + dy) == "charm"))
+}
+
+test "the ring goes round the sheep on the card, and leaves her charm whole" {
+  set_time_limit(120s)
+  spooked = Nature { ..plain(0), quirk: :superstitious }
+  farm = farm_with([[spooked] + List.filled(each(0, 29, 69, 239), plain(1))], [1])
+  tab = open_closely(farm)
+  figure = lined_up(farm.tonight().bedrooms[0].run)[0]
+  move_ring(tab, figure)
+  seen = on_stage(tab, figure.at, figure.size)
+  expect seen.has_whole_charm(tab)
+
+  // It's there behind her, before her, over her and under her.
+  for (x, y) in [(-62.0, -40.0), (62.0, -40.0), (0.0, -91.0), (0.0, 11.0)] {
+    expect seen.paint(tab, x, y) == "bubble"
+  }
+}

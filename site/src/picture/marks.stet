@@ -2,17 +2,28 @@
 import browser
 import math { tau }
 
-import ./bubble { Bubble, outline }
-import ./crowd { Figure }
+import ./bubble { Bubble, charm_of, outline }
+import ./crowd { Figure, stage_height, stage_width }
 import ./pen { Pen, label, line, puffs }
 
+// The ring breaks off on either side of her charm. One that was wide enough to go round it would
+// cross more of her neighbours' tags.
 pub fn draw_ring(pen: Pen, figure: Figure) {
+  pen.save()
+  if charm_of(figure) is some(charm) {
+    pen.begin_path()
+    pen.arc(charm.middle.x, charm.middle.y, charm.radius, 0, tau)
+    pen.rect(0, 0, stage_width, stage_height)
+    pen.clip(:evenodd)
+  }
+
   radius = max(figure.size * 0.62, 20.0)
   pen.stroke_style = "#ffd678"
   pen.line_width = 3
   pen.begin_path()
   pen.ellipse(figure.at.x, figure.middle().y, radius, radius * 0.82, 0, 0, tau)
   pen.stroke()
+  pen.restore()
 }
 
 pub fn draw_speech(pen: Pen, figure: Figure, text: Str, crowd: [Figure]) {
