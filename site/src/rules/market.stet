@@ -59,11 +59,30 @@ pub fn Lot.of(breed: Breed, take sheep: List<Nature>) -> Lot {
 const days_between_fairs = 5
 
 // It's 0 on a fair day, which is the day before every fifth night.
-pub fn days_until_fair(night: Int) -> Int { (-night).floor_mod(days_between_fairs) }
+pub fn days_until_fair(night: Int) -> Int {
+  claim 0 <= result < 5 and (night + result) % 5 == 0
+
+  (-night).floor_mod(days_between_fairs)
+}
 
 // What the lot costs on the day before that night. At the fair the dealer takes a fifth off, but he
 // never asks less than he'd pay to have the sheep back.
 pub fn Lot.price_on(self, night: Int) -> Int {
+  spec worth = @sheep.sum(resale)
+  spec off = @price - result
+  spec is_a_fifth_off = 5 * off <= @price < 5 * (off + 1)
+
+  claim if night % 5 != 0 { off == 0 }
+  claim if night % 5 == 0 {
+    is_a_fifth_off or (result == worth and 5 * (off + 1) <= @price)
+  }
+
+  // Of the lots that the dealer stocks, only these two have too thin a markup for the whole fifth.
+  claim if night % 5 == 0 and @has_its_price() { is_a_fifth_off or @breed is :family | :timid }
+
+  // Nobody pays more for waiting until the fair, or gets rich by selling a lot straight back.
+  claim worth <= result <= @price
+
   if days_until_fair(night) > 0 { return @price }
   max(@price - @price / 5, @sheep.sum(resale))
 }
