@@ -8,8 +8,8 @@ By day, click a house to look into its bedroom. The page forecasts the night, an
 lesson, sale, lower fence and move says what it would do to the count, and whom it would settle or
 wake. Click a sheep to train or sell her, and drag her to a house to move her. The flock book below
 does the same for many at once, and by the keyboard: tick one sheep alone to see her card. **Round
-up the lane** has the dog divide the whole flock. Then press **Lights out** and watch. The game is
-saved in the browser.
+up the lane** has the dog divide the whole flock. Then press **Lights out** and watch. Every fifth
+day there's a fair, when sheep are cheaper. The game is saved in the browser.
 
 It's written in Stet, whose pages are experimental. It has been tried only in Chromium.
 
@@ -116,7 +116,7 @@ A stall:
   Otherwise it's too few friends or a black sheep, whichever holds back the closest of those who have
   seen their number jump. So it never blames a gap unless a bar stands above the stairs.
 - The speech bubble covers no sheep's number or charm, and its tail points to the closest.
-- The gold ring round the sheep on the card breaks off on either side of her charm.
+- The gold ring round the sheep on the card breaks off where it would cross her own charm.
 - On a narrow screen the houses have short names, and the flock book's columns as far as "Tonight"
   are in view. The book scrolls sideways for the rest.
 
@@ -143,14 +143,20 @@ These hold for every flock, fence and deal, in calls that don't panic.
 
 **A deal** (site/src/rules/farm.stet and market.stet)
 
-- It goes through exactly when it's on offer and can be paid for, at just its price.
+- It goes through exactly when it's on offer and can be paid for, at just that day's price.
 - It changes only the purse and the sheep, lot or fence that it names. A purchase adds just that
   lot's sheep, in the place they were sent, as the newest of the flock.
 - A refused deal changes nothing, and no deal raises your coins plus what the flock would sell for.
 - A lesson or a lower fence never raises the number that a sheep must see. It can change who goes
   when, so with black sheep about it can still shorten a run, as the forecast then shows.
-- Each lot that the dealer stocks costs its sheep's resale price plus its breed's markup, rounded up.
-  The markups themselves, and what sheep sell for and lessons cost, are only tested.
+- The usual price of each lot that the dealer stocks is its sheep's resale price plus its breed's
+  markup, rounded up. The markups themselves, and what sheep sell for and lessons cost, are only
+  tested.
+- A lot has its usual price except on the day before every fifth night. Then a fifth, rounded down,
+  comes off, but only as far as its sheep's resale price. Of the lots that the dealer stocks, that
+  limit can affect only a family and timid sheep.
+- No deal changes what another lot costs. That a reload and Undo don't either, and that a button
+  shows the price that's taken, are only tested.
 
 **A round-up** (site/src/rules/dog.stet and farm.stet)
 
@@ -229,6 +235,9 @@ Otherwise it counts as a save that can't be read.
   that the page shows every number on a slow screen.
 - That the speech bubble is clear of every tag and charm and ends on the closest, in crowds of up to
   999. It's read from the pixels in bedrooms of 8, 15 and 400.
+- That the gold ring leaves her charm whole, from the pixels, in bedrooms of 1, 30, 70 and 240.
+- What the market and the help say of the fair, the prices that are struck through, what a screen
+  reader is given, and that a save from before there were fairs opens at the fair's prices.
 - The chalkboard's marker, from the pixels, and that its caption changes just when the cause does.
 - That no deal is made at night, and that a sale or a move that wakes anyone is warned of.
 - The market, prices, the news, the dog's fetching, saving, Undo and what the help says of it, two
