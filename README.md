@@ -54,7 +54,8 @@ Where the brief was silent:
   family, 25% for superstitious sheep and 15% for timid ones.
 - No deal raises your coins plus what the flock would sell for, so only nights make you richer.
 - A client who lies awake makes the next house along need a quarter more sheep. That's how one sale
-  can wake a whole street. An espresso also adds a quarter, and doubles the fee. Cocoa takes one off.
+  can wake a whole street. An espresso also adds a quarter, and doubles the fee. Cocoa takes a
+  quarter off.
 - The next house signs on once the newest client has slept. The game can go on after it's won.
 - On every day after a win, a line beside the news gives the night of that game's first win, and the
   best so far. That counts this game, even if the saved record has gone. A new game has no such line.
@@ -122,7 +123,9 @@ A stall:
 
 ## What's proved
 
-These hold for every flock, fence and deal, in calls that don't panic.
+These hold for every flock, fence and deal, unless the page stops with an error. They're about what
+the game works out. That the page shows those answers, in the right words and for the right deal,
+bedroom and moment, is only tested. So are saving, reloading and Undo.
 
 **A night** (site/src/rules/)
 
@@ -143,20 +146,21 @@ These hold for every flock, fence and deal, in calls that don't panic.
 
 **A deal** (site/src/rules/farm.stet and market.stet)
 
-- It goes through exactly when it's on offer and can be paid for, at just that day's price.
+- A purchase, sale, lesson, move or lower fence goes through exactly when it's on offer and can be
+  paid for, at just that day's price.
 - It changes only the purse and the sheep, lot or fence that it names. A purchase adds just that
   lot's sheep, in the place they were sent, as the newest of the flock.
 - A refused deal changes nothing, and no deal raises your coins plus what the flock would sell for.
 - A lesson or a lower fence never raises the number that a sheep must see. It can change who goes
   when, so with black sheep about it can still shorten a run, as the forecast then shows.
 - The usual price of each lot that the dealer stocks is its sheep's resale price plus its breed's
-  markup, rounded up. The markups themselves, and what sheep sell for and lessons cost, are only
-  tested.
+  markup, rounded up. Which lots he brings each day, the markups themselves, and what sheep sell for
+  and lessons cost are only tested.
 - A lot has its usual price except on the day before every fifth night. Then a fifth, rounded down,
   comes off, but only as far as its sheep's resale price. Of the lots that the dealer stocks, that
   limit can affect only a family and timid sheep.
-- No deal changes what another lot costs. That a reload and Undo don't either, and that a button
-  shows the price that's taken, are only tested.
+- No deal changes what another lot costs. A reload shouldn't either, but it does on Night 1 of a game
+  that hasn't been saved yet (see REVIEWS.md).
 
 **A round-up** (site/src/rules/dog.stet and farm.stet)
 
@@ -164,54 +168,55 @@ These hold for every flock, fence and deal, in calls that don't panic.
 - It goes through exactly when the night after the dog's division has higher fees, or has the same
   fees and sleepers and a higher count for the first wakeful client. So it never lowers tonight's
   fees, which is checked on every call.
-- Straight after one, the dog can't do better.
-- That his division follows the three steps above is only tested, against a slow model.
+- A second round-up straight after the first is refused. A player may still divide better.
+- That the dog divides the flock as the rules above say is only tested, against a slow model.
 
 **A forecast** (site/src/rules/advice.stet)
 
-- The night that's foreseen for any deal, including a round-up, is the night that follows it. With up
-  to a million coins in the purse, every deal that would go through has such a night.
-- The counts, and the numbers who settle and wake, are those of that night against the present one.
-  One that wakes anyone has a warning's tone. The wording and the colors are only tested, as is all
-  that's written beside the round-up's button.
+- If you make a deal or a round-up and then turn the lights out, you get the night that was foreseen.
+  With up to a million coins in the purse, every deal that you can make can be foreseen.
+- Given the nights with and without the deal, a forecast has the true counts, and the true numbers of
+  clients who settle and wake. If anyone wakes, it's marked as a warning.
+- The summary beside the round-up's button is only tested.
 
 **A stall's cause** (site/src/rules/stall.stet)
 
-- There's a cause just when the client lies awake, and it's too few sheep just when all have jumped.
+- A cause is given exactly when the client lies awake. It's "too few sheep" if every sheep in that
+  bedroom has jumped, and never otherwise.
 - A gap is blamed only if the closest must see more than have jumped. Too few friends, or a black
   sheep, is blamed only if that's all that holds some waiting sheep back. The choice between causes
   that are both true is only tested.
 
 **A new game** (site/src/app.stet)
 
-- The function that starts over runs only after the player's yes. What the question says is only
-  tested.
+- Starting over waits for the player's yes. The proof doesn't rule out losing a game some other way.
 
 **The playback** (site/src/rules/timing.stet)
 
-- The count that's worked out for display rises by one at each jump's moment, and at no other. No
-  frame skips a number: on a slow screen, the night is held back just enough to show each one.
+- The count rises by one at the moment of each jump, and at no other time.
+- The night's clock never passes two of a bedroom's jumps in one step. On a slow screen, it's held
+  back just enough for that.
 - A client is shown asleep from the jump that reaches the goal, and awake from when a needed jump
   doesn't come. Neither changes after that, and by morning both are the night's true outcome.
 
 **The picture** (site/src/picture/)
 
+These proofs cover what the game asks to have drawn, and not how it looks or where it goes.
+
 - A bedroom's line-up has each of its sheep once, with her number at that fence, and a tag that says
   truly whether she'll jump or is the closest. Walking, dragging and leaping don't change her number.
-- A sheep is lettered with no number but that one. She gets a scarf just if she's loyal, a charm just
-  if she's superstitious, and a crown just if she's a leader.
-- A leap is timed by the jumper's own turn, and the playback moves no sheep who won't jump.
-- The thought bubble is given the goal by day, and the playback's count by night. The speech bubble
-  is given only to the closest.
-- The chalkboard is given the caption for its own bedroom's cause, and draws a marker just when one
-  of its sheep is the closest.
-- Each frame draws every sheep that it's given, however many there are.
-- Each frame draws all six houses. One is drawn as a stranger's just until its client signs on, as
-  asleep just when its client is shown asleep, and otherwise as awake.
-
-The proofs about the picture stop at which drawing function is called, and with what. They don't
-cover pixels, colors or positions, the stamps of small sheep, or the portraits' numbers. No proof
-says that the page passes these functions the right bedroom and time, or what its markup shows.
+- A sheep wears no number but that one. She has a scarf exactly when she's loyal, a charm when she's
+  superstitious, and a crown when she's a leader. From 145 sheep in a bedroom, or 451 in the pasture,
+  they stand too small for numbers, and their marks are only tested. So are the numbers on the card's
+  and the market's pictures.
+- Any leap is timed by the jumper's own turn, and a sheep who won't jump keeps her place all night.
+- The thought bubble has the goal by day, and the count so far by night. Only the closest sheep gets
+  the speech bubble.
+- The chalkboard's caption is for its own bedroom's cause. It has a marker exactly when there's a
+  closest sheep. Its bars, and which of them is marked, are only tested.
+- No sheep in the line-up is left out of a frame, however many there are.
+- Each frame has all six houses. A house is a stranger's until its client signs on. After that it's
+  asleep while its client is shown asleep, and otherwise awake.
 
 ## What's checked as it runs
 
@@ -228,7 +233,7 @@ Otherwise it counts as a save that can't be read.
 - That each sheep in a crowd of up to 999 has her own place in the picture. In a bedroom of 400 and a
   pasture of 999, each tag that's clear of other sheep is read from the pixels.
 - Each sheep's coat, ribbon, scarf, charm and crown, from the pixels of the stage, her card and the
-  small stamps.
+  small sheep in a crowd.
 - The numbers on a flank and in the thought bubble. Fonts vary, so each is matched with the same
   number drawn another way, and told apart from wrong ones. Other lettering isn't read as words.
 - That sheep are seen to cross the fence one at a time, in the run's order, as the count rises, and
