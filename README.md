@@ -17,14 +17,6 @@ It's written in Stet, whose pages are experimental. It has been tried only in Ch
     stet test           # needs Chromium too
     stet prove
 
-## Open question for the owner
-
-- **Should a family or timid sheep get the whole fifth off at the fair?** Their markups are only 10%
-  and 15%, so a fifth off would usually let a player buy the lot and sell it straight back at a
-  profit. That breaks the rule that no deal makes money, so the dealer stops at what the sheep would
-  sell for. Seven timid sheep who usually cost 41 and sell for 35 cost 35 at the fair, and not 33.
-  Markups of 25% would allow the whole fifth, but would raise their usual prices.
-
 ## The rules
 
 From the brief:
