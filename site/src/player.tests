@@ -17,6 +17,20 @@ pub fn open_save(text: Str) -> BrowserTab {
   tab
 }
 
+pub data Screen { width: Int, height: Int, has_touch: Bool = true }
+
+pub fn phone(width: Int, height: Int) -> Screen { Screen { width, height } }
+
+pub fn open_on(screen: Screen, farm: Farm) -> BrowserTab {
+  tab = open_blank_tab()
+  if screen.has_touch { tab.add_touch_screen() }
+  tab.resize(screen.width, screen.height)
+  tab.store(:local, "farm", json.encode(farm))
+  tab.set_frame_rate(5)
+  tab.visit("/")
+  tab
+}
+
 // Puts another game in an open tab. Chromium smooths letters differently from one tab to the next,
 // so pictures of lettering can only be compared within one.
 pub fn swap_farm(tab: BrowserTab, farm: Farm) {
@@ -53,6 +67,16 @@ pub fn fits_phone(tab: BrowserTab, target: Str) -> Bool {
     and 0.0 <= box.y
     and box.y + box.height <= 568.0
     and not tab.overflows_horizontally(target)
+}
+
+// Whether all of it is on the screen, and none of it is under the bar with the main buttons.
+pub fn is_in_view(tab: BrowserTab, screen: Screen, target: Str) -> Bool {
+  box = tab.bounding_box(target)
+  0.0 <= box.x
+    and box.x + box.width <= F64(screen.width)
+    and 0.0 <= box.y
+    and box.y + box.height <= F64(screen.height)
+    and not box.overlaps(tab.bounding_box(css(".top .buttons")))
 }
 
 pub fn stage() -> Text { css(".stage canvas") }

@@ -1,7 +1,9 @@
 import test_tabs { BrowserTab, becomes_true, css, wait }
 
-import ../player { figures, go_to, open_farm, signs, verdict }
-import ../rules/farm { farm_with }
+import ../player {
+  Screen, figures, go_to, is_in_view, open_farm, open_on, phone, signs, stage, verdict,
+}
+import ../rules/farm { about_to_win, farm_with, on_night }
 import ../rules/helpers { ladder, plain }
 
 with test_tabs
@@ -95,4 +97,42 @@ test "no ending is shown before its time, and lights out leaves the pasture for 
   expect endings(tab) == ([], ["Young Tobias"]) and verdict(tab)[0] == "Stalls at 2 of 16"
   wait(2s)
   expect endings(tab) == (["Mrs Crumb"], ["Young Tobias"])
+}
+
+test "Lights out brings the whole picture into view, and Enter leads on to the next day" {
+  set_time_limit(240s)
+  screen = each(phone(844, 390), phone(568, 320), phone(375, 553), Screen {
+    width: 960,
+    height: 600,
+    has_touch: false,
+  })
+
+  farm = on_night(farm_with([ladder(8)], List.filled(each(1, 6), 1)), 2)
+  tab = open_on(screen, farm)
+  if each(false, true) { tab.hover(css(".market h2")) }
+  tab.click("Lights out")
+  wait(1s)
+  expect is_in_view(tab, screen, stage())
+
+  tab.press("enter")
+  expect tab.is_visible("The morning after")
+  wait(1s)
+  tab.press("enter")
+  expect figures(tab)[0] == "3" and tab.is_visible("Market")
+}
+
+fn victory() -> Text { css("h2", text: "The whole lane slept!") }
+
+test "the win is in view in the morning, whether its night was watched or skipped" {
+  set_time_limit(240s)
+  screen = each(phone(320, 568), phone(375, 553), phone(390, 664), phone(844, 390))
+  tab = open_on(screen, about_to_win(21))
+  tab.click("Lights out")
+  if each(true, false) { tab.click("Skip to morning") }
+  expect becomes_true(2m, () => tab.is_visible("The morning after"))
+  wait(1s)
+  expect is_in_view(tab, screen, victory())
+
+  tab.click("Start the next day")
+  expect figures(tab)[0] == "22"
 }
