@@ -79,6 +79,14 @@ pub fn is_in_view(tab: BrowserTab, screen: Screen, target: Str) -> Bool {
     and not box.overlaps(tab.bounding_box(css(".top .buttons")))
 }
 
+// How far down the page has been scrolled.
+pub fn scroll_of(tab: BrowserTab) -> F64 { -tab.bounding_box(css("html")).y }
+
+// Stops at the end of the page, if that comes first.
+pub fn scroll_page_to(tab: BrowserTab, y: F64) {
+  tab.scroll_by(css("html"), 0.0, y - scroll_of(tab))
+}
+
 pub fn stage() -> Text { css(".stage canvas") }
 
 // Turns a point of the stage into pixels of the canvas.

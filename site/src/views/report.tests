@@ -1,7 +1,8 @@
 import test_tabs { BrowserTab, becomes_true, css, wait }
 
 import ../player {
-  Screen, figures, go_to, is_in_view, open_farm, open_on, phone, signs, stage, verdict,
+  Screen, figures, go_to, is_in_view, open_farm, open_on, phone, scroll_page_to, signs, stage,
+  swap_farm, verdict,
 }
 import ../rules/farm { about_to_win, farm_with, on_night }
 import ../rules/helpers { ladder, plain }
@@ -135,4 +136,34 @@ test "the win is in view in the morning, whether its night was watched or skippe
 
   tab.click("Start the next day")
   expect figures(tab)[0] == "22"
+}
+
+test "on any screen, from anywhere on the page, the night shows its picture and then its win" {
+  set_time_limit(240s)
+
+  // The bottom bar goes at 980 pixels, and the page stops growing at 1,320.
+  (width, has_touch) = (each(320, 640, 979, 980, 1400), each(true, false))
+  tab = open_on(Screen { width, height: 320, has_touch }, about_to_win(21))
+  for height in [320, 480, 700] {
+    screen = Screen { width, height, has_touch }
+    tab.resize(width, height)
+    for scrolled in [0.0, 250.0, 9999.0] {
+      swap_farm(tab, about_to_win(21))
+      tab.focus("Lights out")
+      scroll_page_to(tab, scrolled)
+      tab.press("enter")
+      for _ in 0..2 {
+        expect is_in_view(tab, screen, stage())
+        wait(1s)
+      }
+
+      // The player may look round the page while the night plays.
+      scroll_page_to(tab, scrolled)
+      tab.press("enter")
+      wait(1s)
+      expect is_in_view(tab, screen, victory())
+      tab.press("enter")
+      expect figures(tab)[0] == "22"
+    }
+  }
 }
