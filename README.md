@@ -113,6 +113,13 @@ A stall:
 - On a narrow screen the houses have short names, and the flock book's columns as far as "Tonight"
   are in view. The book scrolls sideways for the rest.
 
+Small screens and touch:
+
+- Lights out brings the whole picture into view, clear of the bottom bar, on any screen of at least
+  320 pixels each way. On a short screen the picture is smaller, by day too.
+- On the morning of a game's first win, "The whole lane slept!" is brought into view.
+- Enter skips the night, and then starts the next day, even if those buttons are off the screen.
+
 ## What's proved
 
 These hold for every flock, fence and deal, unless the page stops with an error. They're about what

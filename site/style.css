@@ -12,9 +12,13 @@
   --lamp: #ffd678;
   --willing: #7fe0b0;
   --balking: #ff9db0;
+
+  /* What the bottom bar hides, on a screen that has one. */
+  --bar-room: 0px;
 }
 
 html, body { background: var(--night) }
+html { scroll-padding: 4px 0 calc(var(--bar-room) + 4px) }
 
 /* The look's grays, tinted to suit a night sky. */
 .game {
@@ -34,7 +38,15 @@ html, body { background: var(--night) }
 .board { display: grid; grid-template-columns: minmax(0, 1fr) 380px; gap: 16px; align-items: start }
 
 .theatre { overflow: hidden; border: 1px solid var(--edge); border-radius: 14px; background: var(--panel) }
-.stage { position: relative; container-type: inline-size }
+
+/* On a short screen the picture shrinks, so that all of it can be seen at once. */
+.stage {
+  position: relative;
+  container-type: inline-size;
+  max-width: calc((100svh - var(--bar-room) - 8px) * 960 / 600);
+  margin-inline: auto;
+}
+
 .stage canvas { display: block; width: 100%; aspect-ratio: 960 / 600; touch-action: pinch-zoom }
 
 .stage .over-sheep { cursor: grab }
@@ -66,6 +78,7 @@ aside { display: grid; gap: 12px }
 .verdict .terms { font-size: 0.9rem }
 
 @media (width < 980px) {
+  :root { --bar-room: 4.25rem }
   .game { padding: 0 10px 76px }
   .board { grid-template-columns: minmax(0, 1fr) }
   .toasts { --toasts-inset: auto 1rem 4.5rem auto }

@@ -29,5 +29,5 @@ small { color: var(--muted-foreground) }
   text-align: center;
 }
 
-.victory h2 { color: var(--lamp); font-size: 1.7rem }
+.victory h2 { color: var(--lamp); font-size: 1.7rem; scroll-margin: 24px }
 .victory p { margin: 0 }

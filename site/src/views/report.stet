@@ -5,8 +5,10 @@ import ../rules/night { Bedroom }
 import ../rules/timing { Progress }
 import ../words
 
+// Its buttons take the focus, so that Enter leads on. That scrolls the page to them, so it's then
+// brought back to what the player should see: the picture by night, and a win in the morning.
 pub view Report(elapsed: Int) {
-  <section class="panel report" aria-label="Tonight">
+  <section class="panel report" aria-label="Tonight" on.mount={Window.scroll_into_view("stage")}>
     <header>
       if game.is_morning {
         <h2>"The morning after"</h2>
@@ -42,7 +44,7 @@ view Line(bedroom: Bedroom, progress: Progress) {
 
 view Victory() {
   <div class="victory" role="status">
-    <h2>"The whole lane slept!"</h2>
+    <h2 id="victory" on.mount={Window.scroll_into_view("victory")}>"The whole lane slept!"</h2>
     <p>
       "You did it in {game.farm.night.with_noun("night", "nights")}, and {game.night.jumps()} sheep "
       "jumped tonight. "

@@ -20,7 +20,7 @@ var grip: Grip? = none
 var is_over_sheep = false
 
 pub view Stage() {
-  <div class="stage">
+  <div id="stage" class="stage">
     <canvas
       role="img"
       aria-label={words.place(game.shown)}
