@@ -1,10 +1,11 @@
 // Fingers on the picture.
-import test_tabs { BrowserTab, css }
+import test_tabs { BrowserTab, css, wait }
 
 import json
+import random
 import ../picture/crowd { lined_up }
 import ../picture/pen { Point }
-import ../player { in_pixels, open_on, phone, signs }
+import ../player { color, in_pixels, open_on, phone, scroll_page_to, signs }
 import ../rules/farm { Farm, farm_with, on_night }
 import ../rules/helpers { plain }
 import ../rules/street { House }
@@ -12,6 +13,7 @@ import ../rules/street { House }
 with test_tabs
 
 const pasture = Point { x: 60.0, y: 90.0 }
+const crumb = Point { x: 200.0, y: 90.0 }
 const tobias = Point { x: 340.0, y: 90.0 }
 const wall = Point { x: 580.0, y: 340.0 }
 
@@ -61,4 +63,80 @@ test "a second finger doesn't change which sheep is dragged, or where she goes" 
       expect saved_farm(tab) == farm and tab.is_disabled("Undo")
     }
   }
+}
+
+test "whatever other fingers do, a drag moves just its own sheep, to where its own finger lets go" {
+  set_time_limit(240s)
+  farm = two_clients()
+  tab = open_on(phone(390, 844), farm)
+  spots = [pasture, crumb, tobias, wall].list() + List.filled_by(8, id => place_of(farm, id))
+  endings: List<(Point, House?)> = [
+    (pasture, none),
+    (tobias, House.student),
+    (crumb, House.baker),
+    (wall, House.baker),
+  ]
+  var rng = random.new(each(1, 2, 3))
+  for _ in 0..12 {
+    id = rng.below(8)
+    touch(tab, place_of(farm, id))
+    slide(tab, wall)
+
+    // Finger 1 holds her, while the other two come, go and slide about.
+    var others = List<Int>()
+    for _ in 0..6 {
+      (finger, spot) = (1 + rng.below(3), spots[rng.below(spots.size)])
+      if finger != 1 and not others.has(finger) {
+        touch(tab, spot, finger)
+        others.push(finger)
+      } else if finger != 1 and rng.below(2) == 0 {
+        tab.finger_up(finger)
+        others.retain(it => it != finger)
+      } else {
+        slide(tab, spot, finger)
+      }
+
+      expect saved_farm(tab) == farm
+    }
+
+    (end, bedroom) = endings[rng.below(endings.size)]
+    slide(tab, end)
+    is_interrupted = rng.below(4) == 0
+    if is_interrupted {
+      tab.cancel_touch()
+    } else {
+      tab.finger_up()
+      for finger in others {
+        slide(tab, tobias, finger)
+        tab.finger_up(finger)
+      }
+    }
+
+    expect saved_farm(tab) == if is_interrupted { farm } else { after_move(farm, id, bedroom) }
+    if saved_farm(tab) != farm { tab.click("Undo") }
+    expect saved_farm(tab) == farm and tab.is_disabled("Undo")
+    scroll_page_to(tab, 0.0)
+    wait(1s)
+  }
+}
+
+// Whether a sheep is being carried at this point.
+fn is_carried_at(tab: BrowserTab, point: Point) -> Bool {
+  wait(400ms)
+  color(tab, point.x, point.y - 12.0) == "#fbf6ea"
+}
+
+test "a second finger neither carries the sheep off, nor changes whose card is shown" {
+  farm = two_clients()
+  tab = open_on(phone(1024, 768), farm)
+  touch(tab, place_of(farm, 7))
+  slide(tab, tobias)
+  touch(tab, each(wall, place_of(farm, 0)), finger: 2)
+  slide(tab, pasture, finger: 2)
+  expect is_carried_at(tab, tobias) and not is_carried_at(tab, pasture)
+
+  slide(tab, wall)
+  tab.finger_up()
+  tab.finger_up(2)
+  expect tab.has_text(css(".sheep-card"), "Gertie")
 }
