@@ -119,6 +119,10 @@ Small screens and touch:
   320 pixels each way. On a short screen the picture is smaller, by day too.
 - On the morning of a game's first win, "The whole lane slept!" is brought into view.
 - Enter skips the night, and then starts the next day, even if those buttons are off the screen.
+- A drag moves only the sheep that it began on, and only to where that finger lets go. Meanwhile
+  other fingers pick up, carry and drop nothing.
+- If the browser takes a touch over, nobody moves. It does so for a pinch, which is two fingers that
+  are down before either moves. It may also if a second finger slides outside the picture.
 
 ## What's proved
 

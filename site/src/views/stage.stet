@@ -14,21 +14,26 @@ import ./street { Street }
 // A press becomes a drag once the pointer has moved this far.
 const slack = 8.0
 
-data Grip { id: Int, from: Point, at: Point }
+// The sheep that's held, and the one pointer that can carry her or let her go.
+data Grip { id: Int, pointer: Int, from: Point, at: Point, has_moved_alone: Bool = false }
 
 var grip: Grip? = none
 var is_over_sheep = false
 
 pub view Stage() {
-  <div id="stage" class="stage">
+  <div
+    id="stage"
+    class="stage"
+    on.mount={element.on_touchmove(it => keep_drag(it), passive: false)}
+  >
     <canvas
       role="img"
       aria-label={words.place(game.shown)}
       class.over-sheep={@is_over_sheep and game.is_day}
       on.pointerdown={take_hold(event)}
-      on.pointermove={follow(on_stage(event))}
-      on.pointerup={let_go(on_stage(event))}
-      on.pointercancel={@grip = none}
+      on.pointermove={follow(event)}
+      on.pointerup={let_go(event)}
+      on.pointercancel={if @grip?.pointer == event.id { @grip = none }}
       on.mount={await paint(element)}
     ></canvas>
     <Street/>
@@ -42,21 +47,33 @@ fn on_stage(event: PointerEvent) -> Point {
 
 fn take_hold(event: PointerEvent) {
   if not game.is_day or event.button != 0 { return }
+  if @grip is some(held) and held.pointer != event.id { return }
   at = on_stage(event)
   found = figure_at(game.figures, at)?.sheep.id
   game.pick(found)
-  @grip = found.map(id => Grip { id, from: at, at })
+  @grip = found.map(id => Grip { id, pointer: event.id, from: at, at })
 }
 
-fn follow(at: Point) {
-  if edit @grip is some(held) { held.at = at }
+// Stops the browser from taking a drag over. Two fingers that are down before either moves are a
+// pinch, which is left to it.
+fn keep_drag(event: TouchEvent) {
+  if edit @grip is some(held) and game.is_day {
+    if event.touches.size == 1 { held.has_moved_alone = true }
+    if held.has_moved_alone { event.prevent_default() }
+  }
+}
+
+fn follow(event: PointerEvent) {
+  at = on_stage(event)
+  if edit @grip is some(held) and held.pointer == event.id { held.at = at }
   @is_over_sheep = figure_at(game.figures, at) is not none
 }
 
-fn let_go(at: Point) {
+fn let_go(event: PointerEvent) {
+  if @grip?.pointer != event.id { return }
   held = @grip.take() else return
   if not game.figures.any(it => it.sheep.id == held.id) { return }
-  match plot_at(at) {
+  match plot_at(on_stage(event)) {
     :pasture => game.send([held.id], none)
     :house(house) => game.send([held.id], house)
     :elsewhere => {}

@@ -5,7 +5,7 @@ import json
 import random
 import ../picture/crowd { lined_up }
 import ../picture/pen { Point }
-import ../player { color, in_pixels, open_on, phone, scroll_page_to, signs }
+import ../player { color, in_pixels, open_on, phone, scroll_page_to, signs, stage }
 import ../rules/farm { Farm, farm_with, on_night }
 import ../rules/helpers { plain }
 import ../rules/street { House }
@@ -139,4 +139,18 @@ test "a second finger neither carries the sheep off, nor changes whose card is s
   tab.finger_up()
   tab.finger_up(2)
   expect tab.has_text(css(".sheep-card"), "Gertie")
+}
+
+test "a pinch zooms the page and moves nobody, even if it begins on a sheep and ends on a house" {
+  farm = two_clients()
+  tab = open_on(phone(390, 844), farm)
+  width = tab.bounding_box(stage()).width
+  touch(tab, place_of(farm, 2))
+  touch(tab, place_of(farm, 0), finger: 2)
+  slide(tab, tobias)
+  expect tab.bounding_box(stage()).width > width
+
+  tab.finger_up()
+  tab.finger_up(2)
+  expect saved_farm(tab) == farm and tab.is_disabled("Undo")
 }
