@@ -5,9 +5,9 @@ import json
 import random
 import ../picture/crowd { lined_up }
 import ../picture/pen { Point }
-import ../player { color, in_pixels, open_on, phone, scroll_page_to, signs, stage }
+import ../player { color, in_pixels, open_on, phone, scroll_of, scroll_page_to, signs, stage }
 import ../rules/farm { Farm, farm_with, on_night }
-import ../rules/helpers { plain }
+import ../rules/helpers { ladder, plain }
 import ../rules/street { House }
 
 with test_tabs
@@ -16,6 +16,7 @@ const pasture = Point { x: 60.0, y: 90.0 }
 const crumb = Point { x: 200.0, y: 90.0 }
 const tobias = Point { x: 340.0, y: 90.0 }
 const wall = Point { x: 580.0, y: 340.0 }
+const grass = Point { x: 700.0, y: 480.0 }
 
 // Where a sheep of the first bedroom stands by day.
 fn place_of(farm: Farm, id: Int) -> Point {
@@ -153,4 +154,43 @@ test "a pinch zooms the page and moves nobody, even if it begins on a sheep and 
   tab.finger_up()
   tab.finger_up(2)
   expect saved_farm(tab) == farm and tab.is_disabled("Undo")
+}
+
+// Swipes as far as the street, where a dragged sheep would be sent, and returns how far that
+// scrolled.
+fn swipe_up(tab: BrowserTab, from: Point) -> F64 {
+  touch(tab, from)
+  before = scroll_of(tab)
+  slide(tab, Point { ..from, y: min(pasture.y, from.y - 100.0) })
+  tab.finger_up()
+  scroll_of(tab) - before
+}
+
+fn one_sleeper() -> Farm { on_night(farm_with([ladder(8)], [1]), 2) }
+
+test "a swipe up from the wall or the grass scrolls the page, and makes no deal" {
+  set_time_limit(120s)
+  screen = each(phone(844, 390), phone(667, 375), phone(568, 320), phone(390, 844))
+  tab = open_on(screen, one_sleeper())
+  expect swipe_up(tab, wall) > 0.0
+  expect swipe_up(tab, grass) > 0.0
+  expect signs(tab) == ["0", "8/8"] and tab.is_disabled("Undo")
+}
+
+test "a touch that begins on a sheep drags her by day, and scrolls the page by night" {
+  set_time_limit(120s)
+  farm = one_sleeper()
+  tab = open_on(phone(844, 390), farm)
+  touch(tab, place_of(farm, 6))
+  scrolled = scroll_of(tab)
+  slide(tab, pasture)
+  expect scroll_of(tab) == scrolled
+  tab.finger_up()
+  expect scroll_of(tab) == scrolled and signs(tab) == ["1", "6/8"]
+  expect tab.is_visible("Moving Fern leaves 1 client awake.")
+
+  tab.click("Undo")
+  expect signs(tab) == ["0", "8/8"]
+  tab.click("Lights out")
+  expect swipe_up(tab, place_of(farm, 1)) > 0.0
 }
