@@ -3,9 +3,12 @@ import test_tabs { BrowserTab, css, wait }
 
 import json
 import random
-import ../picture/crowd { lined_up }
+import ../names
+import ../picture/crowd { Figure, lined_up, put_to_grass }
 import ../picture/pen { Point }
-import ../player { color, in_pixels, open_on, phone, scroll_of, scroll_page_to, signs, stage }
+import ../player {
+  color, go_to, in_pixels, open_on, phone, scroll_of, scroll_page_to, signs, stage,
+}
 import ../rules/farm { Farm, farm_with, on_night }
 import ../rules/helpers { ladder, plain }
 import ../rules/street { House }
@@ -193,4 +196,50 @@ test "a touch that begins on a sheep drags her by day, and scrolls the page by n
   expect signs(tab) == ["0", "8/8"]
   tab.click("Lights out")
   expect swipe_up(tab, place_of(farm, 1)) > 0.0
+}
+
+type Sight = bedroom | field | night
+
+test "a swipe from anywhere but a sheep by day scrolls the page, and changes nothing else" {
+  set_time_limit(240s)
+  var farm = on_night(farm_with([ladder(12), ladder(5)], [1, 1]), 2)
+  farm.make(:move([12, 13, 14, 15, 16], none))
+  tab = open_on(phone(568, 320), farm)
+  sight = each(Sight.all)
+  holdable: List<Figure> = match sight {
+    :bedroom => lined_up(farm.tonight().bedrooms[0].run)
+    :field => put_to_grass(farm.flock[12..])
+    :night => []
+  }
+
+  if sight == :field { go_to(tab, "Pasture") }
+  if sight == :night {
+    tab.click("Lights out")
+    tab.click("Skip to morning")
+  } else {
+    touch(tab, holdable[1].middle())
+    tab.finger_up()
+    expect tab.count(css(".sheep-card"), showing: names.name(holdable[1].sheep)) == 1
+  }
+
+  (saved, shown) = (saved_farm(tab), tab.screen())
+  for y in [150.0, 300.0, 450.0, 580.0] {
+    for x in [15.0, 250.0, 480.0, 710.0, 945.0] {
+      from = Point { x, y }
+      if holdable.any(it => it.middle().distance(from) < 0.6 * it.size) { continue }
+      scroll_page_to(tab, 50.0)
+      expect swipe_up(tab, from) > 0.0
+      expect saved_farm(tab) == saved and tab.screen() == shown
+    }
+  }
+}
+
+test "a tap on a sheep shows her card, and a tap beside her goes back to the closest" {
+  farm = two_clients()
+  tab = open_on(phone(390, 844), farm)
+  for (spot, name) in [(place_of(farm, 7), "Gertie"), (grass, "Mabel")] {
+    touch(tab, spot)
+    tab.finger_up()
+    expect tab.has_text(css(".sheep-card"), name)
+  }
 }
