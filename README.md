@@ -119,6 +119,9 @@ Small screens and touch:
   320 pixels each way. On a short screen the picture is smaller, by day too.
 - On the morning of a game's first win, "The whole lane slept!" is brought into view.
 - Enter skips the night, and then starts the next day, even if those buttons are off the screen.
+- A swipe that begins on the picture scrolls the page, and changes neither the farm nor the card. But
+  **by day, a touch that begins on a sheep is a drag,** and doesn't scroll. At night a swipe from
+  anywhere scrolls.
 - A drag moves only the sheep that it began on, and only to where that finger lets go. Meanwhile
   other fingers pick up, carry and drop nothing.
 - If the browser takes a touch over, nobody moves. It does so for a pinch, which is two fingers that

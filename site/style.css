@@ -47,7 +47,7 @@ html { scroll-padding: 4px 0 calc(var(--bar-room) + 4px) }
   margin-inline: auto;
 }
 
-.stage canvas { display: block; width: 100%; aspect-ratio: 960 / 600; touch-action: pinch-zoom }
+.stage canvas { display: block; width: 100%; aspect-ratio: 960 / 600; touch-action: manipulation }
 
 .stage .over-sheep { cursor: grab }
 

@@ -14,8 +14,8 @@ import ./street { Street }
 // A press becomes a drag once the pointer has moved this far.
 const slack = 8.0
 
-// The sheep that's held, and the one pointer that can carry her or let her go.
-data Grip { id: Int, pointer: Int, from: Point, at: Point, has_moved_alone: Bool = false }
+// A press on the picture. Only its own pointer can carry the sheep that it began on, or let her go.
+data Grip { id: Int?, pointer: Int, from: Point, at: Point, has_moved_alone: Bool = false }
 
 var grip: Grip? = none
 var is_over_sheep = false
@@ -47,17 +47,17 @@ fn on_stage(event: PointerEvent) -> Point {
 
 fn take_hold(event: PointerEvent) {
   if not game.is_day or event.button != 0 { return }
-  if @grip is some(held) and held.pointer != event.id { return }
+  if @grip?.id is not none and @grip?.pointer != event.id { return }
   at = on_stage(event)
   found = figure_at(game.figures, at)?.sheep.id
-  game.pick(found)
-  @grip = found.map(id => Grip { id, pointer: event.id, from: at, at })
+  if found is not none { game.pick(found) }
+  @grip = Grip { id: found, pointer: event.id, from: at, at }
 }
 
-// Stops the browser from taking a drag over. Two fingers that are down before either moves are a
-// pinch, which is left to it.
+// The browser takes a touch over to scroll or zoom, unless it's stopped here for a sheep's drag. Two
+// fingers that are down before either moves are a pinch, which is left to it.
 fn keep_drag(event: TouchEvent) {
-  if edit @grip is some(held) and game.is_day {
+  if edit @grip is some(held) and held.id is not none and game.is_day {
     if event.touches.size == 1 { held.has_moved_alone = true }
     if held.has_moved_alone { event.prevent_default() }
   }
@@ -72,10 +72,13 @@ fn follow(event: PointerEvent) {
 fn let_go(event: PointerEvent) {
   if @grip?.pointer != event.id { return }
   held = @grip.take() else return
-  if not game.figures.any(it => it.sheep.id == held.id) { return }
+
+  // A press beside the sheep puts the card away only now, since it might have become a swipe.
+  id = held.id else return game.pick(none)
+  if not game.figures.any(it => it.sheep.id == id) { return }
   match plot_at(on_stage(event)) {
-    :pasture => game.send([held.id], none)
-    :house(house) => game.send([held.id], house)
+    :pasture => game.send([id], none)
+    :house(house) => game.send([id], house)
     :elsewhere => {}
   }
 }

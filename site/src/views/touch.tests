@@ -80,48 +80,47 @@ test "whatever other fingers do, a drag moves just its own sheep, to where its o
     (crumb, House.baker),
     (wall, House.baker),
   ]
-  var rng = random.new(each(1, 2, 3))
-  for _ in 0..12 {
-    id = rng.below(8)
-    touch(tab, place_of(farm, id))
-    slide(tab, wall)
 
-    // Finger 1 holds her, while the other two come, go and slide about.
-    var others = List<Int>()
-    for _ in 0..6 {
-      (finger, spot) = (1 + rng.below(3), spots[rng.below(spots.size)])
-      if finger != 1 and not others.has(finger) {
-        touch(tab, spot, finger)
-        others.push(finger)
-      } else if finger != 1 and rng.below(2) == 0 {
-        tab.finger_up(finger)
-        others.retain(it => it != finger)
-      } else {
-        slide(tab, spot, finger)
-      }
+  // Each drag has a tab of its own. Once a stray finger has scrolled, Chromium may go on counting
+  // one that has been lifted, and then tells the page of no more presses.
+  var rng = random.new(each(0..36))
+  id = rng.below(8)
+  touch(tab, place_of(farm, id))
+  slide(tab, wall)
 
-      expect saved_farm(tab) == farm
-    }
-
-    (end, bedroom) = endings[rng.below(endings.size)]
-    slide(tab, end)
-    is_interrupted = rng.below(4) == 0
-    if is_interrupted {
-      tab.cancel_touch()
+  // Finger 1 holds her, while the other two come, go and slide about.
+  var others = List<Int>()
+  for _ in 0..6 {
+    (finger, spot) = (1 + rng.below(3), spots[rng.below(spots.size)])
+    if finger != 1 and not others.has(finger) {
+      touch(tab, spot, finger)
+      others.push(finger)
+    } else if finger != 1 and rng.below(2) == 0 {
+      tab.finger_up(finger)
+      others.retain(it => it != finger)
     } else {
-      tab.finger_up()
-      for finger in others {
-        slide(tab, tobias, finger)
-        tab.finger_up(finger)
-      }
+      slide(tab, spot, finger)
     }
 
-    expect saved_farm(tab) == if is_interrupted { farm } else { after_move(farm, id, bedroom) }
-    if saved_farm(tab) != farm { tab.click("Undo") }
-    expect saved_farm(tab) == farm and tab.is_disabled("Undo")
-    scroll_page_to(tab, 0.0)
-    wait(1s)
+    expect saved_farm(tab) == farm
   }
+
+  (end, bedroom) = endings[rng.below(endings.size)]
+  slide(tab, end)
+  is_interrupted = rng.below(4) == 0
+  if is_interrupted {
+    tab.cancel_touch()
+  } else {
+    tab.finger_up()
+    for finger in others {
+      slide(tab, tobias, finger)
+      tab.finger_up(finger)
+    }
+  }
+
+  expect saved_farm(tab) == if is_interrupted { farm } else { after_move(farm, id, bedroom) }
+  if saved_farm(tab) != farm { tab.click("Undo") }
+  expect saved_farm(tab) == farm and tab.is_disabled("Undo")
 }
 
 // Whether a sheep is being carried at this point.
