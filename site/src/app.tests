@@ -3,7 +3,7 @@ import test_tabs { BrowserTab, css, in_row, open_blank_tab, open_tab, role, wait
 
 import ./player {
   figures, fits_phone, go_to, open_farm, open_save, play_night, signs, stage, start_new_game,
-  verdict,
+  tells_of_lost_save, verdict,
 }
 import ./rules/advice { played_until }
 import ./rules/farm { Farm, countess_stalled, farm_with }
@@ -152,10 +152,6 @@ test "a damaged save gives way to a new game" {
   tab.store(:local, "farm", `{"coins":-5}`)
   tab.visit("/")
   expect figures(tab) == ["1", "8", "45"]
-}
-
-fn tells_of_lost_save(tab: BrowserTab) -> Bool {
-  tab.is_visible("Your saved game couldn’t be read, so this is a new one.")
 }
 
 test "a save that's cut short is told of until the first deal, and is kept with the record" {

@@ -1,7 +1,7 @@
 import json
-import test_tabs { css, in_row, open_tab, role, wait }
+import test_tabs { BrowserTab, css, in_row, open_tab, role, wait }
 
-import ./player { figures, go_to, open_farm, swap_farm }
+import ./player { figures, go_to, open_farm, open_save, swap_farm, tells_of_lost_save }
 import ./rules/farm { farm_with }
 import ./rules/helpers { ladder, plain }
 
@@ -83,4 +83,41 @@ test "a new game looks as it would in a fresh tab, whichever tab starts it" {
   afterward = (tab.screen(), tab.value(css(".book input[type=search]")))
   tab.reload()
   expect afterward == (tab.screen(), "")
+}
+
+// Each lot's name, description, forecast and price.
+fn lots(tab: BrowserTab) -> List<Text> { tab.texts(css(".market li")) }
+
+test "a new player's first market is the same after a reload, in another tab, and after Undo" {
+  set_time_limit(120s)
+  tab = open_tab("/")
+  first = lots(tab)
+  expect not first.is_empty()
+  for _ in 0..10 {
+    tab.reload()
+    expect lots(tab) == first
+  }
+
+  expect lots(open_tab("/")) == first
+  tab.click("Buy A bold leader")
+  tab.click("Undo")
+  expect lots(tab) == first
+}
+
+test "the market that stands in for a save that's cut short is the same after each reload" {
+  set_time_limit(120s)
+  whole = json.encode(busy_farm())
+  damaged = whole.first_bytes(whole.size - 20)
+  tab = open_save(damaged)
+  tab.store(:local, "best", "19")
+  first = lots(tab)
+  for _ in 0..10 {
+    tab.reload()
+    expect lots(tab) == first and tells_of_lost_save(tab)
+  }
+
+  tab.click("Buy A bold leader")
+  expect not tells_of_lost_save(tab) and tab.stored(:local, "farm.unread") == damaged
+  tab.click("How to play")
+  expect tab.is_visible("Your best is 19 nights.")
 }

@@ -45,6 +45,10 @@ pub fn signs(tab: BrowserTab) -> List<Text> { tab.texts(css("button.plot b")) }
 
 pub fn verdict(tab: BrowserTab) -> List<Text> { tab.texts(css(".verdict h2, .explanation")) }
 
+pub fn tells_of_lost_save(tab: BrowserTab) -> Bool {
+  tab.is_visible("Your saved game couldn’t be read, so this is a new one.")
+}
+
 pub fn go_to(tab: BrowserTab, name: Str) { tab.click(css("button.plot", showing: name)) }
 
 pub fn play_night(tab: BrowserTab) {
