@@ -61,6 +61,10 @@ Where the brief was silent:
 - A save that's edited by hand to figures that play can't reach isn't checked beyond the farm's own
   rules. With the largest possible purse it loads, and then Lights out fails, until New game.
 - Undo takes back the day's deals. Lights out, a reload or a deal in another tab ends it.
+- Neither a reload nor Undo changes a day's lots or what they cost, from the very first day. Before
+  anything is saved, or after a save that can't be read, every tab has the same new game, whose seed
+  is kept as `spare_seed`. **That needs the browser's storage.** If it's refused, or has no room for
+  the seed, each load draws another game.
 - Tabs share one game. A tab that has fallen behind refuses a deal or lights out, and catches up.
 
 The fair:
@@ -74,7 +78,6 @@ The fair:
 - A Buy button has the day's price, which decides whether the lot can be afforded, and is just what
   the purchase takes. A usual price that's higher is struck through beside it, or just over it on a
   narrow phone. A screen reader is told which is which.
-- Neither a reload nor Undo changes what a lot costs that day.
 
 The round-up:
 
@@ -165,8 +168,7 @@ bedroom and moment, is only tested. So are saving, reloading and Undo.
 - A lot has its usual price except on the day before every fifth night. Then a fifth, rounded down,
   comes off, but only as far as its sheep's resale price. Of the lots that the dealer stocks, that
   limit can affect only a family and timid sheep.
-- No deal changes what another lot costs. A reload shouldn't either, but it does on Night 1 of a game
-  that hasn't been saved yet (see REVIEWS.md).
+- No deal changes what another lot costs. That a reload and Undo don't is only tested.
 
 **A round-up** (site/src/rules/dog.stet and farm.stet)
 

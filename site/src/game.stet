@@ -14,12 +14,29 @@ import ./words
 
 fn any_seed() -> u32 { u32(Random.below(1_000_000_000)) }
 
-var first_seed = any_seed()
+var drawn_seed = any_seed()
+
+// The seed of the game that stands in while none can be read. It's saved apart from the farm, since
+// saving that would displace an unreadable one before the player had heard of it.
+live spare_seed = storage.slot("spare_seed", @drawn_seed, shows_notice: false)
 
 // Today's deals. Once another tab has made one, undoing these would erase it.
 var history = undo.History<Farm>.new()
 
-live saved = storage.slot("farm", Farm(@first_seed), on.outside_change: forget_old_farm())
+live saved = storage.slot("farm", Farm(@spare_seed.value), on.outside_change: forget_old_farm())
+
+task keep_spare_seed {
+  run while @spare_seed.found is none
+
+  @spare_seed.set(@spare_seed.value)
+}
+
+// Once the stand-in has been saved, losing it mustn't lead to the same game again.
+task renew_spare_seed {
+  run while @saved.found?.seed == @spare_seed.value and not @saved.has_failed
+
+  @spare_seed.set(any_seed())
+}
 
 // Whether the farm is an unplayed stand-in for a save that can't be read. Unreadable text alone
 // doesn't mean that, since the slot goes on with any farm that it has already read or been given.

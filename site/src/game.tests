@@ -202,3 +202,10 @@ test "with storage full, a first visit has no warning, and a deal that's lost ke
   tab.reload()
   expect lots(tab) == first
 }
+
+test "if two tabs open at once, the one whose seed was overwritten plays the other's game" {
+  tab = open_tab("/")
+  tab.store(:local, "spare_seed", "7")
+  expect lots(tab) == lots(open_tab("/"))
+  expect seed_played(tab) == 7
+}
