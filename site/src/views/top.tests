@@ -2,9 +2,10 @@ import json
 import test_tabs { BrowserTab, css, open_tab, role, wait }
 
 import ../player {
-  figures, fits_phone, go_to, open_farm, play_night, signs, start_new_game, swap_farm,
+  figures, fits_phone, go_to, open_farm, open_on, phone, play_night, signs, start_new_game,
+  swap_farm,
 }
-import ../rules/farm { about_to_win, farm_with, with_news }
+import ../rules/farm { about_to_win, farm_with, on_night, with_news }
 import ../rules/helpers { ladder }
 import ../rules/street { House, News }
 
@@ -237,4 +238,24 @@ test "all through the winning night, the page says of winning just what it said 
   expect tab.has_text(css(".victory"), "Your best is {best} nights.")
   tab.click("How to play")
   expect tab.has_text(role(:dialog), "Your best is {best} nights.")
+}
+
+// The purse's figure and the four buttons are whole, and apart.
+fn expect_whole_bar(tab: BrowserTab, width: Int) {
+  boxes = tab.bounding_boxes(css(".purse dd, .top button"))
+  expect boxes.size == 5 and not tab.overflows_horizontally(css("html"))
+  expect not tab.overflows_horizontally(css(".top .buttons, .purse, .purse dd, .top button"))
+  for at, box in boxes {
+    expect 0.0 <= box.x and box.x + box.width <= F64(width)
+    expect boxes[..at].all(it => not it.overlaps(box))
+  }
+}
+
+test "the purse and all four buttons are whole on the narrowest touch screen" {
+  set_time_limit(120s)
+  (coins, figure) = each((600, "600"), (1234, "1,234"), (12_345, "12,345"), (999_999, "999,999"))
+  tab = open_on(phone(320, 568), on_night(farm_with([ladder(8)], [1], coins), 2))
+  expect figures(tab)[2] == figure
+  expect ["Mute", "How to play", "Undo", "Lights out"].all(it => fits_phone(tab, it))
+  expect_whole_bar(tab, 320)
 }
