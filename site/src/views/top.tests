@@ -2,10 +2,10 @@ import json
 import test_tabs { BrowserTab, css, open_tab, role, wait }
 
 import ../player {
-  figures, fits_phone, go_to, open_farm, open_on, phone, play_night, signs, start_new_game,
+  Screen, figures, fits_phone, go_to, open_farm, open_on, phone, play_night, signs, start_new_game,
   swap_farm,
 }
-import ../rules/farm { about_to_win, farm_with, on_night, with_news }
+import ../rules/farm { Farm, about_to_win, farm_with, on_night, with_news }
 import ../rules/helpers { ladder }
 import ../rules/street { House, News }
 
@@ -258,4 +258,18 @@ test "the purse and all four buttons are whole on the narrowest touch screen" {
   expect figures(tab)[2] == figure
   expect ["Mute", "How to play", "Undo", "Lights out"].all(it => fits_phone(tab, it))
   expect_whole_bar(tab, 320)
+}
+
+test "the bar is whole at any width, by touch or mouse, with any purse below a million" {
+  set_time_limit(240s)
+  tab = open_on(Screen { width: 320, height: 568, has_touch: each(true, false) }, Farm(1))
+  for coins in [0, 9999, 999_999] {
+    swap_farm(tab, farm_with([ladder(8)], [1], coins))
+
+    // The styles change at multiples of 20 pixels, and are tightest just there.
+    for width in 320..=1000 by 20 {
+      tab.resize(width, 568)
+      expect_whole_bar(tab, width)
+    }
+  }
 }
