@@ -121,6 +121,7 @@ Small screens and touch:
 - Lights out brings the whole picture into view, clear of the bottom bar, on any screen of at least
   320 pixels each way. On a short screen the picture is smaller, by day too.
 - On the morning of a game's first win, "The whole lane slept!" is brought into view.
+- The purse and the four buttons are whole from 320 pixels wide, for any purse below a million.
 - Enter skips the night, and then starts the next day, even if those buttons are off the screen.
 - A swipe that begins on the picture scrolls the page, and changes neither the farm nor the card. But
   **by day, a touch that begins on a sheep is a drag,** and doesn't scroll. At night a swipe from

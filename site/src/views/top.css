@@ -34,8 +34,15 @@ dd { margin: 0; font-size: 1.25rem; font-weight: 700; font-variant-numeric: tabu
   }
 }
 
-@media (width < 400px) {
+@media (width < 480px) {
   .purse { padding-right: 0; line-height: 1 }
   .purse div { flex-direction: column; gap: 0 }
   .purse dt { font-size: 0.75rem }
+}
+
+/* The buttons stay large enough for a finger, so the room for a long purse comes from elsewhere. */
+@media (width < 380px) {
+  .buttons { gap: 2px; padding-inline: 8px }
+  .purse dd { font-size: 1rem }
+  .primary :global(svg) { display: none }
 }
