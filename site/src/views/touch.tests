@@ -144,6 +144,18 @@ test "a second finger neither carries the sheep off, nor changes whose card is s
   expect tab.has_text(css(".sheep-card"), "Gertie")
 }
 
+test "a finger that fidgets outside the picture doesn't call a drag off" {
+  farm = two_clients()
+  tab = open_on(phone(390, 844), farm)
+  touch(tab, place_of(farm, 7))
+  slide(tab, tobias)
+  tab.finger_down(css(".verdict"), 50.0, 20.0, finger: 2)
+  tab.finger_move(css(".verdict"), 53.0, 22.0, finger: 2)
+  tab.finger_up()
+  tab.finger_up(2)
+  expect saved_farm(tab) == after_move(farm, 7, House.student)
+}
+
 test "a pinch zooms the page and moves nobody, even if it begins on a sheep and ends on a house" {
   farm = two_clients()
   tab = open_on(phone(390, 844), farm)
