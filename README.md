@@ -129,7 +129,7 @@ Small screens and touch:
 - A drag moves only the sheep that it began on, and only to where that finger lets go. Meanwhile
   other fingers pick up, carry and drop nothing.
 - If the browser takes a touch over, nobody moves. It does so for a pinch, which is two fingers that
-  are down before either moves. It may also if a second finger slides outside the picture.
+  are down before either moves.
 
 ## What's proved
 

@@ -63,6 +63,15 @@ fn keep_drag(event: TouchEvent) {
   }
 }
 
+// Another finger may land anywhere. The whole page is heard only for the drag, since a listener like
+// this makes scrolling wait for it.
+task keep_drag_everywhere {
+  run while @grip?.has_moved_alone == true
+
+  document.on_touchmove(it => keep_drag(it), passive: false)
+  await sleep(forever)
+}
+
 fn follow(event: PointerEvent) {
   at = on_stage(event)
   if edit @grip is some(held) and held.pointer == event.id { held.at = at }
