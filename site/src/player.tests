@@ -105,11 +105,15 @@ pub fn color(tab: BrowserTab, x: F64, y: F64) -> Text {
   "#{found.r.hex(2)}{found.g.hex(2)}{found.b.hex(2)}"
 }
 
-// Points at a sheep in the first bedroom.
-pub fn point_at_sheep(tab: BrowserTab, farm: Farm, id: Int) {
+// Where a sheep of the first bedroom stands by day.
+pub fn place_of(farm: Farm, id: Int) -> Point {
   figure = lined_up(farm.tonight().bedrooms[0].run).first_where(it => it.sheep.id == id)
     else panic("she isn't there")
-  at = in_pixels(tab, figure.middle())
+  figure.middle()
+}
+
+pub fn point_at_sheep(tab: BrowserTab, farm: Farm, id: Int) {
+  at = in_pixels(tab, place_of(farm, id))
   tab.point_at(stage(), at.x, at.y)
 }
 

@@ -54,8 +54,8 @@ fn take_hold(event: PointerEvent) {
   @grip = Grip { id: found, pointer: event.id, from: at, at }
 }
 
-// The browser takes a touch over to scroll or zoom, unless it's stopped here for a sheep's drag. Two
-// fingers that are down before either moves are a pinch, which is left to it.
+// The browser takes a touch over to scroll or zoom, unless it's stopped here for a sheep's drag.
+// Two fingers that are down before either moves are a pinch, which is left to it.
 fn keep_drag(event: TouchEvent) {
   if edit @grip is some(held) and held.id is not none and game.is_day {
     if event.touches.size == 1 { held.has_moved_alone = true }
@@ -63,8 +63,8 @@ fn keep_drag(event: TouchEvent) {
   }
 }
 
-// Another finger may land anywhere. The whole page is heard only for the drag, since a listener like
-// this makes scrolling wait for it.
+// Another finger may land anywhere. The whole page is heard only for the drag, since a listener
+// like this makes scrolling wait for it.
 task keep_drag_everywhere {
   run while @grip?.has_moved_alone == true
 

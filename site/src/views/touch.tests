@@ -7,7 +7,7 @@ import ../names
 import ../picture/crowd { Figure, lined_up, put_to_grass }
 import ../picture/pen { Point }
 import ../player {
-  color, go_to, in_pixels, open_on, phone, scroll_of, scroll_page_to, signs, stage,
+  color, go_to, in_pixels, open_on, phone, place_of, scroll_of, scroll_page_to, signs, stage,
 }
 import ../rules/farm { Farm, farm_with, on_night }
 import ../rules/helpers { ladder, plain }
@@ -20,13 +20,6 @@ const crumb = Point { x: 200.0, y: 90.0 }
 const tobias = Point { x: 340.0, y: 90.0 }
 const wall = Point { x: 580.0, y: 340.0 }
 const grass = Point { x: 700.0, y: 480.0 }
-
-// Where a sheep of the first bedroom stands by day.
-fn place_of(farm: Farm, id: Int) -> Point {
-  figure = lined_up(farm.tonight().bedrooms[0].run).first_where(it => it.sheep.id == id)
-    else panic("she isn't there")
-  figure.middle()
-}
 
 fn touch(tab: BrowserTab, point: Point, finger: Int = 1) {
   at = in_pixels(tab, point)
