@@ -256,6 +256,11 @@ Otherwise it counts as a save that can't be read.
 - That no deal is made at night, and that a sale or a move that wakes anyone is warned of.
 - The market, prices, the news, the dog's fetching, saving, Undo and what the help says of it, two
   tabs at once, double clicks, dragging, the keyboard, and fitting a screen from 320 pixels wide.
+- That a swipe scrolls and changes nothing, and that a drag moves just its own sheep whatever other
+  fingers do. Touch is emulated in Chromium, and hasn't been tried on a real phone.
+- That the night's picture and the win are in view, on screens from 320 by 320, and that the bottom
+  bar is whole, at every 20 pixels of width.
+- That every tab and reload has the same lots, even before the first deal, and that games differ.
 - That one purchase can release over 200 sheep, and that the game can be won, each for three seeds.
 
 Beside their proofs, the order of jumps and the closest are tested against a slow model, up to the

@@ -1,5 +1,8 @@
 # Reviews
 
+All five bugs below have since been fixed. The owner has settled the three questions, with no change
+to the game.
+
 ## 2027-01-09, at 60fbcff
 
 Two small bugs were found. Neither loses a game or miscounts a night.
