@@ -1,7 +1,7 @@
 import test_tabs { BrowserTab, css, in_row, role }
 
 import ../player { click_sheep, figures, go_to, open_farm, signs }
-import ../rules/farm { Farm, farm_with }
+import ../rules/farm { Farm, farm_with, on_night }
 import ../rules/helpers { ladder, plain }
 import ../rules/sheep { Nature }
 
@@ -84,5 +84,23 @@ test "the keyboard brings up the same card as a click, for every sheep in a bedr
   for at, member in farm.flock {
     click_sheep(tab, farm, member.id)
     expect by_keyboard[at] == tab.texts(css(".sheep-card"))
+  }
+}
+
+test "Train each needs something to learn, and the coins for every lesson" {
+  coins = each(7, 8)
+  tab = open_farm(on_night(farm_with([[plain(0), plain(0), plain(3)]], [1], coins), 2))
+  tick(tab, "Agnes")
+  tick(tab, "Bramble")
+  expect tab.texts(css(".dealings b, .train-all, .sell-all, .dealings .effect"))
+    == ["2 ticked", "Train each for 0", "Sell for +40", "Count 2 → 0"]
+  expect tab.is_disabled(css(".train-all"))
+
+  tick(tab, "Clover")
+  expect tab.texts(css(".train-all, .train-all + .effect")) == ["Train each for 8", "Count 2 → 3"]
+  expect tab.is_disabled(css(".train-all")) == (coins == 7)
+  if coins == 8 {
+    tab.click(css(".train-all"))
+    expect signs(tab)[1] == "3/8" and figures(tab)[2] == "0"
   }
 }

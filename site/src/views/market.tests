@@ -299,3 +299,20 @@ test "on a phone, the usual price leaves room for a lot's longest word" {
   tab.resize(each(320, 400), 568)
   expect struck(tab) == ["133"] and not tab.overflows_horizontally(css(".market li div"))
 }
+
+test "the last lot is delivered to the pasture with no forecast, and Undo puts it back on offer" {
+  tab = open_farm(on_night(stocked(farm_with([ladder(8)], [1]), [leader]), 2))
+  expect tab.texts(css(".sheep-card h2")) == ["Pick a sheep to train, sell or move her"]
+  expect tab.texts(css(".lower small, .fetch small"))
+    == ["Only one rail is left", "The dog finds none that help"]
+  expect tab.count(css(".market .effect")) == 1
+
+  go_to(tab, "Pasture")
+  expect tab.is_visible("Delivers to the pasture") and tab.count(css(".market .effect")) == 0
+  tab.click("Buy A bold leader")
+  expect figures(tab)[2] == "60" and signs(tab)[0] == "1"
+  expect tab.is_visible("Sold out. The dealer is back tomorrow.")
+
+  tab.click("Undo")
+  expect prices(tab) == ["for 40"] and tab.is_enabled("Buy A bold leader")
+}

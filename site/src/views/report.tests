@@ -4,8 +4,8 @@ import ../player {
   Screen, figures, go_to, is_in_view, open_farm, open_on, phone, scroll_page_to, signs, stage,
   swap_farm, verdict,
 }
-import ../rules/farm { about_to_win, farm_with, on_night }
-import ../rules/helpers { ladder, plain }
+import ../rules/farm { about_to_win, farm_with, on_night, with_news }
+import ../rules/helpers { ladder, leaders, plain }
 
 with test_tabs
 
@@ -166,4 +166,29 @@ test "on any screen, from anywhere on the page, the night shows its picture and 
       expect figures(tab)[0] == "22"
     }
   }
+}
+
+test "cocoa makes up for a pacing neighbour, so the client pays and the next signs on" {
+  tab = open_farm(with_news(on_night(farm_with([[], leaders(16)], [1, 1]), 6), :cocoa(:student)))
+  expect signs(tab)[2] == "16/16"
+  tab.click("Lights out")
+  tab.click("Skip to morning")
+  expect tab.texts(css(".accounts div")) == ["Fees +50", "Hay −1", "In your purse 149"]
+  expect tab.has_text(css(".newcomer"), "Nurse Okafor signs on")
+}
+
+test "an espresso adds to a neighbour's pacing, so nobody pays or signs on" {
+  tab = open_farm(with_news(on_night(farm_with([[], leaders(16)], [1, 1]), 6), :espresso(:student)))
+  go_to(tab, "Young Tobias")
+  expect signs(tab)[2] == "16/24"
+  expect tab.has_text(
+    css(".terms"),
+    "pays 100 coins for a run of 24, which is 4 more because Mrs Crumb is pacing next door",
+  )
+
+  tab.click("Lights out")
+  tab.click("Skip to morning")
+  expect tab.texts(css(".accounts div"))
+    == ["Fees +0", "Hay −1", "Gran takes pity on you +15", "In your purse 114"]
+  expect tab.count(css(".newcomer")) == 0
 }

@@ -3,8 +3,9 @@ import test_tabs { BrowserTab, css }
 
 import ../player { figures, go_to, open_farm, signs, stage, verdict }
 import ../rules/dog { spooked_farm }
-import ../rules/farm { Farm, at_grass, farm_with, with_news }
+import ../rules/farm { Farm, at_grass, farm_with, on_night, with_news }
 import ../rules/helpers { ladder, plain }
+import ../rules/sheep { Nature }
 import ../rules/street { House }
 
 with test_tabs
@@ -136,4 +137,19 @@ test "the help explains the round-up" {
   tab = open_farm(Farm(1))
   tab.click("How to play")
   expect tab.has_text(css(".help"), "Round up the lane, and the dog divides the whole flock")
+}
+
+test "the dog fetches a black sheep with the leader, though she then spooks the rest" {
+  spooked = List.filled(7, Nature { ..plain(1), quirk: :superstitious })
+  black = Nature { ..plain(1), is_black: true }
+  var farm = on_night(farm_with([[black] + spooked + [plain(0)]], [1]), 2)
+  farm.make(:move([0, 8], none))
+  tab = open_farm(farm)
+  expect tab.texts(css(".fetch .effect")) == ["Count 0 → 2"]
+  expect offer(tab) == "Mrs Crumb’s count 0 → 2" and tab.count(css(".round-up .better")) == 1
+
+  tab.click("Fetch 2 from the pasture")
+  expect signs(tab)[1] == "2/8"
+  expect verdict(tab)[1]
+    == "Bramble is closest to going. She has seen enough, but the last to jump was a black sheep."
 }

@@ -273,3 +273,15 @@ test "the bar is whole at any width, by touch or mouse, with any purse below a m
     }
   }
 }
+
+test "a calm night's news says what to aim for, until the game is won" {
+  tab = open_farm(on_night(farm_with([], [1]), 2))
+  expect tab.texts(css(".notices p")) == ["A calm night. Get all six houses asleep at once to win."]
+
+  var won = about_to_win(21)
+  won.pass_night()
+  swap_farm(tab, with_news(won, :calm))
+  expect figures(tab)[0] == "22"
+  expect tab.texts(css(".notices p"))
+    == ["A calm night.", "Won in 21 nights. Your best is 21 nights."]
+}
