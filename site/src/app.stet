@@ -3,6 +3,7 @@ import widgets/dialog
 import widgets/toasts
 
 import ./game
+import ./state/saving
 import ./views/book { Book }
 import ./views/card { Card }
 import ./views/market { Market }
@@ -13,6 +14,7 @@ import ./views/verdict { Verdict }
 
 // Whichever control starts a new game, the player has agreed to lose the old one.
 claim before game.start_over() { dialog.confirm returned true }
+claim before saving.save_new_game() { dialog.confirm returned true }
 
 view Page() {
   <div class="game dark">

@@ -10,37 +10,11 @@ import ./rules/farm { Deal, Farm, newcomer }
 import ./rules/sheep { Sheep }
 import ./rules/street { House, lowest_height }
 import ./rules/timing { end_of_night, next_moment }
+import ./state/saving
 import ./words
-
-fn any_seed() -> u32 { u32(Random.below(1_000_000_000)) }
-
-var drawn_seed = any_seed()
-
-// The seed of the game that stands in while none can be read. It's saved apart from the farm, since
-// saving that would displace an unreadable one before the player had heard of it.
-live spare_seed = storage.slot("spare_seed", @drawn_seed, shows_notice: false)
 
 // Today's deals. Once another tab has made one, undoing these would erase it.
 var history = undo.History<Farm>.new()
-
-live saved = storage.slot("farm", Farm(@spare_seed.value), on.outside_change: forget_old_farm())
-
-task keep_spare_seed {
-  run while @spare_seed.found is none
-
-  @spare_seed.set(@spare_seed.value)
-}
-
-// Once the stand-in has been saved, losing it mustn't lead to the same game again.
-task renew_spare_seed {
-  run while @saved.found?.seed == @spare_seed.value and not @saved.has_failed
-
-  @spare_seed.set(any_seed())
-}
-
-// Whether the farm is an unplayed stand-in for a save that can't be read. Unreadable text alone
-// doesn't mean that, since the slot goes on with any farm that it has already read or been given.
-pub live has_lost_save = @saved.is_unreadable and @saved.found is none
 
 // The fewest nights in which a game has been won.
 live record = storage.slot<Int?>("best", none)
@@ -56,7 +30,7 @@ var evening: Farm? = none
 var evening_record: Int? = none
 var played_ms = 0
 
-pub live farm = @evening else @saved.value
+pub live farm = @evening else saving.farm
 pub live night = @farm.tonight()
 pub live grazing = @farm.flock.filter(it => it.bedroom is none)
 
@@ -97,26 +71,9 @@ pub fn show(place: House?) { @chosen = place }
 pub fn pick(id: Int?) { @picked = id }
 
 // The farm has been replaced, so its ids may now be other sheep's.
-fn forget_old_farm() {
+pub fn forget_old_farm() {
   @history.clear()
   @picked = none
-}
-
-// Saves `next` in place of the farm on the screen, unless that's no longer the one that's saved. A
-// tab that was frozen may not have heard yet that another has played on.
-fn save(next: Farm) -> Bool {
-  on_screen = copy @farm
-  is_current = @saved.change(it => {
-    if it != on_screen { return false }
-    it = copy next
-    true
-  })
-
-  if not is_current {
-    toasts.show("Another tab has played on, so that wasn’t done.", kind: :warning)
-  }
-
-  is_current
 }
 
 // Returns whether the deal changed the farm.
@@ -130,7 +87,7 @@ pub fn make(deal: Deal) -> ignorable Bool {
     return false
   }
 
-  if after == before or not save(after) { return false }
+  if after == before or not saving.save(after) { return false }
   @history.record(before)
   true
 }
@@ -157,7 +114,7 @@ pub live can_undo = @history.can_undo()
 
 pub fn undo_deal() {
   var restored = copy @farm
-  if @history.undo(edit restored) { _ = save(restored) }
+  if @history.undo(edit restored) { _ = saving.save(restored) }
 }
 
 pub fn lights_out() {
@@ -166,7 +123,7 @@ pub fn lights_out() {
   before = copy @farm
   var after = copy before
   after.pass_night()
-  if not save(after) { return }
+  if not saving.save(after) { return }
 
   @history.clear()
   @played_ms = 0
@@ -204,10 +161,10 @@ pub fn begin_day() {
 // Returns whether a new game was started. The question is about the saved game, since another tab
 // may have played on while this one shows an old night.
 pub fn offer_new_game() -> Bool {
-  @saved.read_again()
+  saving.catch_up()
   is_sure = await dialog.confirm(
     "Start a new game?",
-    detail: words.loss(@saved.value),
+    detail: words.loss(saving.farm),
     accept: "Start over",
     is_destructive: true,
   )
@@ -216,7 +173,7 @@ pub fn offer_new_game() -> Bool {
 }
 
 fn start_over() {
-  @saved.set(Farm(any_seed()))
+  saving.save_new_game()
   forget_old_farm()
   @evening = none
   @chosen = House.baker

@@ -3,6 +3,7 @@ import icons { Icon }
 
 import ../game
 import ../music_box
+import ../state/saving
 import ../words
 import ./help { Help }
 
@@ -12,7 +13,7 @@ pub view Top() {
   <header class="top">
     <h1>"Sheep for the Sleepless"</h1>
     <div class="notices">
-      if game.has_lost_save {
+      if saving.has_lost_save {
         <p class="lost" role="alert">"Your saved game couldn’t be read, so this is a new one."</p>
       }
       <p
