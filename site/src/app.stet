@@ -3,6 +3,7 @@ import widgets/dialog
 import widgets/toasts
 
 import ./game
+import ./state/playback
 import ./state/saving
 import ./views/book { Book }
 import ./views/card { Card }
@@ -22,9 +23,13 @@ view Page() {
     <main class="board">
       <div class="theatre"><Stage/><Verdict/></div>
       <aside>
-        if game.elapsed is some(elapsed) { <Report elapsed={elapsed}/> } else { <Card/><Market/> }
+        if playback.elapsed is some(elapsed) {
+          <Report elapsed={elapsed}/>
+        } else {
+          <Card/><Market/>
+        }
       </aside>
-      if game.is_day { <Book key={(game.farm.seed, game.shown)}/> }
+      if playback.is_day { <Book key={(game.farm.seed, game.shown)}/> }
     </main>
     <dialog.ConfirmDialog/>
     <toasts.ToastList/>

@@ -1,5 +1,4 @@
 // The state of the page.
-import storage
 import extra/undo
 import widgets/dialog
 import widgets/toasts
@@ -9,40 +8,18 @@ import ./rules/advice { woken }
 import ./rules/farm { Deal, Farm, newcomer }
 import ./rules/sheep { Sheep }
 import ./rules/street { House, lowest_height }
-import ./rules/timing { end_of_night, next_moment }
+import ./state/best
+import ./state/playback { Evening }
 import ./state/saving
 import ./words
 
 // Today's deals. Once another tab has made one, undoing these would erase it.
 var history = undo.History<Farm>.new()
 
-// The fewest nights in which a game has been won.
-live record = storage.slot<Int?>("best", none)
-
-fn fewest(record: Int?, won_on: Int?) -> Int? {
-  nights = won_on else return record
-  min(nights, record else nights)
-}
-
-// A night is settled and saved at lights out, so nothing that happens as it plays can change it.
-// Meanwhile the page shows the farm and the record as they were that evening.
-var evening: Farm? = none
-var evening_record: Int? = none
-var played_ms = 0
-
-pub live farm = @evening else saving.farm
+pub live farm = playback.evening?.farm else saving.farm
 pub live night = @farm.tonight()
 pub live grazing = @farm.flock.filter(it => it.bedroom is none)
-
-pub live is_day = @evening is none
-pub live elapsed: Int? = if @is_day { none } else { @played_ms }
-live night_ms = end_of_night(@night)
-pub live is_morning = not @is_day and @played_ms >= @night_ms
-live is_playing = not @is_day and not @is_morning
-pub live coins = @farm.coins + (if @is_morning { @farm.accounts(@night).net() } else { 0 })
-
-// The record is saved apart from the game, so a win counts here even if the record has been lost.
-pub live best = fewest(if @is_playing { @evening_record } else { @record.value }, @farm.won_on)
+pub live coins = @farm.coins + (if playback.is_morning { @farm.accounts(@night).net() } else { 0 })
 
 // The house that the player last chose to look at, or none for the pasture.
 var chosen: House? = House.baker
@@ -78,7 +55,7 @@ pub fn forget_old_farm() {
 
 // Returns whether the deal changed the farm.
 pub fn make(deal: Deal) -> ignorable Bool {
-  if not @is_day { return false }
+  if not playback.is_day { return false }
 
   before = copy @farm
   var after = copy before
@@ -118,7 +95,7 @@ pub fn undo_deal() {
 }
 
 pub fn lights_out() {
-  if not @is_day { return }
+  if not playback.is_day { return }
 
   before = copy @farm
   var after = copy before
@@ -126,36 +103,17 @@ pub fn lights_out() {
   if not saving.save(after) { return }
 
   @history.clear()
-  @played_ms = 0
-  @evening = before
-  @evening_record = @record.value
-  if after.won_on is some(nights) { @record.change(it => it = fewest(it, nights)) }
+  playback.start(Evening { farm: before, best: best.saved })
+  if after.won_on is some(nights) { best.count_win(nights) }
 
   // There's nothing to watch in the pasture.
   if @shown is none { @chosen = @night.bedrooms.last()?.house }
 }
 
-// A hidden tab gets no frames, so a long gap between two counts as a short one.
-const longest_frame = 250
-
-task play_night {
-  run while @is_playing
-
-  var last_frame = await Window.next_frame()
-  loop {
-    now = await Window.next_frame()
-    frame_ms = (now - last_frame).round().to_int_clamped(0, longest_frame)
-    @played_ms = next_moment(@night, @played_ms, frame_ms)
-    last_frame = now
-  }
-}
-
-pub fn skip_to_morning() { @played_ms = @night_ms }
-
 pub fn begin_day() {
   if newcomer(@night) is some(house) { @chosen = house }
   @picked = none
-  @evening = none
+  playback.stop()
 }
 
 // Returns whether a new game was started. The question is about the saved game, since another tab
@@ -175,6 +133,6 @@ pub fn offer_new_game() -> Bool {
 fn start_over() {
   saving.save_new_game()
   forget_old_farm()
-  @evening = none
+  playback.stop()
   @chosen = House.baker
 }

@@ -4,6 +4,7 @@ import storage
 
 import ./game
 import ./rules/timing { Progress }
+import ./state/playback
 
 // The tune, in semitones above its first note.
 const tune = [
@@ -21,7 +22,7 @@ pub fn toggle() { @muting.set(not @is_muted) }
 // A browser allows sound only after a click or a key press, so this is made for the first note.
 var audio: AudioContext? = none
 
-live progress: Progress? = if game.bedroom is some(bedroom) and game.elapsed is some(elapsed) {
+live progress: Progress? = if game.bedroom is some(bedroom) and playback.elapsed is some(elapsed) {
   Progress(bedroom.run, elapsed)
 } else {
   none

@@ -193,7 +193,7 @@ pub fn loss(farm: Farm) -> Text {
 
 pub fn win(nights: Int) -> Text { "Won in {nights.with_noun("night", "nights")}." }
 
-pub fn record(nights: Int) -> Text { "Your best is {nights.with_noun("night", "nights")}." }
+pub fn best(nights: Int) -> Text { "Your best is {nights.with_noun("night", "nights")}." }
 
 // The line at the top of the page. When there's no news, it says what to aim for.
 pub fn bulletin(farm: Farm) -> Text {

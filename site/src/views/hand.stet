@@ -5,6 +5,7 @@ import ../game
 import ../picture/crowd { Figure, figure_at, stage_width }
 import ../picture/lane { plot_at }
 import ../picture/pen { Point }
+import ../state/playback
 
 // There's one press at a time, and only the pointer that began it can move it or end it.
 type Press =
@@ -36,7 +37,7 @@ fn on_stage(event: PointerEvent) -> Point {
 }
 
 pub fn take_hold(event: PointerEvent) {
-  if not game.is_day or event.button != 0 { return }
+  if not playback.is_day or event.button != 0 { return }
 
   // A second finger mustn't swap the sheep that the first is holding. A press that holds nobody
   // gives way, and so does this pointer's own, in case its release was never heard.
@@ -81,12 +82,12 @@ fn put_down(id: Int, at: Point) {
   }
 }
 
-live is_locked_on = @press is :locked_on(_) and game.is_day
+live is_locked_on = @press is :locked_on(_) and playback.is_day
 
 // The browser takes a touch over unless its first move is stopped, so the stage always listens for
 // that. Two fingers that are down before either moves are a pinch, which is left to the browser.
 pub fn lock_on(event: TouchEvent) {
-  if @press is :on_sheep(grip) and event.touches.size == 1 and game.is_day {
+  if @press is :on_sheep(grip) and event.touches.size == 1 and playback.is_day {
     @press = :locked_on(grip)
   }
 
@@ -111,7 +112,7 @@ pub fn carried(figure: Figure) -> Figure {
   claim result.shows_same_as(figure)
 
   grip = @press.grip() else return figure
-  if grip.id != figure.sheep.id or grip.from.distance(grip.at) < slack or not game.is_day {
+  if grip.id != figure.sheep.id or grip.from.distance(grip.at) < slack or not playback.is_day {
     return figure
   }
 

@@ -3,6 +3,7 @@ import widgets/dialog
 
 import ../game
 import ../rules/farm { sheep_per_bale }
+import ../state/best
 import ../words
 
 pub view Help(on.close) {
@@ -63,7 +64,7 @@ pub view Help(on.close) {
     </ul>
     <footer class="row">
       <button class="ghost" on.click={await start_over()}>"New game"</button>
-      if game.best is some(nights) { <span class="muted">{words.record(nights)}</span> }
+      if best.nights is some(nights) { <span class="muted">{words.best(nights)}</span> }
       <button class="primary end" on.click={on.close()}>"Back to the flock"</button>
     </footer>
   </dialog.Dialog>

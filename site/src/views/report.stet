@@ -3,6 +3,8 @@ import ../game
 import ../rules/farm { is_a_win, newcomer }
 import ../rules/night { Bedroom }
 import ../rules/timing { Progress }
+import ../state/best
+import ../state/playback
 import ../words
 
 // Its buttons take the focus, so that Enter leads on. That scrolls the page to them, so it's then
@@ -10,20 +12,22 @@ import ../words
 pub view Report(elapsed: Int) {
   <section class="panel report" aria-label="Tonight" on.mount={Window.scroll_into_view("stage")}>
     <header>
-      if game.is_morning {
+      if playback.is_morning {
         <h2>"The morning after"</h2>
       } else {
         <h2>"All through the night"</h2>
-        <button class="small" autofocus on.click={game.skip_to_morning()}>"Skip to morning"</button>
+        <button class="small" autofocus on.click={playback.skip_to_morning()}>
+          "Skip to morning"
+        </button>
       }
     </header>
-    if game.is_morning and game.farm.won_on is none and is_a_win(game.night) { <Victory/> }
+    if playback.is_morning and game.farm.won_on is none and is_a_win(game.night) { <Victory/> }
     <ul>
       for bedroom in game.night.bedrooms {
         <Line bedroom={bedroom} progress={Progress(bedroom.run, elapsed)}/>
       }
     </ul>
-    if game.is_morning { <Accounts/> }
+    if playback.is_morning { <Accounts/> }
   </section>
 }
 
@@ -48,7 +52,7 @@ view Victory() {
     <p>
       "You did it in {game.farm.night.with_noun("night", "nights")}, and {game.night.jumps()} sheep "
       "jumped tonight. "
-      if game.best is some(nights) { {words.record(nights)} }
+      if best.nights is some(nights) { {words.best(nights)} }
     </p>
     <button class="primary" on.click={_ = await game.offer_new_game()}>"Play again"</button>
   </div>

@@ -7,6 +7,7 @@ import ../picture/pen { Pen }
 import ../picture/sprites { Sprites }
 import ../picture/stage { Scene, draw_stage }
 import ../picture/stroll { Stroll }
+import ../state/playback
 import ../words
 import ./hand
 import ./street { Street }
@@ -20,7 +21,7 @@ pub view Stage() {
     <canvas
       role="img"
       aria-label={words.place(game.shown)}
-      class.over-sheep={hand.is_over_sheep and game.is_day}
+      class.over-sheep={hand.is_over_sheep and playback.is_day}
       on.pointerdown={hand.take_hold(event)}
       on.pointermove={hand.follow(event)}
       on.pointerup={hand.let_go(event)}
@@ -48,8 +49,8 @@ fn paint(canvas: HTMLCanvasElement) {
       news: game.farm.news,
       bedroom: game.bedroom,
       figures,
-      picked: if game.is_day { game.featured?.id } else { none },
-      elapsed: game.elapsed,
+      picked: if playback.is_day { game.featured?.id } else { none },
+      elapsed: playback.elapsed,
       seconds: if is_still { 0.0 } else { now / 1000.0 },
     }
 

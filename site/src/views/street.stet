@@ -3,6 +3,7 @@ import ../game
 import ../rules/night { Bedroom }
 import ../rules/street { House }
 import ../rules/timing { Progress }
+import ../state/playback
 import ../words
 
 pub view Street() {
@@ -30,7 +31,7 @@ pub view Street() {
 
 view Client(bedroom: Bedroom) {
   // By day, the sign shows how the night would end.
-  live progress = Progress(bedroom.run, game.elapsed else Int.max_value())
+  live progress = Progress(bedroom.run, playback.elapsed else Int.max_value())
 
   <button
     class="plot plain"

@@ -3,6 +3,8 @@ import icons { Icon }
 
 import ../game
 import ../music_box
+import ../state/best
+import ../state/playback
 import ../state/saving
 import ../words
 import ./help { Help }
@@ -24,8 +26,8 @@ pub view Top() {
       >
         {words.bulletin(game.farm)}
       </p>
-      if game.farm.won_on is some(nights) and game.best is some(best) {
-        <p class="won">"{words.win(nights)} {words.record(best)}"</p>
+      if game.farm.won_on is some(nights) and best.nights is some(fewest) {
+        <p class="won">"{words.win(nights)} {words.best(fewest)}"</p>
       }
     </div>
     <dl class="figures">
@@ -54,7 +56,7 @@ pub view Top() {
       >
         <Icon name={icons.undo_2}/><span class="wide-only">"Undo"</span>
       </button>
-      <button class="primary" disabled={not game.is_day} on.click={game.lights_out()}>
+      <button class="primary" disabled={not playback.is_day} on.click={game.lights_out()}>
         <Icon name={icons.moon}/>"Lights out"
       </button>
     </div>

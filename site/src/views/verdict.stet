@@ -2,6 +2,7 @@
 import ../game
 import ../rules/night { Bedroom }
 import ../rules/timing { Progress }
+import ../state/playback
 import ../words
 import ./tools { RoundUp, Tools }
 
@@ -13,13 +14,13 @@ pub view Verdict() {
       <h2>"{game.grazing.size} sheep in the pasture"</h2>
       <p>"They eat hay and earn nothing. Their numbers are for the lowest fence."</p>
     }
-    if game.is_day { <RoundUp/> }
+    if playback.is_day { <RoundUp/> }
   </section>
 }
 
 view BedroomVerdict(bedroom: Bedroom) {
   live is_counting =
-    game.elapsed is some(elapsed) and Progress(bedroom.run, elapsed).state == :counting
+    playback.elapsed is some(elapsed) and Progress(bedroom.run, elapsed).state == :counting
 
   <div role="status">
     if @is_counting {
@@ -31,5 +32,5 @@ view BedroomVerdict(bedroom: Bedroom) {
     }
   </div>
   <p class="terms muted">{words.terms(bedroom)}</p>
-  if game.is_day { <Tools bedroom={bedroom}/> }
+  if playback.is_day { <Tools bedroom={bedroom}/> }
 }
