@@ -5,6 +5,7 @@ import widgets/toasts
 import ./game
 import ./state/playback
 import ./state/saving
+import ./state/selection
 import ./views/book { Book }
 import ./views/card { Card }
 import ./views/market { Market }
@@ -29,7 +30,7 @@ view Page() {
           <Card/><Market/>
         }
       </aside>
-      if playback.is_day { <Book key={(game.farm.seed, game.shown)}/> }
+      if playback.is_day { <Book key={(game.farm.seed, selection.shown)}/> }
     </main>
     <dialog.ConfirmDialog/>
     <toasts.ToastList/>

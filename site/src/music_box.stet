@@ -5,6 +5,7 @@ import storage
 import ./game
 import ./rules/timing { Progress }
 import ./state/playback
+import ./state/selection
 
 // The tune, in semitones above its first note.
 const tune = [
@@ -22,7 +23,8 @@ pub fn toggle() { @muting.set(not @is_muted) }
 // A browser allows sound only after a click or a key press, so this is made for the first note.
 var audio: AudioContext? = none
 
-live progress: Progress? = if game.bedroom is some(bedroom) and playback.elapsed is some(elapsed) {
+live progress: Progress? = if selection.bedroom is some(bedroom)
+    and playback.elapsed is some(elapsed) {
   Progress(bedroom.run, elapsed)
 } else {
   none

@@ -236,7 +236,11 @@ pub fn gain(before: Night, after: Night) -> Text {
   text
 }
 
-pub fn regret(doing: Str, dealt: [Sheep], wakes: Int) -> Text {
+pub fn sale_regret(sold: [Sheep], wakes: Int) -> Text { regret("Selling", sold, wakes) }
+
+pub fn move_regret(moved: [Sheep], wakes: Int) -> Text { regret("Moving", moved, wakes) }
+
+fn regret(doing: Str, dealt: [Sheep], wakes: Int) -> Text {
   whom = if dealt is [only] { name(only) } else { "{dealt.size} sheep" }
   "{doing} {whom} leaves {clients(wakes)} awake."
 }

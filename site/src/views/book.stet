@@ -6,6 +6,8 @@ import ../game
 import ../names
 import ../picture/crowd { Figure, Mood }
 import ../rules/farm { sale_price, training_price }
+import ../state/deals
+import ../state/selection
 import ../words
 import ./effect { Effect }
 import ./price { Price }
@@ -55,7 +57,7 @@ pub view Book() {
     data_table.column("ribbon", "Ribbon", filter: true),
     data_table.column("worth", "Sells for", numeric: true),
   ]
-  live entries = game.figures.map(entry)
+  live entries = selection.figures.map(entry)
   live table = data_table.table(
     @entries,
     row => "{row.id}",
@@ -76,12 +78,12 @@ pub view Book() {
     restart on @ticked_alone
 
     // Opening the book doesn't drop a sheep who was picked on the stage.
-    if @ticked_alone != @last_ticked_alone { game.pick(@ticked_alone) }
+    if @ticked_alone != @last_ticked_alone { selection.pick(@ticked_alone) }
     @last_ticked_alone = @ticked_alone
   }
 
   <section class="panel book" aria-label="Flock book">
-    <h2>"Flock book " <small class="muted">{words.place(game.shown)}</small></h2>
+    <h2>"Flock book " <small class="muted">{words.place(selection.shown)}</small></h2>
     <Dealings ids={@ticked}/>
     <data_table.Toolbar table={@table}/>
     <data_table.Table
@@ -106,12 +108,12 @@ view Dealings(ids: List<Int>) {
     <button
       class="small train-all"
       disabled={not 0 < @lessons <= game.farm.coins}
-      on.click={game.make(:train(ids))}
+      on.click={deals.make(:train(ids))}
     >
       "Train each" <Price coins={@lessons}/>
     </button>
     if @lessons > 0 { <Effect deal={:train(ids)}/> }
-    <button class="small sell-all" disabled={ids.is_empty()} on.click={game.sell(ids)}>
+    <button class="small sell-all" disabled={ids.is_empty()} on.click={deals.sell(ids)}>
       "Sell" <Price coins={sale_price(@ticked)} is_income/>
     </button>
     if not ids.is_empty() { <Effect deal={:sell(ids)}/> }

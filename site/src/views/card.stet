@@ -5,6 +5,8 @@ import ../rules/farm { sale_price, training_price }
 import ../rules/prices { trained }
 import ../rules/sheep { Nature, Sheep }
 import ../rules/street { lowest_height }
+import ../state/deals
+import ../state/selection
 import ../words
 import ./effect { Effect }
 import ./portrait { Portrait }
@@ -13,7 +15,7 @@ import ./send { Send }
 
 pub view Card() {
   <section class="panel sheep-card" aria-label="Sheep" tabindex="-1">
-    if game.featured is some(member) {
+    if selection.featured is some(member) {
       <About member={member}/>
 
       // The key stops a double click from dealing in the next sheep that's shown here.
@@ -43,11 +45,11 @@ view Key(nature: Nature, children: view()) {
 
 view About(member: Sheep) {
   <div class="about">
-    <Portrait nature={member.nature} height={game.height}/>
+    <Portrait nature={member.nature} height={selection.height}/>
     <div>
       <h2>"{names.name(member)} " <small class="muted">{words.looks(member.nature)}</small></h2>
-      <p class="conditions">{words.conditions(member.nature, game.height)}</p>
-      if game.bedroom is some(bedroom) {
+      <p class="conditions">{words.conditions(member.nature, selection.height)}</p>
+      if selection.bedroom is some(bedroom) {
         <p class="prospect muted">{words.prospect(member, bedroom.run)}</p>
       }
     </div>
@@ -62,9 +64,9 @@ view Choices(member: Sheep) {
       <button
         class="small train"
         disabled={@lesson > game.farm.coins}
-        on.click={game.make(:train([member.id]))}
+        on.click={deals.make(:train([member.id]))}
       >
-        "Train to {trained(member.nature).need(game.height)}" <Price coins={@lesson}/>
+        "Train to {trained(member.nature).need(selection.height)}" <Price coins={@lesson}/>
       </button>
       <div><Effect deal={:train([member.id])}/></div>
     } else {
@@ -72,7 +74,7 @@ view Choices(member: Sheep) {
       <small class="muted">"She has nothing to learn."</small>
     }
 
-    <button class="small sell" on.click={game.sell([member.id])}>
+    <button class="small sell" on.click={deals.sell([member.id])}>
       "Sell" <Price coins={sale_price([member])} is_income/>
     </button>
     <div><Effect deal={:sell([member.id])}/></div>

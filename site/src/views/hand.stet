@@ -5,7 +5,9 @@ import ../game
 import ../picture/crowd { Figure, figure_at, stage_width }
 import ../picture/lane { plot_at }
 import ../picture/pen { Point }
+import ../state/deals
 import ../state/playback
+import ../state/selection
 
 // There's one press at a time, and only the pointer that began it can move it or end it.
 type Press =
@@ -44,8 +46,8 @@ pub fn take_hold(event: PointerEvent) {
   if @press.grip() is some(grip) and grip.pointer != event.id { return }
 
   at = on_stage(event)
-  if figure_at(game.figures, at) is some(figure) {
-    game.pick(figure.sheep.id)
+  if figure_at(selection.figures, at) is some(figure) {
+    selection.pick(figure.sheep.id)
     @press = :on_sheep(Grip { id: figure.sheep.id, pointer: event.id, from: at, at })
   } else {
     @press = :beside_sheep(event.id)
@@ -55,7 +57,7 @@ pub fn take_hold(event: PointerEvent) {
 pub fn follow(event: PointerEvent) {
   at = on_stage(event)
   if edit @press is :on_sheep(grip) | :locked_on(grip) and grip.pointer == event.id { grip.at = at }
-  @is_over_sheep = figure_at(game.figures, at) is not none
+  @is_over_sheep = figure_at(selection.figures, at) is not none
 }
 
 pub fn let_go(event: PointerEvent) {
@@ -63,7 +65,7 @@ pub fn let_go(event: PointerEvent) {
 
   held = @press.grip()
   @press = :idle
-  if held is some(grip) { put_down(grip.id, on_stage(event)) } else { game.pick(none) }
+  if held is some(grip) { put_down(grip.id, on_stage(event)) } else { selection.pick(none) }
 }
 
 // The browser has taken the pointer over, to scroll or zoom, or has been interrupted.
@@ -73,11 +75,11 @@ pub fn call_off(event: PointerEvent) {
 
 fn put_down(id: Int, at: Point) {
   // She may have left the stage while she was held, by the keyboard or in another tab.
-  if not game.figures.any(it => it.sheep.id == id) { return }
+  if not selection.figures.any(it => it.sheep.id == id) { return }
 
   match plot_at(at) {
-    :pasture => game.send([id], none)
-    :house(house) => game.send([id], house)
+    :pasture => deals.send([id], none)
+    :house(house) => deals.send([id], house)
     :elsewhere => {}
   }
 }

@@ -2,6 +2,8 @@
 import ../game
 import ../rules/farm { Deal, most_sheep }
 import ../rules/market { Lot, days_until_fair }
+import ../state/deals
+import ../state/selection
 import ../words
 import ./effect { Effect }
 import ./portrait { Portrait }
@@ -11,7 +13,7 @@ pub view Market() {
   <section class="panel market" aria-label="Market" tabindex="-1">
     <header>
       <h2>"Market"</h2>
-      <small class="muted">"Delivers to {words.destination(game.shown)}"</small>
+      <small class="muted">"Delivers to {words.destination(selection.shown)}"</small>
     </header>
     if words.fair_notice(days_until_fair(game.farm.night)) is some(notice) {
       <p class="fair">{notice}</p>
@@ -26,18 +28,18 @@ pub view Market() {
 }
 
 view Stall(lot: Lot) {
-  live deal = Deal.buy(lot.breed, game.shown)
+  live deal = Deal.buy(lot.breed, selection.shown)
   live price = lot.price_on(game.farm.night)
   live has_room = game.farm.flock.size + lot.sheep.size <= most_sheep
   live title = words.lot_title(lot)
 
   <li>
     if lot.sheep.min_by(it => it.is_black) is some(nature) {
-      <Portrait nature={nature} height={game.height}/>
+      <Portrait nature={nature} height={selection.height}/>
     }
     <div>
       <b>{@title}</b>
-      <small class="about">{words.lot_conditions(lot, game.height)}</small>
+      <small class="about">{words.lot_conditions(lot, selection.height)}</small>
       if @has_room {
         <Effect deal={@deal}/>
       } else {
@@ -53,7 +55,7 @@ view Stall(lot: Lot) {
         aria-label="Buy {@title}"
         aria-description={words.lot_price(@price, lot.price)}
         disabled={@price > game.farm.coins or not @has_room}
-        on.click={game.make(@deal)}
+        on.click={deals.make(@deal)}
       >
         "Buy" <Price coins={@price}/>
       </button>

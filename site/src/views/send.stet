@@ -4,14 +4,16 @@ import widgets/menus
 
 import ../game
 import ../rules/street { House }
+import ../state/deals
+import ../state/selection
 import ./effect { Effect }
 
 pub view Send(ids: List<Int>) {
   <menus.Menu class="small send" disabled={ids.is_empty()}>
     view label() { "Send to" <Icon name={icons.chevron_down}/> }
-    if game.shown is not none { <Entry ids={ids} to={none}/> }
+    if selection.shown is not none { <Entry ids={ids} to={none}/> }
     for house in House.all[..game.farm.fences.size] {
-      if house == game.shown { continue }
+      if house == selection.shown { continue }
       <Entry ids={ids} to={house}/>
     }
   </menus.Menu>
@@ -25,7 +27,7 @@ view Entry(ids: List<Int>, to: House?) {
   <menus.MenuItem
     aria-label={@name}
     aria-describedby="sent-{@number}"
-    on.click={game.send(ids, to)}
+    on.click={deals.send(ids, to)}
   >
     <span class="entry">
       <span>{@name}</span>

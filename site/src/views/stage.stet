@@ -8,6 +8,7 @@ import ../picture/sprites { Sprites }
 import ../picture/stage { Scene, draw_stage }
 import ../picture/stroll { Stroll }
 import ../state/playback
+import ../state/selection
 import ../words
 import ./hand
 import ./street { Street }
@@ -20,7 +21,7 @@ pub view Stage() {
   >
     <canvas
       role="img"
-      aria-label={words.place(game.shown)}
+      aria-label={words.place(selection.shown)}
       class.over-sheep={hand.is_over_sheep and playback.is_day}
       on.pointerdown={hand.take_hold(event)}
       on.pointermove={hand.follow(event)}
@@ -34,22 +35,23 @@ pub view Stage() {
 
 fn paint(canvas: HTMLCanvasElement) {
   pen = canvas.get_context("2d") else return
-  var sprites = Sprites(), stroll = Stroll(game.figures), place = game.shown
+  var sprites = Sprites(), stroll = Stroll(selection.figures), place = selection.shown
   var last_frame = await Window.next_frame()
   loop {
     now = await Window.next_frame()
     is_still = Window.matches_media("(prefers-reduced-motion: reduce)")
-    if is_still or place != game.shown { stroll = Stroll(game.figures) }
-    figures = stroll.advance(game.figures, (now - last_frame) / 1000.0).map(it => hand.carried(it))
-    place = game.shown
+    if is_still or place != selection.shown { stroll = Stroll(selection.figures) }
+    figures =
+      stroll.advance(selection.figures, (now - last_frame) / 1000.0).map(it => hand.carried(it))
+    place = selection.shown
     last_frame = now
 
     scene = Scene {
       night: game.night,
       news: game.farm.news,
-      bedroom: game.bedroom,
+      bedroom: selection.bedroom,
       figures,
-      picked: if playback.is_day { game.featured?.id } else { none },
+      picked: if playback.is_day { selection.featured?.id } else { none },
       elapsed: playback.elapsed,
       seconds: if is_still { 0.0 } else { now / 1000.0 },
     }

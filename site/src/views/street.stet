@@ -4,11 +4,16 @@ import ../rules/night { Bedroom }
 import ../rules/street { House }
 import ../rules/timing { Progress }
 import ../state/playback
+import ../state/selection
 import ../words
 
 pub view Street() {
   <nav class="street" aria-label="Lullaby Lane">
-    <button class="plot plain" aria-pressed={game.shown is none} on.click={game.show(none)}>
+    <button
+      class="plot plain"
+      aria-pressed={selection.shown is none}
+      on.click={selection.show(none)}
+    >
       <span class="sign">
         <Name full="Pasture" short="Pasture"/>
         <b>{game.grazing.size}</b>
@@ -37,8 +42,8 @@ view Client(bedroom: Bedroom) {
     class="plot plain"
     class.sleeps={@progress.state == :asleep}
     class.wakes={@progress.state == :awake}
-    aria-pressed={game.shown == bedroom.house}
-    on.click={game.show(bedroom.house)}
+    aria-pressed={selection.shown == bedroom.house}
+    on.click={selection.show(bedroom.house)}
   >
     <span class="sign">
       <Name full={bedroom.house.client} short={words.short_name(bedroom.house)}/>

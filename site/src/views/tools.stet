@@ -5,6 +5,7 @@ import ../game
 import ../rules/advice { night_after, woken, worth_fetching }
 import ../rules/farm { rail_price }
 import ../rules/night { Bedroom }
+import ../state/deals
 import ../words
 import ./effect { Effect }
 import ./price { Price }
@@ -23,7 +24,7 @@ view LowerFence(bedroom: Bedroom) {
   <div class="lower">
     <button
       disabled={bedroom.rails == 1 or @price > game.farm.coins}
-      on.click={game.make(:lower_fence(bedroom.house))}
+      on.click={deals.make(:lower_fence(bedroom.house))}
     >
       <Icon name={icons.fence}/>"Lower the fence"
       if bedroom.rails > 1 { <Price coins={@price}/> }
@@ -40,7 +41,7 @@ view Fetch(bedroom: Bedroom) {
   live ids = worth_fetching(game.farm, bedroom)
 
   <div class="fetch">
-    <button disabled={@ids.is_empty()} on.click={game.make(:move(@ids, bedroom.house))}>
+    <button disabled={@ids.is_empty()} on.click={deals.make(:move(@ids, bedroom.house))}>
       <Icon name={icons.dog}/>
       if @ids.is_empty() { "Fetch from the pasture" } else { "Fetch {@ids.size} from the pasture" }
     </button>
@@ -56,7 +57,7 @@ view Dismiss(bedroom: Bedroom) {
   live ids = bedroom.run.waiting.map(it => it.id)
 
   <div class="dismiss">
-    <button disabled={@ids.is_empty()} on.click={game.make(:move(@ids, none))}>
+    <button disabled={@ids.is_empty()} on.click={deals.make(:move(@ids, none))}>
       <Icon name={icons.trees}/>
       if @ids.is_empty() { "Put out to pasture" } else { "Put {@ids.size} out to pasture" }
     </button>
@@ -68,7 +69,7 @@ pub view RoundUp() {
   live trial = night_after(game.farm, :round_up)
 
   <div class="round-up">
-    <button disabled={@trial is none} aria-describedby="gain" on.click={game.round_up()}>
+    <button disabled={@trial is none} aria-describedby="gain" on.click={deals.round_up()}>
       <Icon name={icons.dog}/>"Round up the lane"
     </button>
     if @trial is some(night) {

@@ -4,6 +4,7 @@ import icons { Icon }
 import ../game
 import ../music_box
 import ../state/best
+import ../state/deals
 import ../state/playback
 import ../state/saving
 import ../words
@@ -51,8 +52,8 @@ pub view Top() {
       <button
         class="ghost"
         aria-label="Undo"
-        disabled={not game.can_undo}
-        on.click={game.undo_deal()}
+        disabled={not deals.can_undo}
+        on.click={deals.undo_last()}
       >
         <Icon name={icons.undo_2}/><span class="wide-only">"Undo"</span>
       </button>

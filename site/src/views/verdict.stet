@@ -3,12 +3,13 @@ import ../game
 import ../rules/night { Bedroom }
 import ../rules/timing { Progress }
 import ../state/playback
+import ../state/selection
 import ../words
 import ./tools { RoundUp, Tools }
 
 pub view Verdict() {
   <section class="verdict" aria-label="Forecast">
-    if game.bedroom is some(bedroom) {
+    if selection.bedroom is some(bedroom) {
       <BedroomVerdict bedroom={bedroom}/>
     } else {
       <h2>"{game.grazing.size} sheep in the pasture"</h2>
