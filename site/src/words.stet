@@ -1,9 +1,9 @@
 // The sentences in which the page describes sheep and bedrooms.
 import ./names { name }
-import ./rules/advice { Forecast, settled, woken }
+import ./rules/advice { Forecast }
 import ./rules/farm { Farm, Refusal }
 import ./rules/market { Lot }
-import ./rules/night { Bedroom, Night }
+import ./rules/night { Bedroom }
 import ./rules/run { Run }
 import ./rules/sheep { Height, Nature, Sheep }
 import ./rules/stall { Cause }
@@ -33,24 +33,22 @@ pub fn conditions(nature: Nature, height: Height) -> Text {
 
 // Why a sheep is still waiting when the run stalls.
 pub fn holdup(waiter: Sheep, run: Run) -> Text {
-  nature = waiter.nature
-  need = nature.need(run.height)
-  seen = run.tally.seen_by(nature)
-  if seen >= need {
+  if run.is_only_spooked(waiter) {
     return "has seen enough, but the last to jump was a black sheep"
   }
 
+  nature = waiter.nature
+  need = nature.need(run.height)
+  seen = run.tally.seen_by(nature)
   whom = if nature.quirk == :loyal { " with a {nature.ribbon.name} ribbon" } else { "" }
   "must see {need}{whom} jump, and sees {if seen == 0 { "none" } else { "only {seen}" }}"
 }
 
 // The same in her own words, short enough for a speech bubble.
 pub fn excuse(waiter: Sheep, run: Run) -> Text {
-  short = run.shortfall(waiter)
-  if run.tally.seen_by(waiter.nature) >= waiter.nature.need(run.height) {
-    return "Not after a black one!"
-  }
+  if run.is_only_spooked(waiter) { return "Not after a black one!" }
 
+  short = run.shortfall(waiter)
   if waiter.nature.quirk == :loyal { return "{short} more {waiter.nature.ribbon.name} first!" }
   if run.tally.count == 0 { "After you…" } else { "Just {short} more…" }
 }
@@ -178,13 +176,15 @@ pub fn lot_conditions(lot: Lot, height: Height) -> Text {
   }
 }
 
-pub table refusal(why: Refusal) -> Str {
+pub const no_gain = "The dog can’t do better"
+
+pub table refusal(why: Refusal) -> Text {
   :too_dear       => "You can’t afford that."
   :sold_out       => "That lot has gone."
   :too_many_sheep => "There’s no room for so many sheep."
   :not_a_client   => "That house hasn’t signed on yet."
   :lowest_fence   => "That fence is as low as it goes."
-  :no_better      => "The dog can’t do better."
+  :no_better      => "{no_gain}."
 }
 
 pub fn loss(farm: Farm) -> Text {
@@ -222,15 +222,13 @@ pub fn effect(forecast: Forecast) -> Text {
 }
 
 // What's gained by a round-up that's worth making.
-pub fn gain(before: Night, after: Night) -> Text {
-  if after.takings() == before.takings()
-      and before.first_awake() is some(was)
-      and after.first_awake() is some(now) {
-    return "{was.house.client}’s count {was.run.tally.count} → {now.run.tally.count}"
+pub fn gain(forecast: Forecast) -> Text {
+  (settles, wakes) = (forecast.all_settled(), forecast.woken)
+  var text = match forecast.gain() {
+    :count => "{forecast.house.client}’s count {forecast.from} → {forecast.to}"
+    :fees => "Fees {forecast.fees_from} → {forecast.fees_to}"
   }
 
-  (settles, wakes) = (settled(before, after).size, woken(before, after).size)
-  var text = "Fees {before.takings()} → {after.takings()}"
   if settles > 0 { text.add(", settles {clients(settles)}") }
   if wakes > 0 { text.add(", wakes {clients(wakes)}") }
   text

@@ -81,13 +81,36 @@ test "the bulletin says which way the news cuts, and by how much" {
     == "Nurse Okafor had cocoa: 8 fewer sheep will do tonight."
 }
 
+const quiet = Forecast {
+  house: :baker,
+  from: 3,
+  to: 3,
+  settles_client: false,
+  others_settled: 0,
+  woken: 0,
+  fees_from: 50,
+  fees_to: 50,
+}
+
 test "a forecast gives the count, and then who settles and who wakes" {
-  quiet = Forecast { from: 3, to: 3, settles_client: false, others_settled: 0, woken: 0 }
   expect effect(quiet) == "Count stays at 3"
   expect effect(Forecast { ..quiet, to: 0, others_settled: 1 }) == "Count 3 → 0, settles 1 other"
   expect effect(Forecast { ..quiet, settles_client: true }) == "Count stays at 3, asleep"
-  expect effect(Forecast { from: 0, to: 8, settles_client: true, others_settled: 2, woken: 1 })
-    == "Count 0 → 8, asleep, settles 2 others, wakes 1 client"
+  expect effect(Forecast {
+    ..quiet,
+    from: 0,
+    to: 8,
+    settles_client: true,
+    others_settled: 2,
+    woken: 1,
+  }) == "Count 0 → 8, asleep, settles 2 others, wakes 1 client"
+}
+
+test "a round-up's forecast gives the fees if they'd change, and otherwise the count" {
+  expect gain(Forecast { ..quiet, to: 5 }) == "Mrs Crumb’s count 3 → 5"
+  expect gain(Forecast { ..quiet, settles_client: true, others_settled: 1, woken: 1, fees_to: 105 })
+    == "Fees 50 → 105, settles 2 clients, wakes 1 client"
+  expect refusal(:no_better) == "The dog can’t do better."
 }
 
 test "the chalkboard's caption names its own cause, and no other" {

@@ -35,10 +35,19 @@ pub fn woken(before: Night, after: Night) -> List<House> {
 }
 
 // The clients who would have lain awake, and now sleep.
-pub fn settled(before: Night, after: Night) -> List<House> { woken(after, before) }
+fn settled(before: Night, after: Night) -> List<House> { woken(after, before) }
 
-// What a deal does to one client's count, and to sleep along the whole street.
-pub data Forecast { from: Int, to: Int, settles_client: Bool, others_settled: Int, woken: Int }
+// What a deal does to one client's count, and to sleep and the fees along the whole street.
+pub data Forecast {
+  house: House,
+  from: Int,
+  to: Int,
+  settles_client: Bool,
+  others_settled: Int,
+  woken: Int,
+  fees_from: Int,
+  fees_to: Int,
+}
 
 // Both nights have the same clients, from the first house along.
 fn are_of_one_street(before: Night, after: Night) -> Bool {
@@ -70,14 +79,42 @@ pub fn Forecast.of(house: House, before: Night, after: Night) -> Forecast? {
       and forecast.woken == places.count(at => sleeps(before, at) and not sleeps(after, at))
   }
 
+  claim if result is some(forecast) {
+    forecast.house == house
+      and forecast.fees_from == before.takings()
+      and forecast.fees_to == after.takings()
+  }
+
   settles = settled(before, after)
   Forecast {
+    house,
     from: (try before.bedroom(house)).run.tally.count,
     to: (try after.bedroom(house)).run.tally.count,
     settles_client: settles.has(house),
     others_settled: settles.count(it => it != house),
     woken: woken(before, after).size,
+    fees_from: before.takings(),
+    fees_to: after.takings(),
   }
+}
+
+// A round-up is forecast for the first wakeful client. One that's worth making always has such a
+// client, since there's nothing to gain once all of them sleep.
+pub fn Forecast.of_round_up(before: Night, after: Night) -> Forecast? {
+  require are_of_one_street(before, after)
+
+  Forecast.of((try before.first_awake()).house, before, after)
+}
+
+pub fn Forecast.all_settled(self) -> Int {
+  @others_settled + (if @settles_client { 1 } else { 0 })
+}
+
+// What makes a round-up worth making: higher fees, or else a higher count.
+pub type Gain = fees | count
+
+pub fn Forecast.gain(self) -> Gain {
+  if @fees_to == @fees_from { :count } else { :fees }
 }
 
 pub type Tone = better | same | worse
@@ -88,7 +125,7 @@ pub fn Forecast.tone(self) -> Tone {
   claim if @woken > 0 { result == :worse }
 
   if @woken > 0 { return :worse }
-  if @settles_client or @others_settled > 0 or @to > @from { return :better }
+  if @all_settled() > 0 or @to > @from { return :better }
   if @to < @from { :worse } else { :same }
 }
 

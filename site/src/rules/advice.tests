@@ -145,8 +145,17 @@ fn foresee(farm: Farm, deal: Deal, house: House) -> Forecast {
 test "a count that rises because the neighbour wakes settles nobody, and is bad news" {
   farm = farm_with([ladder(8), ladder(20)], [1, 1])
   forecast = foresee(farm, :move([0], House.student), :student)
-  expect forecast
-    == Forecast { from: 16, to: 20, settles_client: false, others_settled: 0, woken: 1 }
+  expect forecast == Forecast {
+    house: :student,
+    from: 16,
+    to: 20,
+    settles_client: false,
+    others_settled: 0,
+    woken: 1,
+    fees_from: 95,
+    fees_to: 50,
+  }
+
   expect forecast.tone() == :worse
 }
 
@@ -155,8 +164,17 @@ test "a count that falls because the neighbour settles can bring sleep, and is g
   spooked = List.filled(8, Nature { ..plain(0), quirk: :superstitious })
   farm = farm_with([[Nature { ..plain(0), is_black: true }] + spooked, ladder(18)], [1, 1])
   forecast = foresee(farm, :move([0], House.student), :student)
-  expect forecast
-    == Forecast { from: 18, to: 16, settles_client: true, others_settled: 1, woken: 0 }
+  expect forecast == Forecast {
+    house: :student,
+    from: 18,
+    to: 16,
+    settles_client: true,
+    others_settled: 1,
+    woken: 0,
+    fees_from: 0,
+    fees_to: 95,
+  }
+
   expect forecast.tone() == :better
 }
 
@@ -189,4 +207,21 @@ test "each figure of a forecast is borne out by the night" (seed: u32, pick: u8)
   expect forecast.others_settled
     == (changes[..here] + changes[here + 1..]).count(it => it == (false, true))
   expect forecast.woken == changes.count(it => it == (true, false))
+}
+
+test "a round-up's forecast has its gain, and is good news unless it wakes anyone" (seed: u32) {
+  farm = scattered_farm(seed)
+  after = night_after(farm, :round_up) else return
+  forecast = Forecast.of_round_up(farm.tonight(), after) else panic("it has no forecast")
+
+  (was, now) = (farm.tonight().bedrooms, after.bedrooms)
+  changes = List.filled_by(was.size, at => (was[at].payment() > 0, now[at].payment() > 0))
+  expect forecast.all_settled() == changes.count(it => it == (false, true))
+  expect forecast.tone() == if changes.has((true, false)) { Tone.worse } else { Tone.better }
+  expect Int(forecast.house) == changes.find_where(((slept, _)) => not slept)
+  match forecast.gain() {
+    :fees => expect forecast.fees_to > forecast.fees_from
+    :count =>
+      expect forecast.to > forecast.from and changes.all(((slept, sleeps)) => slept == sleeps)
+  }
 }

@@ -106,6 +106,15 @@ pub fn Run.is_asleep(self) -> Bool {
 
 pub fn Run.shortfall(self, waiter: Sheep) -> Int { @tally.shortfall(waiter.nature, @height) }
 
+// Whether the black sheep who has just gone is all that holds her back.
+pub fn Run.is_only_spooked(self, waiter: Sheep) -> Bool {
+  claim if @shortfall(waiter) > 0 {
+    result == (@tally.seen_by(waiter.nature) >= waiter.nature.need(@height))
+  }
+
+  @tally.spooks(waiter.nature) and @tally.seen_by(waiter.nature) >= waiter.nature.need(@height)
+}
+
 // The sheep closest to going, if the run has stalled with any left.
 pub fn Run.closest(self) -> Sheep? {
   claim (result is none) == (@tally.count >= @goal or @waiting.is_empty())

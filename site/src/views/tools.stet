@@ -2,7 +2,7 @@
 import icons { Icon }
 
 import ../game
-import ../rules/advice { night_after, woken, worth_fetching }
+import ../rules/advice { Forecast, night_after, worth_fetching }
 import ../rules/farm { rail_price }
 import ../rules/night { Bedroom }
 import ../state/deals
@@ -72,13 +72,10 @@ pub view RoundUp() {
     <button disabled={@trial is none} aria-describedby="gain" on.click={deals.round_up()}>
       <Icon name={icons.dog}/>"Round up the lane"
     </button>
-    if @trial is some(night) {
-      wakes = not woken(game.night, night).is_empty()
-      <small id="gain" class="effect" class.better={not wakes} class.worse={wakes}>
-        {words.gain(game.night, night)}
-      </small>
+    if @trial is some(night) and Forecast.of_round_up(game.night, night) is some(forecast) {
+      <small id="gain" class="effect {forecast.tone().name}">{words.gain(forecast)}</small>
     } else {
-      <small id="gain" class="muted">"The dog can’t do better"</small>
+      <small id="gain" class="muted">{words.no_gain}</small>
     }
   </div>
 }
