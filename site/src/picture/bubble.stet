@@ -1,8 +1,7 @@
 // Where the speech bubble goes, so that it covers no sheep's tag or charm. Nothing here draws.
 import ./crowd { Figure, stage_width }
-import ./ewe { tag_width }
-import ./pen { Point, mix }
-import ./sprites { smallest_numbered }
+import ./emblems { clearance, emblems_of }
+import ./pen { Pill, Point, mix }
 
 // The bubble keeps to the strip between the chalkboard and the tags of the back row.
 const strip = 379.0
@@ -12,26 +11,21 @@ const half_height = 13.0
 const widest = 5.0
 const narrowest = 1.5
 
-// The width of the dark edge that sets it off from the fleeces.
-pub const outline = 1.0
+// The width of the dark edge that sets it off from the fleeces. It just fills the room that's left
+// round each emblem.
+pub const outline = clearance
 
-// A box with round ends, or a disc. `reach` is how far the center of each end is from the middle.
-pub data Pill { middle: Point, reach: F64 = 0.0, radius: F64 }
+// The size of the lettering, and the room that's allowed for each letter of that size.
+pub const letter_size = 14.0
+const letter_width = 8.6
 
-// The space between two pills, which is below zero if they overlap.
-fn Pill.gap(self, other: Pill) -> F64 {
-  across = max((@middle.x - other.middle.x).abs() - @reach - other.reach, 0.0)
-  down = @middle.y - other.middle.y
-  (across * across + down * down).sqrt() - @radius - other.radius
-}
-
-// The tail is a row of overlapping discs, each given as x, y and radius.
-pub data Bubble { body: Pill, tail: List<(F64, F64, F64)> }
+// The tail is a row of overlapping discs.
+pub data Bubble { body: Pill, tail: List<Pill> }
 
 pub fn Bubble.new(speaker: Figure, text: Str, crowd: [Figure]) -> Bubble {
   emblems = crowd.flat_map(emblems_of)
   tip = tip_for(speaker, emblems)
-  body = body_near(tip.x, 4.3 * F64(text.char_count()), emblems)
+  body = body_near(tip.x, letter_width * F64(text.char_count()) / 2.0, emblems)
 
   // The tail leans whichever way lets most of it show.
   nearest = tip.x.clamp(body.middle.x - body.reach, body.middle.x + body.reach)
@@ -39,38 +33,8 @@ pub fn Bubble.new(speaker: Figure, text: Str, crowd: [Figure]) -> Bubble {
     lean => (nearest + lean).clamp(body.middle.x - body.reach, body.middle.x + body.reach)
   )
   tails = roots.map(x => tail_between(Point { x, y: body.middle.y }, tip, emblems))
-  best = tails.min_by(tail => tail.count(it => it.2 < narrowest)) else panic("there are seven")
-  Bubble { body, tail: best.filter(it => it.2 > 0.0) }
-}
-
-// Her tag, and her charm if she has one, where draw_sheep puts them.
-fn emblems_of(figure: Figure) -> List<Pill> {
-  tag = if figure.size < smallest_numbered {
-    on_sheep(figure, -10.0, -44.0, 0.0, 11.0)
-  } else {
-    on_sheep(figure, -11.0, -42.0, tag_width(figure.need) / 2.0 - 15.0, 15.0)
-  }
-
-  if charm_of(figure) is some(charm) { [tag, charm] } else { [tag] }
-}
-
-pub fn charm_of(figure: Figure) -> Pill? {
-  if figure.sheep.nature.quirk != :superstitious { return none }
-  on_sheep(figure, 38.0, -82.0, 0.0, 15.0)
-}
-
-// The figures are in hundredths of her length. The pill has room for her to breathe and to pitch,
-// and for the bubble's outline.
-fn on_sheep(figure: Figure, x: F64, y: F64, reach: F64, radius: F64) -> Pill {
-  (scale, sin, cos) = (figure.size / 100.0, figure.tilt.sin(), figure.tilt.cos())
-  Pill {
-    middle: Point {
-      x: figure.at.x + scale * (x * cos - y * sin),
-      y: figure.at.y - figure.lift + scale * (x * sin + y * cos),
-    },
-    reach: scale * reach,
-    radius: scale * (radius + 1.2 + reach * sin.abs()) + outline,
-  }
+  best = tails.min_by(tail => tail.count(it => it.radius < narrowest)) else panic("there are seven")
+  Bubble { body, tail: best.filter(it => it.radius > 0.0) }
 }
 
 // The tail ends at the top of her fleece, or lower if the bubble would hide that. If a neighbour's
@@ -103,7 +67,7 @@ fn body_near(x: F64, reach: F64, emblems: [Pill]) -> Pill {
 
 // It tapers to the tip, and narrows to squeeze past an emblem. A disc that's right over one gets a
 // radius below zero, so the tail seems to pass behind it.
-fn tail_between(root: Point, tip: Point, emblems: [Pill]) -> List<(F64, F64, F64)> {
+fn tail_between(root: Point, tip: Point, emblems: [Pill]) -> List<Pill> {
   length = root.distance(tip)
   near = emblems.filter(it => {
     off_line = (tip.x - root.x) * (it.middle.y - root.y) - (tip.y - root.y) * (it.middle.x - root.x)
@@ -116,6 +80,6 @@ fn tail_between(root: Point, tip: Point, emblems: [Pill]) -> List<(F64, F64, F64
     point = Pill { middle: root.toward(tip, part), radius: 0.0 }
     var radius = mix(widest, narrowest, part)
     for emblem in near { radius = min(radius, emblem.gap(point)) }
-    (point.middle.x, point.middle.y, radius)
+    Pill { ..point, radius }
   })
 }

@@ -11,7 +11,7 @@ fn expect_clear(bubble: Bubble, crowd: [Figure]) {
   body = bubble.body
   expect 0.0 < body.middle.x - body.reach - body.radius
   expect body.middle.x + body.reach + body.radius < stage_width
-  parts = [body] + bubble.tail.map(((x, y, radius)) => Pill { middle: Point { x, y }, radius })
+  parts = [body] + bubble.tail
   emblems = crowd.flat_map(emblems_of)
 
   // A disc that just touches an emblem may be over by a rounding error.
@@ -35,9 +35,9 @@ test "in any crowd, the bubble is clear of the emblems and the chalkboard, and p
       expect bubble.body.middle.y - bubble.body.radius - outline >= 364.0
 
       // The tail comes out from under the body, and ends on her.
-      (x, y, _) = bubble.tail.last() else panic("there's no tail")
-      expect y > bubble.body.middle.y + bubble.body.radius + 3.0
-      expect Point { x, y }.distance(speaker.middle()) < 0.5 * speaker.size + 2.0
+      tip = bubble.tail.last()?.middle else panic("there's no tail")
+      expect tip.y > bubble.body.middle.y + bubble.body.radius + 3.0
+      expect tip.distance(speaker.middle()) < 0.5 * speaker.size + 2.0
     }
   }
 }

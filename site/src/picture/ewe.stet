@@ -2,7 +2,8 @@
 import browser
 
 import ./crowd { Figure, Mood }
-import ./pen { Pen, box, disc, label, line, oval, polygon, puffs }
+import ./emblems { blank_tag, breath, numbered_tag }
+import ./pen { Pen, Pill, box, disc, label, line, oval, polygon, puffs }
 import ../rules/sheep { Nature, Ribbon }
 
 const fleece: [(F64, F64, F64); 8] = [
@@ -52,7 +53,7 @@ pub fn draw_sheep(pen: Pen, figure: Figure, seconds: F64, has_number: Bool = tru
     ])
   }
 
-  pen.translate(0, 1.2 * (seconds * 2.0 + F64(figure.sheep.id)).sin())
+  pen.translate(0, breath * (seconds * 2.0 + F64(figure.sheep.id)).sin())
   puffs(pen, if nature.is_black { "#7b7494" } else { "#b9b2c8" }, fleece, swell: 2.0)
   puffs(pen, if nature.is_black { "#26222f" } else { "#fbf6ea" }, fleece)
   draw_head(pen, nature, figure.mood)
@@ -89,10 +90,15 @@ fn draw_scarf(pen: Pen, color: Str) {
   line(pen, color, 9.0, [(25.0, -36.0), (23.0, -15.0)])
 }
 
+// It's a four-leaf clover on a stalk, and its leaves have to stay within the charm's radius.
 fn draw_charm(pen: Pen) {
-  line(pen, "#d9c2ff", 2.5, [(33.0, -68.0), (37.0, -78.0)])
+  (x, y) = (emblems.charm.middle.x, emblems.charm.middle.y)
+  line(pen, "#d9c2ff", 2.5, [(x - 5.0, y + 14.0), (x - 1.0, y + 4.0)])
   puffs(pen, "#c59bff", [
-    (31.0, -84.0, 5.5), (45.0, -84.0, 5.5), (38.0, -91.0, 5.5), (38.0, -78.0, 5.0),
+    (x - 7.0, y - 2.0, 5.5),
+    (x + 7.0, y - 2.0, 5.5),
+    (x, y - 9.0, 5.5),
+    (x, y + 4.0, 5.0),
   ])
 }
 
@@ -106,12 +112,12 @@ fn draw_crown(pen: Pen) {
 // The tag says how many she must see, and its color says whether she will.
 fn draw_tag(pen: Pen, figure: Figure, has_number: Bool) {
   color = tag_color(figure.mood)
-  if not has_number { return disc(pen, color, -10.0, -44.0, 11.0) }
+  if not has_number {
+    return disc(pen, color, blank_tag.middle.x, blank_tag.middle.y, blank_tag.radius)
+  }
 
-  text = "{figure.need}"
-  width = tag_width(figure.need)
-  box(pen, color, -11.0 - width / 2.0, -57.0, width, 30.0, corner: 15.0)
-  label(pen, "white", text, -11.0, -41.0, 23.0)
+  Pill { middle, reach, radius } = numbered_tag(figure.need)
+  (left, top) = (middle.x - reach - radius, middle.y - radius)
+  box(pen, color, left, top, 2.0 * (reach + radius), 2.0 * radius, corner: radius)
+  label(pen, "white", "{figure.need}", middle.x, middle.y + 1.0, 23.0)
 }
-
-pub fn tag_width(need: Int) -> F64 { 16.0 + 14.0 * F64("{need}".size) }

@@ -3,6 +3,7 @@ import math { pi }
 
 import ./crowd { Figure, Grid, beyond_fence }
 import ./pen { Point, mix, scatter }
+import ./room { along_fence }
 import ../rules/run { Run }
 import ../rules/timing { count_at, end_of_run, jump_time }
 
@@ -72,7 +73,7 @@ fn on_the_way(from: Figure, to: Figure, rails: Int, since_jump: F64) -> Figure {
   if since_jump >= half_leap + trot { return to }
 
   lane = 0.15 + 0.7 * scatter(from.sheep.id)
-  crossing = Point { x: mix(604.0, 516.0, lane), y: mix(440.0, 586.0, lane) }
+  crossing = along_fence(lane)
   takeoff = Figure {
     ..from,
     at: Point { ..crossing, x: crossing.x - 105.0 },

@@ -2,8 +2,9 @@
 import browser
 import math { tau }
 
-import ./bubble { Bubble, charm_of, outline }
+import ./bubble { Bubble, letter_size, outline }
 import ./crowd { Figure, stage_height, stage_width }
+import ./emblems { charm_of }
 import ./pen { Pen, label, line, puffs }
 
 // The ring breaks off on either side of her charm. One that was wide enough to go round it would
@@ -32,10 +33,11 @@ pub fn draw_speech(pen: Pen, figure: Figure, text: Str, crowd: [Figure]) {
   bubble = Bubble(figure, text, crowd)
   (middle, reach) = (bubble.body.middle, bubble.body.reach)
   ends = [(middle.x - reach, middle.y), (middle.x + reach, middle.y)]
+  tail = bubble.tail.map(it => (it.middle.x, it.middle.y, it.radius))
   for (color, swell) in [("#3a2500", outline), ("#ffd678", 0.0)] {
-    puffs(pen, color, bubble.tail, swell)
+    puffs(pen, color, tail, swell)
     line(pen, color, 2.0 * (bubble.body.radius + swell), ends)
   }
 
-  label(pen, "#3a2500", text, middle.x, middle.y + 0.5, 14.0)
+  label(pen, "#3a2500", text, middle.x, middle.y + 0.5, letter_size)
 }

@@ -12,6 +12,16 @@ pub fn Point.toward(self, other: Point, part: F64) -> Point {
 
 pub fn Point.distance(self, other: Point) -> F64 { (@x - other.x).hypot(@y - other.y) }
 
+// A box with round ends, or a disc. `reach` is how far the center of each end is from the middle.
+pub data Pill { middle: Point, reach: F64 = 0.0, radius: F64 }
+
+// The space between two pills, which is below zero if they overlap.
+pub fn Pill.gap(self, other: Pill) -> F64 {
+  across = max((@middle.x - other.middle.x).abs() - @reach - other.reach, 0.0)
+  down = @middle.y - other.middle.y
+  (across * across + down * down).sqrt() - @radius - other.radius
+}
+
 pub fn mix(from: F64, to: F64, part: F64) -> F64 { from + (to - from) * part }
 
 // A number from 0 to 1 that looks random, but is always the same for the same `n`.

@@ -1,6 +1,6 @@
 // Draws a bedroom, whose floor has turned to meadow, or the real meadow outside.
 import ./crowd { stage_height, stage_width }
-import ./pen { Pen, box, disc, line, mix, oval, polygon, scatter, wash }
+import ./pen { Pen, Point, box, disc, line, mix, oval, polygon, scatter, wash }
 import ../rules/street { House, News, Rails }
 
 pub const ceiling = 170.0
@@ -89,19 +89,24 @@ pub fn draw_weather(pen: Pen, news: News, sky: Str, x: F64, y: F64) {
   if news != :full_moon { disc(pen, sky, x - 7.0, y - 4.0, 14.0) }
 }
 
-// The fence runs from the back of the room to the front.
+// The fence runs from the back of the room to the front. These are the feet of its end posts.
+const back = Point { x: 604.0, y: 440.0 }
+const front = Point { x: 516.0, y: 586.0 }
+
+// The ground under the fence, from 0 at the back to 1 at the front.
+pub fn along_fence(part: F64) -> Point { back.toward(front, part) }
+
 pub fn draw_fence(pen: Pen, rails: Rails) {
-  (back_x, back_y, front_x, front_y) = (604.0, 440.0, 516.0, 586.0)
-  line(pen, "rgb(10 20 30 / 0.22)", 10.0, [(back_x + 5.0, back_y), (front_x + 5.0, front_y)])
+  line(pen, "rgb(10 20 30 / 0.22)", 10.0, [(back.x + 5.0, back.y), (front.x + 5.0, front.y)])
   for rail in 1..=rails {
     up = 20.0 + 15.0 * F64(rail)
-    ends = [(back_x, back_y - 0.8 * up), (front_x, front_y - up)]
+    ends = [(back.x, back.y - 0.8 * up), (front.x, front.y - up)]
     line(pen, "#6e4a2b", 8.0, ends)
     line(pen, "#e0b57e", 5.0, ends)
   }
 
   for part in [0.0, 0.5, 1.0] {
-    (x, y) = (mix(back_x, front_x, part), mix(back_y, front_y, part))
+    Point { x, y } = along_fence(part)
     tall = (36.0 + 15.0 * F64(rails)) * mix(0.8, 1.0, part)
     box(pen, "#6e4a2b", x - 6.0, y - tall, 12.0, tall, corner: 4.0)
     box(pen, "#c8965c", x - 4.0, y - tall + 2.0, 7.0, tall - 4.0, corner: 3.0)

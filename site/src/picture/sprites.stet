@@ -3,12 +3,10 @@
 import browser
 
 import ./crowd { Figure, Mood }
+import ./emblems { smallest_numbered }
 import ./ewe { draw_sheep }
 import ./pen { Pen, Point }
 import ../rules/sheep { Nature, Sheep }
-
-// Below this size, a number would only be a smudge.
-pub const smallest_numbered = 36.0
 
 // A stamp is this many pixels square, and holds a sheep of `smallest_numbered` at twice the scale.
 const side = 80
