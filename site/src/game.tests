@@ -1,11 +1,11 @@
 import json
 import test_tabs { BrowserTab, css, in_row, open_blank_tab, open_tab, role, wait }
 
+import ./helpers/flocks { ladder, plain }
 import ./player {
   figures, go_to, open_farm, open_save, play_night, start_new_game, swap_farm, tells_of_lost_save,
 }
 import ./rules/farm { Farm, farm_with }
-import ./rules/helpers { ladder, plain }
 
 with test_tabs
 

@@ -1,4 +1,4 @@
-import ./rules/helpers { ladder, numbered }
+import ./helpers/flocks { ladder, numbered }
 
 expect [2, 4, 14, 49].map(it => roman(it)) == ["II", "IV", "XIV", "XLIX"]
 

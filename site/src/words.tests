@@ -1,8 +1,5 @@
+import ./helpers/flocks { black, ladder, loyal, numbered, plain, superstitious }
 import ./rules/farm { with_news }
-import ./rules/helpers { ladder, numbered, plain }
-
-const loyal = Nature { wariness: 2, ribbon: :blue, quirk: :loyal }
-const superstitious = Nature { wariness: 1, ribbon: :red, quirk: :superstitious }
 
 fn verdict(natures: [Nature], goal: Size) -> Text {
   run = Run(numbered(natures), 100, goal)
@@ -13,17 +10,17 @@ test "a sheep's conditions allow for the fence and her quirk" {
   expect conditions(plain(0), 180) == "Is willing to go first."
   expect conditions(plain(1), 100) == "Must see 1 other jump."
   expect conditions(plain(10), 140) == "Must see 14 others jump."
-  expect conditions(loyal, 100) == "Must see 2 friends with a blue ribbon jump."
-  expect conditions(superstitious, 100)
+  expect conditions(loyal(2), 100) == "Must see 2 friends with a blue ribbon jump."
+  expect conditions(superstitious(1), 100)
     == "Must see 1 other jump. Won’t go straight after a black sheep."
 }
 
 test "a stall names the closest sheep, and says what holds her back" {
   expect verdict([plain(5), plain(2)], 8)
     == "Stalls at 0 of 8. Bramble is closest to going. She must see 2 jump, and sees none."
-  expect verdict([loyal, plain(0), Nature { wariness: 1, ribbon: :blue }], 8)
+  expect verdict([loyal(2), plain(0), Nature { wariness: 1, ribbon: :blue }], 8)
     == "Stalls at 2 of 8. Agnes is closest to going. She must see 2 with a blue ribbon jump, and sees only 1."
-  expect verdict([Nature { ..plain(0), is_black: true }, superstitious], 8)
+  expect verdict([black(0), superstitious(1)], 8)
     == "Stalls at 1 of 8. Bramble is closest to going. She has seen enough, but the last to jump was a black sheep."
 }
 
@@ -35,9 +32,8 @@ fn first_excuse(natures: [Nature]) -> Text {
 test "a sheep's excuse fits her reason" {
   expect first_excuse([plain(2)]) == "After you…"
   expect first_excuse([plain(0), plain(3)]) == "Just 2 more…"
-  expect first_excuse([plain(0), loyal]) == "2 more blue first!"
-  expect first_excuse([Nature { ..plain(0), is_black: true }, superstitious])
-    == "Not after a black one!"
+  expect first_excuse([plain(0), loyal(2)]) == "2 more blue first!"
+  expect first_excuse([black(0), superstitious(1)]) == "Not after a black one!"
 }
 
 test "a run that doesn't stall says how many sheep are short or spare" {
@@ -65,13 +61,11 @@ test "a sheep's prospect says when she jumps, how far short she is, or that she'
 }
 
 test "a lot warns of its black sheep and its superstitions" {
-  black = Nature { ..plain(10), is_black: true }
-  expect lot_conditions(Lot.of(:followers, [plain(5), black, black]), 120)
+  expect lot_conditions(Lot.of(:followers, [plain(5), black(10), black(10)]), 120)
     == "Must see 6–12 · 2 black"
-  expect lot_conditions(Lot.of(:superstitious, [superstitious]), 200)
+  expect lot_conditions(Lot.of(:superstitious, [superstitious(1)]), 200)
     == "Must see 2, not after black"
-  expect lot_conditions(Lot.of(:black_leader, [Nature { ..black, wariness: 0 }]), 100)
-    == "Spooks the superstitious"
+  expect lot_conditions(Lot.of(:black_leader, [black(0)]), 100) == "Spooks the superstitious"
 }
 
 test "the bulletin says which way the news cuts, and by how much" {

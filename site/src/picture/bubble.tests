@@ -1,8 +1,7 @@
 import ./crowd { lined_up }
 import ./flight { in_flight }
-import ../rules/helpers { numbered, plain }
+import ../helpers/flocks { numbered, plain, superstitious }
 import ../rules/run { Run }
-import ../rules/sheep { Nature }
 import ../rules/timing { end_of_run }
 
 const longest_excuse = "Not after a black one!"
@@ -22,9 +21,8 @@ test "in any crowd, the bubble is clear of the emblems and the chalkboard, and p
   set_time_limit(120s)
   charm_every = each(1, 3, 1000)
   for size in List.filled_by(40, at => at + 1) + [55, 70, 100, 150, 200, 240, 400, 700, 999] {
-    natures = List.filled_by(size, at => Nature {
-      ..plain(at + 1),
-      quirk: if (at + 1) % charm_every == 0 { :superstitious } else { :plain },
+    natures = List.filled_by(size, at => {
+      if (at + 1) % charm_every == 0 { superstitious(at + 1) } else { plain(at + 1) }
     })
 
     crowd = lined_up(Run(numbered(natures), 200, 8))
@@ -44,8 +42,7 @@ test "in any crowd, the bubble is clear of the emblems and the chalkboard, and p
 
 test "the bubble keeps clear of the last jumpers, who are still in the air as the run stalls" {
   (jumps, rails) = (each(1, 12, 40, 300), each(1, 5))
-  spooked = Nature { ..plain(0), quirk: :superstitious }
-  run = Run(numbered(List.filled(jumps, spooked) + [Nature { ..spooked, wariness: 999 }]), 100, 375)
+  run = Run(numbered(List.filled(jumps, superstitious(0)) + [superstitious(999)]), 100, 375)
   for later in 0..1000 by 50 {
     crowd = in_flight(lined_up(run), run, rails, end_of_run(jumps) + later)
     expect_clear(Bubble(crowd[jumps], longest_excuse, crowd), crowd)

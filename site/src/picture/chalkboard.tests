@@ -1,9 +1,9 @@
 // Reads the chalkboard's caption and marker back from the pixels of the page.
 import test_tabs { BrowserTab, wait }
 
+import ../helpers/flocks { black, ladder, loyal, plain, superstitious }
 import ../player { color, go_to, open_farm, swap_farm, verdict }
 import ../rules/farm { Farm, countess_stalled, farm_with }
-import ../rules/helpers { ladder, plain }
 import ../rules/sheep { Nature }
 
 with test_tabs
@@ -19,15 +19,12 @@ fn caption_for(tab: BrowserTab, natures: List<Nature>) -> List<Bool> {
 
 test "the caption is the same for stalls with the same cause, and differs for any other" {
   set_time_limit(120s)
-  black = Nature { ..plain(0), is_black: true }
-  spooked = Nature { ..plain(1), quirk: :superstitious }
-  loyal = Nature { wariness: 1, ribbon: :blue, quirk: :loyal }
   pairs: List<(List<Nature>, List<Nature>)> = [
-    ([black, spooked] + ladder(8)[2..].list(), [black, black, spooked]),
-    ([plain(0), loyal] + ladder(8)[2..].list(), ladder(3) + [loyal]),
+    ([black(0), superstitious(1)] + ladder(8)[2..].list(), [black(0), black(0), superstitious(1)]),
+    ([plain(0), loyal(1)] + ladder(8)[2..].list(), ladder(3) + [loyal(1)]),
     (ladder(5), []),
-    (ladder(3) + [plain(4)], [black, Nature { ..spooked, wariness: 2 }]),
-    (ladder(8), ladder(9) + [loyal]),
+    (ladder(3) + [plain(4)], [black(0), superstitious(2)]),
+    (ladder(8), ladder(9) + [loyal(1)]),
   ]
 
   tab = open_farm(Farm(1))

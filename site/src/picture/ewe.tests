@@ -4,9 +4,9 @@ import test_tabs { BrowserTab, TestColor, css, wait }
 import ./bubble { Bubble }
 import ./crowd { Grid, beyond_fence, lined_up, put_to_grass }
 import ./pen { Point }
+import ../helpers/flocks { black, ids, ladder, plain, superstitious }
 import ../player { click_sheep, color, go_to, in_pixels, open_farm, stage, swap_farm, verdict }
 import ../rules/farm { Farm, countess_alone, countess_stalled, farm_with, stocked, with_news }
-import ../rules/helpers { ids, ladder, plain }
 import ../rules/market { Lot }
 
 with test_tabs
@@ -211,10 +211,8 @@ fn move_ring(tab: BrowserTab, figure: Figure) {
 
 test "the bubble covers neither the charm of the sheep who speaks, nor any number" {
   set_time_limit(120s)
-  black = Nature { ..plain(0), is_black: true }
-  spooked = Nature { ..plain(1), quirk: :superstitious }
-  others = if each(true, false) { ladder(8)[2..].list() } else { List.filled(13, spooked) }
-  farm = farm_with([[black, spooked] + others], [1])
+  others = if each(true, false) { ladder(8)[2..].list() } else { List.filled(13, superstitious(1)) }
+  farm = farm_with([[black(0), superstitious(1)] + others], [1])
   tab = open_closely(farm)
   expect verdict(tab)[0] == "Stalls at 1 of 8"
 
@@ -248,8 +246,7 @@ fn Sighting.has_whole_charm(self, tab: BrowserTab) -> Bool {
 
 test "the ring goes round the sheep on the card, and leaves her charm whole" {
   set_time_limit(120s)
-  spooked = Nature { ..plain(0), quirk: :superstitious }
-  farm = farm_with([[spooked] + List.filled(each(0, 29, 69, 239), plain(1))], [1])
+  farm = farm_with([[superstitious(0)] + List.filled(each(0, 29, 69, 239), plain(1))], [1])
   tab = open_closely(farm)
   figure = lined_up(farm.tonight().bedrooms[0].run)[0]
   move_ring(tab, figure)

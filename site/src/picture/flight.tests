@@ -1,9 +1,9 @@
 import random
 
 import ./crowd { lined_up }
-import ../rules/helpers { ids, ladder, leaders, numbered, plain }
+import ../helpers/flocks { black, ids, ladder, leaders, numbered, plain, superstitious }
 import ../rules/market
-import ../rules/sheep { Nature, Sheep }
+import ../rules/sheep { Sheep }
 
 // The fence slants, so this says where it is at a sheep's own depth.
 fn is_over_fence(figure: Figure) -> Bool {
@@ -36,9 +36,7 @@ fn crossings(run: Run) -> List<Sheep> {
 }
 
 test "the sheep are seen to jump in the run's order, which isn't the order they stand in" {
-  black = Nature { ..plain(0), is_black: true }
-  superstitious = Nature { ..plain(1), quirk: :superstitious }
-  run = Run(numbered([plain(3), superstitious, black, plain(0), plain(9), plain(1)]), 100, 8)
+  run = Run(numbered([plain(3), superstitious(1), black(0), plain(0), plain(9), plain(1)]), 100, 8)
   expect ids(lined_up(run).map(it => it.sheep)) == [2, 3, 1, 5, 0, 4]
   expect ids(crossings(run)) == [2, 5, 1, 0, 3]
 }

@@ -1,9 +1,9 @@
 // Reads the houses back from the pixels of the page.
 import test_tabs { BrowserTab, wait }
 
+import ../helpers/flocks { leaders }
 import ../player { color, go_to, open_farm, signs }
 import ../rules/farm { countess_alone, farm_with }
-import ../rules/helpers { leaders }
 
 with test_tabs
 

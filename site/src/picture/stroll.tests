@@ -1,5 +1,5 @@
 import ./crowd { put_to_grass }
-import ../rules/helpers { ladder, numbered }
+import ../helpers/flocks { ladder, numbered }
 
 test "a new sheep walks in from the left, and everyone ends up in place" {
   var stroll = Stroll(put_to_grass(numbered(ladder(2))))

@@ -2,9 +2,8 @@ import random
 
 import ./dog { scattered_farm }
 import ./farm { farm_with, rail_price, training_price }
-import ./helpers { ids, ladder, leaders, plain }
 import ./market { Scale }
-import ./sheep { Nature }
+import ../helpers/flocks { black, ids, ladder, leaders, plain, superstitious }
 
 test "a deal can be tried out before it can be afforded" {
   farm = farm_with([ladder(8)[1..].list()], [1], coins: 0)
@@ -26,9 +25,8 @@ test "the dog fetches only from the pasture, and only sheep that will jump" {
 }
 
 test "a black sheep in the pasture can hide one who would help alone" {
-  superstitious = [1, 2].map(it => Nature { ..plain(it), quirk: :superstitious })
-  var farm =
-    farm_with([[Nature { ..plain(1), is_black: true }, plain(3), plain(0)] + superstitious], [1])
+  spooked = [1, 2].map(it => superstitious(it))
+  var farm = farm_with([[black(1), plain(3), plain(0)] + spooked], [1])
   farm.make(:move([0, 1], none))
   expect worth_fetching(farm, farm.tonight().bedrooms[0]).is_empty()
 
@@ -161,8 +159,8 @@ test "a count that rises because the neighbour wakes settles nobody, and is bad 
 
 test "a count that falls because the neighbour settles can bring sleep, and is good news" {
   // The black leader is all that keeps Mrs Crumb awake.
-  spooked = List.filled(8, Nature { ..plain(0), quirk: :superstitious })
-  farm = farm_with([[Nature { ..plain(0), is_black: true }] + spooked, ladder(18)], [1, 1])
+  spooked = List.filled(8, superstitious(0))
+  farm = farm_with([[black(0)] + spooked, ladder(18)], [1, 1])
   forecast = foresee(farm, :move([0], House.student), :student)
   expect forecast == Forecast {
     house: :student,

@@ -1,10 +1,10 @@
 import random
 
 import ./farm { Farm, Refusal, at_grass, farm_with, with_news }
-import ./helpers { ids, ladder, leaders, plain }
 import ./run { model_jumpers }
 import ./sheep { Nature, Quirk, Ribbon }
 import ./street { Rails }
+import ../helpers/flocks { black, ids, ladder, leaders, plain, superstitious }
 
 fn ids_in(farm: Farm, place: House?) -> List<Int> {
   ids(farm.flock.filter(it => it.bedroom == place))
@@ -62,8 +62,8 @@ test "there's nothing to round up with no sheep, or when all would sleep" {
 // At Young Tobias's fence the black sheep stops all the others, but at the Nurse's, one follows
 // her.
 pub fn spooked_farm() -> Farm {
-  spooked = List.filled(60, Nature { ..plain(0), quirk: :superstitious })
-  at_grass(spooked + [Nature { ..plain(9), is_black: true }, plain(10)], [1, 2, 1])
+  spooked = List.filled(60, superstitious(0))
+  at_grass(spooked + [black(9), plain(10)], [1, 2, 1])
 }
 
 test "a house that's passed over can sleep after all, once a black sheep has gone next door" {

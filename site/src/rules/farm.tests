@@ -1,4 +1,4 @@
-import ./helpers { housed, ids, ladder, leaders, numbered }
+import ../helpers/flocks { housed, ids, ladder, leaders, numbered }
 
 // A farm partway through a game, with a client for each group of sheep.
 pub fn farm_with(groups: [List<Nature>], fences: Fences, coins: Size = 100) -> Farm {

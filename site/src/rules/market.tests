@@ -1,6 +1,6 @@
 import ./farm { Farm, farm_with }
-import ./helpers { leaders, numbered, plain }
 import ./run { Run }
+import ../helpers/flocks { leaders, numbered, plain }
 
 expect Lot.of(:leader, [plain(0)]).price == 40
 expect Lot.of(:timid, [plain(50), plain(20)]).price == 6

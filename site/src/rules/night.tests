@@ -1,4 +1,4 @@
-import ./helpers { housed, ladder, leaders, numbered }
+import ../helpers/flocks { housed, ladder, leaders, numbered }
 
 fn counts(night: Night) -> List<(Int, Int)> {
   night.bedrooms.map(it => (it.run.tally.count, it.run.goal))

@@ -1,4 +1,4 @@
-import ./helpers { plain }
+import ../helpers/flocks { plain }
 
 expect [0, 1, 2, 3, 6, 7, 15, 16, 39, 40, 99, 100].map(it => price_at(it))
   == [20, 7, 7, 5, 5, 4, 4, 3, 3, 2, 2, 1]

@@ -1,7 +1,7 @@
 import random
 
-import ./helpers { ids, leaders, numbered, plain }
 import ./sheep { Nature, Quirk, Ribbon }
+import ../helpers/flocks { black, ids, leaders, loyal, numbered, plain, superstitious }
 
 fn run_of(natures: [Nature], height: Height = 100, goal: Size = 999) -> Run {
   Run(numbered(natures), height, goal)
@@ -41,23 +41,19 @@ test "a higher fence raises what a follower must see, but not a leader" {
 }
 
 test "a loyal sheep counts only her friends" {
-  loyal = Nature { wariness: 2, ribbon: :blue, quirk: :loyal }
   friend = Nature { wariness: 0, ribbon: :blue }
-  expect run_of([loyal, plain(0), plain(0), friend]).tally.count == 3
-  expect run_of([loyal, friend, friend]).tally.count == 3
+  expect run_of([loyal(2), plain(0), plain(0), friend]).tally.count == 3
+  expect run_of([loyal(2), friend, friend]).tally.count == 3
 }
 
 test "a superstitious sheep waits until a white sheep has gone" {
-  black = Nature { ..plain(0), is_black: true }
-  superstitious = Nature { ..plain(1), quirk: :superstitious }
-  stalled = run_of([black, superstitious, plain(3)])
+  stalled = run_of([black(0), superstitious(1), plain(3)])
   expect stalled.tally.count == 1 and stalled.closest()?.id == 1
-  expect ids(run_of([black, superstitious, plain(1)]).tally.jumpers) == [0, 2, 1]
+  expect ids(run_of([black(0), superstitious(1), plain(1)]).tally.jumpers) == [0, 2, 1]
 }
 
 test "the closest sheep is the one short of fewest jumps, and not the least wary" {
-  loyal = Nature { wariness: 2, ribbon: :blue, quirk: :loyal }
-  expect run_of([plain(0), plain(1), loyal, plain(3)]).closest()?.id == 3
+  expect run_of([plain(0), plain(1), loyal(2), plain(3)]).closest()?.id == 3
 }
 
 type Small = Int where 0 <= it <= 5
@@ -148,7 +144,6 @@ test "the wariest willing sheep goes next, even among the very wariest" {
 }
 
 test "of two sheep who are equally close, the longer owned is named, whichever is the warier" {
-  loyal = Nature { wariness: 1, ribbon: :blue, quirk: :loyal }
-  expect run_of([plain(0), plain(2), loyal]).closest()?.id == 1
-  expect run_of([plain(0), loyal, plain(2)]).closest()?.id == 1
+  expect run_of([plain(0), plain(2), loyal(1)]).closest()?.id == 1
+  expect run_of([plain(0), loyal(1), plain(2)]).closest()?.id == 1
 }

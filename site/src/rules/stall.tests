@@ -1,18 +1,12 @@
-import ./helpers { ladder, numbered, plain }
 import ./sheep { Height, Nature, Quirk, Ribbon }
-
-const black_leader = Nature { ..plain(0), is_black: true }
-
-fn loyal(wariness: Small) -> Nature { Nature { wariness, ribbon: :blue, quirk: :loyal } }
-
-fn superstitious(wariness: Small) -> Nature { Nature { ..plain(wariness), quirk: :superstitious } }
+import ../helpers/flocks { black, ladder, loyal, numbered, plain, superstitious }
 
 fn cause(natures: [Nature], height: Height = 100) -> Cause? {
   cause_of(Run(numbered(natures), height, 8))
 }
 
 test "each kind of stall has its cause" {
-  expect cause([black_leader, superstitious(1)] + ladder(8)[2..].list()) == Cause.black_sheep
+  expect cause([black(0), superstitious(1)] + ladder(8)[2..].list()) == Cause.black_sheep
   expect cause([plain(0), loyal(1)] + ladder(8)[2..].list()) == Cause.too_few_friends
   expect cause(ladder(5)) == Cause.too_few_sheep and cause([]) == Cause.too_few_sheep
   expect cause([plain(0), plain(2)]) == Cause.gap and cause(ladder(8), height: 160) == Cause.gap
@@ -20,7 +14,7 @@ test "each kind of stall has its cause" {
 }
 
 test "a quirk isn't blamed if the closest would stall without it" {
-  expect cause([black_leader, superstitious(2)]) == Cause.gap
+  expect cause([black(0), superstitious(2)]) == Cause.gap
   expect cause([Nature { ..plain(0), ribbon: :blue }, loyal(2)]) == Cause.gap
   expect cause(ladder(4) + [loyal(4), plain(6)]) == Cause.gap
 }
@@ -30,9 +24,9 @@ test "a plain sheep who's closest only because a loyal one won't go isn't a gap"
 }
 
 test "of two fussy sheep, the closer is blamed" {
-  expect cause([black_leader, loyal(1), superstitious(1)]) == Cause.too_few_friends
-  expect cause([black_leader, superstitious(1), loyal(1)]) == Cause.black_sheep
-  expect cause([black_leader, black_leader, loyal(2), superstitious(1)]) == Cause.black_sheep
+  expect cause([black(0), loyal(1), superstitious(1)]) == Cause.too_few_friends
+  expect cause([black(0), superstitious(1), loyal(1)]) == Cause.black_sheep
+  expect cause([black(0), black(0), loyal(2), superstitious(1)]) == Cause.black_sheep
 }
 
 type Small = Int where 0 <= it <= 5

@@ -1,4 +1,4 @@
-import ./helpers { ladder, numbered }
+import ../helpers/flocks { ladder, numbered }
 
 expect [0, 1, 7, 299].map(it => jump_time(it)) == [1200, 1756, 4021, 15421]
 

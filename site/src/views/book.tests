@@ -1,8 +1,8 @@
 import test_tabs { BrowserTab, css, in_row, role }
 
+import ../helpers/flocks { ladder, loyal, plain }
 import ../player { click_sheep, figures, go_to, open_farm, signs }
 import ../rules/farm { Farm, farm_with, on_night }
-import ../rules/helpers { ladder, plain }
 import ../rules/sheep { Nature }
 
 with test_tabs
@@ -10,8 +10,8 @@ with test_tabs
 pub fn tick(tab: BrowserTab, name: Str) { tab.click(in_row(name, role(:checkbox))) }
 
 test "the book lists the bedroom's sheep, with their conditions at its fence" {
-  loyal = Nature { wariness: 10, ribbon: :blue, quirk: :loyal, is_black: true }
-  tab = open_farm(farm_with([[loyal, plain(0), plain(5)], ladder(2)], [3, 1]))
+  loyal_and_black = Nature { ..loyal(10), is_black: true }
+  tab = open_farm(farm_with([[loyal_and_black, plain(0), plain(5)], ladder(2)], [3, 1]))
   expect tab.texts(css(".book tbody tr")) == [
     "Bramble 0 jumps plain white red 20",
     "Clover 7 closest to going plain white red 5",
@@ -68,8 +68,7 @@ test "the keyboard can find out how far short a sheep is, and what a lesson woul
 
 test "the keyboard brings up the same card as a click, for every sheep in a bedroom" {
   set_time_limit(120s)
-  loyal = Nature { wariness: 2, ribbon: :blue, quirk: :loyal }
-  farm = farm_with([ladder(each(3, 9)) + [loyal, plain(20)]], [1])
+  farm = farm_with([ladder(each(3, 9)) + [loyal(2), plain(20)]], [1])
   tab = open_farm(farm)
   untouched = tab.texts(css(".sheep-card"))
   var by_keyboard = List<List<Text>>()

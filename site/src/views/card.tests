@@ -1,9 +1,9 @@
 import test_tabs { css, role }
 
+import ../helpers/flocks { ladder, plain }
 import ../picture/crowd { put_to_grass }
 import ../player { click_sheep, figures, go_to, in_pixels, open_farm, signs, stage, verdict }
 import ../rules/farm { Farm, farm_with, with_news }
-import ../rules/helpers { ladder, plain }
 
 with test_tabs
 

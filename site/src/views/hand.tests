@@ -1,10 +1,9 @@
 // A mouse on the picture.
 import test_tabs { BrowserTab, css }
 
-import ../picture/pen { Point }
+import ../helpers/flocks { plain }
 import ../player { click_sheep, in_pixels, open_farm, point_at_sheep, signs, stage }
 import ../rules/farm { Farm, farm_with, on_night }
-import ../rules/helpers { plain }
 
 with test_tabs
 

@@ -1,19 +1,16 @@
 import json
 import test_tabs { BrowserTab, css, wait }
 
+import ../helpers/flocks { black, ladder, leaders, loyal, plain, superstitious }
 import ../player {
   figures, fits_phone, go_to, open_farm, open_save, play_night, signs, start_new_game, swap_farm,
 }
 import ../rules/farm { Farm, about_to_win, farm_with, on_night, stocked, with_news }
-import ../rules/helpers { ladder, leaders, plain }
-import ../rules/market { Lot }
-import ../rules/sheep { Nature }
 import ../rules/street { House }
 
 with test_tabs
 
-const family =
-  Lot.of(:family, [1, 4].map(wariness => Nature { wariness, ribbon: :blue, quirk: :loyal }))
+const family = Lot.of(:family, [1, 4].map(it => loyal(it)))
 
 // Mrs Crumb's sheep lack only a leader, and Young Tobias has none, behind a fence of three rails.
 fn shopper(coins: Size) -> Farm {
@@ -162,7 +159,7 @@ test "the fair's price decides whether a lot can be afforded" {
 
 test "reloading doesn't take another fifth off" {
   tab = open_farm(market_day(10, [
-    Lot.of(:black_leader, [Nature { ..plain(0), is_black: true }]),
+    Lot.of(:black_leader, [black(0)]),
     Lot.of(:keen, [plain(1), plain(2)]),
     Lot.of(:followers, [plain(3), plain(3), plain(4), plain(4)]),
   ]))
@@ -294,7 +291,7 @@ test "on the narrowest phone, the fair's line, both prices and the button are wh
 }
 
 test "on a phone, the usual price leaves room for a lot's longest word" {
-  spooked = Lot.of(:superstitious, List.filled(53, Nature { ..plain(50), quirk: :superstitious }))
+  spooked = Lot.of(:superstitious, List.filled(53, superstitious(50)))
   tab = open_farm(market_day(5, [spooked]))
   tab.resize(each(320, 400), 568)
   expect struck(tab) == ["133"] and not tab.overflows_horizontally(css(".market li div"))

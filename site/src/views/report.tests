@@ -1,11 +1,11 @@
 import test_tabs { BrowserTab, becomes_true, css, wait }
 
+import ../helpers/flocks { ladder, leaders, plain }
 import ../player {
   Screen, figures, go_to, is_in_view, open_farm, open_on, phone, scroll_page_to, signs, stage,
   swap_farm, verdict,
 }
 import ../rules/farm { about_to_win, farm_with, on_night, with_news }
-import ../rules/helpers { ladder, leaders, plain }
 
 with test_tabs
 

@@ -1,11 +1,11 @@
 import test_tabs { BrowserTab, css, role }
 
-import ../player { click_sheep, go_to, open_farm, signs }
-import ../rules/farm { Farm, at_grass, farm_with }
-import ../rules/helpers { ladder }
 import ./book { tick }
 import ./stage { start_dragging_leader }
 import ./tools { offer }
+import ../helpers/flocks { ladder }
+import ../player { click_sheep, go_to, open_farm, signs }
+import ../rules/farm { Farm, at_grass, farm_with }
 
 with test_tabs
 

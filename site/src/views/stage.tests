@@ -1,13 +1,12 @@
 import test_tabs { BrowserTab, becomes_true, css, open_blank_tab, wait }
 
+import ../helpers/flocks { black, ladder, loyal, plain }
 import ../picture/crowd { Grid, beyond_fence, lined_up }
 import ../picture/pen { Point }
 import ../player {
   click_sheep, color, in_pixels, open_farm, point_at_sheep, signs, stage, swap_farm,
 }
 import ../rules/farm { Farm, farm_with, with_news }
-import ../rules/helpers { ladder, plain }
-import ../rules/sheep { Nature }
 
 with test_tabs
 
@@ -178,7 +177,7 @@ fn play_until(tab: BrowserTab, sign: Str) {
 
 test "the wariest sheep is still in her place halfway through the run, and is the last to land" {
   set_time_limit(120s)
-  farm = farm_with([[Nature { ..plain(7), is_black: true }] + ladder(7)], [1])
+  farm = farm_with([[black(7)] + ladder(7)], [1])
   wariest = lined_up(farm.tonight().bedrooms[0].run)[7]
   (x, y) = (wariest.at.x - 0.06 * wariest.size, wariest.at.y - 0.63 * wariest.size)
   tab = open_farm(farm)
@@ -239,8 +238,7 @@ test "only the closest sheep speaks, whoever is picked, and at night not until t
   set_time_limit(120s)
 
   // She's neither the boldest who balks, nor the first or the last to be bought or drawn.
-  loyal = Nature { wariness: 2, ribbon: :blue, quirk: :loyal }
-  farm = farm_with([[plain(0), plain(1), loyal, plain(5), plain(3), plain(4), plain(6)]], [1])
+  farm = farm_with([[plain(0), plain(1), loyal(2), plain(5), plain(3), plain(4), plain(6)]], [1])
   tab = open_farm(farm)
   expect speakers(tab, farm) == [4]
   click_sheep(tab, farm, 6)

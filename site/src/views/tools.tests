@@ -1,11 +1,10 @@
 import json
 import test_tabs { BrowserTab, css }
 
+import ../helpers/flocks { black, ladder, plain, superstitious }
 import ../player { figures, go_to, open_farm, signs, stage, verdict }
 import ../rules/dog { spooked_farm }
 import ../rules/farm { Farm, at_grass, farm_with, on_night, with_news }
-import ../rules/helpers { ladder, plain }
-import ../rules/sheep { Nature }
 import ../rules/street { House }
 
 with test_tabs
@@ -140,9 +139,8 @@ test "the help explains the round-up" {
 }
 
 test "the dog fetches a black sheep with the leader, though she then spooks the rest" {
-  spooked = List.filled(7, Nature { ..plain(1), quirk: :superstitious })
-  black = Nature { ..plain(1), is_black: true }
-  var farm = on_night(farm_with([[black] + spooked + [plain(0)]], [1]), 2)
+  spooked = List.filled(7, superstitious(1))
+  var farm = on_night(farm_with([[black(1)] + spooked + [plain(0)]], [1]), 2)
   farm.make(:move([0, 8], none))
   tab = open_farm(farm)
   expect tab.texts(css(".fetch .effect")) == ["Count 0 → 2"]

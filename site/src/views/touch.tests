@@ -1,8 +1,9 @@
 // Fingers on the picture.
-import test_tabs { BrowserTab, css, wait }
-
 import json
 import random
+import test_tabs { BrowserTab, css, wait }
+
+import ../helpers/flocks { ladder, plain }
 import ../names
 import ../picture/crowd { Figure, lined_up, put_to_grass }
 import ../picture/pen { Point }
@@ -10,7 +11,6 @@ import ../player {
   color, go_to, in_pixels, open_on, phone, place_of, scroll_of, scroll_page_to, signs, stage,
 }
 import ../rules/farm { Farm, farm_with, on_night }
-import ../rules/helpers { ladder, plain }
 import ../rules/street { House }
 
 with test_tabs

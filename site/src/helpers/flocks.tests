@@ -1,8 +1,17 @@
 // Short ways to write a flock in a test.
-import ./sheep { Nature, Sheep, Wariness }
-import ./street { House }
+import ../rules/sheep { Nature, Sheep, Wariness }
+import ../rules/street { House }
 
 pub fn plain(wariness: Wariness) -> Nature { Nature { wariness, ribbon: :red } }
+
+pub fn black(wariness: Wariness) -> Nature { Nature { ..plain(wariness), is_black: true } }
+
+// Her ribbon is blue, so the sheep above aren't her friends.
+pub fn loyal(wariness: Wariness) -> Nature { Nature { wariness, ribbon: :blue, quirk: :loyal } }
+
+pub fn superstitious(wariness: Wariness) -> Nature {
+  Nature { ..plain(wariness), quirk: :superstitious }
+}
 
 // Gives each sheep her position as her id.
 pub fn numbered(natures: [Nature]) -> List<Sheep> {
