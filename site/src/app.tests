@@ -1,13 +1,14 @@
 import json
 import test_tabs { BrowserTab, css, in_row, open_blank_tab, open_tab, role, wait }
 
+import ./helpers/farms { countess_stalled }
 import ./helpers/flocks { ladder }
+import ./helpers/plain_player { played_until }
 import ./player {
   figures, fits_phone, go_to, open_farm, open_save, play_night, signs, stage, start_new_game,
   tells_of_lost_save, verdict,
 }
-import ./rules/advice { played_until }
-import ./rules/farm { Farm, countess_stalled, farm_with }
+import ./rules/farm { Farm, farm_with }
 import ./rules/sheep { Nature }
 import ./rules/street { House }
 

@@ -1,6 +1,7 @@
 import json
 import test_tabs { BrowserTab, css, in_row, open_blank_tab, open_tab, role, wait }
 
+import ./helpers/farms { busy_farm }
 import ./helpers/flocks { ladder, plain }
 import ./player {
   figures, go_to, open_farm, open_save, play_night, start_new_game, swap_farm, tells_of_lost_save,
@@ -8,13 +9,6 @@ import ./player {
 import ./rules/farm { Farm, farm_with }
 
 with test_tabs
-
-// Every kind of deal can be made here, and the last sheep is in the pasture.
-fn busy_farm() -> Farm {
-  var busy = farm_with([ladder(3) + [plain(9), plain(3)]], [2], coins: 500)
-  busy.make(:move([4], none)) catch _ { panic("the pasture is always open") }
-  busy
-}
 
 type Elsewhere = deal | night | new_game
 

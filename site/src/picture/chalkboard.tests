@@ -1,9 +1,10 @@
 // Reads the chalkboard's caption and marker back from the pixels of the page.
 import test_tabs { BrowserTab, wait }
 
+import ../helpers/farms { countess_stalled }
 import ../helpers/flocks { black, ladder, loyal, plain, superstitious }
 import ../player { color, go_to, open_farm, swap_farm, verdict }
-import ../rules/farm { Farm, countess_stalled, farm_with }
+import ../rules/farm { Farm, farm_with }
 import ../rules/sheep { Nature }
 
 with test_tabs

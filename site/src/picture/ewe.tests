@@ -4,9 +4,10 @@ import test_tabs { BrowserTab, TestColor, css, wait }
 import ./bubble { Bubble }
 import ./crowd { Grid, beyond_fence, lined_up, put_to_grass }
 import ./pen { Point }
+import ../helpers/farms { countess_alone, countess_stalled }
 import ../helpers/flocks { black, ids, ladder, plain, superstitious }
 import ../player { click_sheep, color, go_to, in_pixels, open_farm, stage, swap_farm, verdict }
-import ../rules/farm { Farm, countess_alone, countess_stalled, farm_with, stocked, with_news }
+import ../rules/farm { Farm, farm_with, stocked, with_news }
 import ../rules/market { Lot }
 
 with test_tabs

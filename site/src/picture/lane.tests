@@ -1,9 +1,10 @@
 // Reads the houses back from the pixels of the page.
 import test_tabs { BrowserTab, wait }
 
+import ../helpers/farms { countess_alone }
 import ../helpers/flocks { leaders }
 import ../player { color, go_to, open_farm, signs }
-import ../rules/farm { countess_alone, farm_with }
+import ../rules/farm { farm_with }
 
 with test_tabs
 

@@ -1,9 +1,10 @@
 import random
 
-import ./dog { scattered_farm }
-import ./farm { farm_with, rail_price, training_price }
+import ./farm { farm_with }
 import ./market { Scale }
+import ../helpers/farms { scattered_farm }
 import ../helpers/flocks { black, ids, ladder, leaders, plain, superstitious }
+import ../helpers/plain_player { played_until }
 
 test "a deal can be tried out before it can be afforded" {
   farm = farm_with([ladder(8)[1..].list()], [1], coins: 0)
@@ -62,60 +63,6 @@ test "sending out the sheep that don't jump leaves the run as it was" (seed: u32
   before = farm.tonight().bedrooms[1].run
   farm.make(:move(ids(before.waiting), none))
   expect farm.tonight().bedrooms[1].run.tally.jumpers == before.tally.jumpers
-}
-
-// A plain player, who takes the bedrooms in order and makes whichever deal adds most jumps for the
-// money. With none that adds any, she buys followers while the bedroom is short of sheep.
-fn play_a_day(edit farm: Farm) {
-  for house in House.all[..farm.fences.size] {
-    loop {
-      farm.make(:move(worth_fetching(farm, farm.tonight().bedrooms[Int(house)]), house))
-      bedroom = farm.tonight().bedrooms[Int(house)]
-      if bedroom.run.is_asleep() {
-        farm.make(:move(ids(bedroom.run.waiting), none))
-        break
-      }
-
-      farm.make(best_deal(farm, bedroom) else break)
-    }
-  }
-}
-
-fn best_deal(farm: Farm, bedroom: Bedroom) -> Deal? {
-  house = bedroom.house
-  run = bedroom.run
-  var offers: List<(Deal, Int)> =
-    farm.market.map(lot => (Deal.buy(lot.breed, house), lot.price_on(farm.night)))
-  if bedroom.rails > 1 { offers.push((:lower_fence(house), rail_price(house))) }
-  if run.closest() is some(closest) {
-    offers.push((:train([closest.id]), training_price([closest])))
-  }
-
-  offers.retain(((_, price)) => 0 < price <= farm.coins)
-  helpful = offers.filter(((deal, _)) => gain(farm, bedroom, deal) > 0)
-  if helpful.max_by(((deal, price)) => gain(farm, bedroom, deal) * 1000 / price)
-      is some((deal, _)) {
-    return deal
-  }
-
-  if run.tally.count + run.waiting.size >= run.goal { return none }
-  offers.first_where(((deal, _)) => deal is :buy(:timid | :followers, _))?.0
-}
-
-fn gain(farm: Farm, bedroom: Bedroom, deal: Deal) -> Int {
-  after = night_after(farm, deal) else return 0
-  after.bedrooms[Int(bedroom.house)].run.tally.count - bedroom.run.tally.count
-}
-
-// Plays until the game is won or `night` begins.
-pub fn played_until(seed: u32, night: Int) -> Farm {
-  var farm = Farm(seed)
-  while farm.won_on is none and farm.night < night {
-    play_a_day(edit farm)
-    farm.pass_night()
-  }
-
-  farm
 }
 
 test "a plain player wins within a month, and not within a week" {

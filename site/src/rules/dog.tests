@@ -1,10 +1,7 @@
-import random
-
 import ./farm { Farm, Refusal, at_grass, farm_with, with_news }
-import ./run { model_jumpers }
-import ./sheep { Nature, Quirk, Ribbon }
-import ./street { Rails }
-import ../helpers/flocks { black, ids, ladder, leaders, plain, superstitious }
+import ../helpers/farms { scattered_farm, spooked_farm }
+import ../helpers/flocks { ids, ladder, leaders, plain }
+import ../helpers/model { model_jumpers }
 
 fn ids_in(farm: Farm, place: House?) -> List<Int> {
   ids(farm.flock.filter(it => it.bedroom == place))
@@ -59,13 +56,6 @@ test "there's nothing to round up with no sheep, or when all would sleep" {
   expect asleep.make(:round_up) fails Refusal.no_better
 }
 
-// At Young Tobias's fence the black sheep stops all the others, but at the Nurse's, one follows
-// her.
-pub fn spooked_farm() -> Farm {
-  spooked = List.filled(60, superstitious(0))
-  at_grass(spooked + [black(9), plain(10)], [1, 2, 1])
-}
-
 test "a house that's passed over can sleep after all, once a black sheep has gone next door" {
   var farm = spooked_farm()
   farm.make(:round_up)
@@ -73,34 +63,8 @@ test "a house that's passed over can sleep after all, once a black sheep has gon
   expect farm.make(:round_up) fails Refusal.no_better
 }
 
-// Up to four clients, with sheep of every kind scattered among them and the pasture.
-pub fn scattered_farm(seed: u32) -> Farm {
-  var rng = random.new(seed)
-  var fences = List<Rails>(), natures = List<Nature>()
-  for _ in 0..=rng.below(4) {
-    fences.push(if rng.chance(0.6) { 1 } else { 1 + rng.below(5) })
-  }
-
-  (size, spread) = (rng.below(45 * fences.size), 2 + rng.below(14))
-  for _ in 0..size {
-    natures.push(Nature {
-      wariness: rng.below(1 + rng.below(2 * spread)),
-      ribbon: Ribbon.all[rng.below(4)],
-      quirk: if rng.chance(0.5) { :plain } else { Quirk.all[rng.below(3)] },
-      is_black: rng.chance(0.2),
-    })
-  }
-
-  clients = House.all[..fences.size]
-  var farm = with_news(at_grass(natures, fences), street.any_news(edit rng, clients))
-  for id in 0..size {
-    farm.make(:move([id], clients.get(rng.below(clients.size + 1)))) catch _ { panic("it's open") }
-  }
-
-  farm
-}
-
-// The ticket's three steps, on the slow model of a run. It gives each sheep's place, by her id.
+// The dog's division as README.md gives it, on the slow model of a run. It gives each sheep's
+// place, by her id.
 fn model_places(farm: Farm) -> List<House?> {
   var places = List.filled<House?>(farm.flock.size, none), passed = List<House>()
   for at, rails in farm.fences {

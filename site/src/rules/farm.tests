@@ -1,44 +1,4 @@
-import ../helpers/flocks { housed, ids, ladder, leaders, numbered }
-
-// A farm partway through a game, with a client for each group of sheep.
-pub fn farm_with(groups: [List<Nature>], fences: Fences, coins: Size = 100) -> Farm {
-  require groups.size <= fences.size
-
-  flock = housed(groups)
-  Farm { ..Farm(1), flock, fences, coins, next_id: flock.size }
-}
-
-// A farm whose sheep are all in the pasture.
-pub fn at_grass(natures: [Nature], fences: Fences) -> Farm {
-  Farm { ..Farm(1), flock: numbered(natures), fences, coins: 100, next_id: natures.size }
-}
-
-pub fn stocked(farm: Farm, market: List<Lot>) -> Farm { Farm { ..farm, market } }
-
-pub fn with_news(farm: Farm, news: News) -> Farm { Farm { ..farm, news } }
-
-pub fn on_night(farm: Farm, night: Int) -> Farm {
-  require night >= 1
-
-  Farm { ..farm, night }
-}
-
-// All six houses will sleep tonight, and none has a sheep to spare.
-pub fn about_to_win(night: Int) -> Farm {
-  require night >= 1
-
-  Farm { ..farm_with(House.all.map(house => leaders(house.goal)), [1, 1, 1, 1, 1, 1]), night }
-}
-
-// All six houses have signed on, and only the Countess has any sheep.
-pub fn countess_alone() -> Farm {
-  farm_with([[], [], [], [], [], ladder(400)], [1, 1, 1, 1, 1, 1])
-}
-
-// The same, but her sheep lack one of wariness 200, and stall there.
-pub fn countess_stalled() -> Farm {
-  farm_with([[], [], [], [], [], ladder(401).filter(it => it.wariness != 200)], [1, 1, 1, 1, 1, 1])
-}
+import ../helpers/flocks { ids, ladder, leaders }
 
 fn first_count(farm: Farm) -> Int { farm.tonight().bedrooms[0].run.tally.count }
 

@@ -1,5 +1,6 @@
 import test_tabs { css, role }
 
+import ../helpers/farms { three_sleepers }
 import ../helpers/flocks { ladder, plain }
 import ../picture/crowd { put_to_grass }
 import ../player { click_sheep, figures, go_to, in_pixels, open_farm, signs, stage, verdict }
@@ -19,7 +20,7 @@ test "the card starts on the closest sheep, and her lesson releases the rest" {
 }
 
 test "selling the wrong ewe leaves the whole street awake, as the card warns" {
-  farm = farm_with([ladder(8), ladder(16), ladder(30)], [1, 1, 1])
+  farm = three_sleepers()
   tab = open_farm(farm)
   click_sheep(tab, farm, 1)
   expect tab.texts(css(".prospect")) == ["She jumps as number 2 tonight."]

@@ -1,18 +1,13 @@
 // A mouse on the picture.
 import test_tabs { BrowserTab, css }
 
-import ../helpers/flocks { plain }
+import ../helpers/farms { two_clients }
 import ../player { click_sheep, in_pixels, open_farm, point_at_sheep, signs, stage }
-import ../rules/farm { Farm, farm_with, on_night }
 
 with test_tabs
 
 const tobias = Point { x: 340.0, y: 90.0 }
 const wall = Point { x: 580.0, y: 340.0 }
-
-fn two_clients() -> Farm {
-  on_night(farm_with([[0, 1, 2, 4, 4, 5, 6, 7].map(it => plain(it)), []], [1, 1]), 2)
-}
 
 fn point_at(tab: BrowserTab, point: Point) {
   at = in_pixels(tab, point)

@@ -1,11 +1,12 @@
 import json
 import test_tabs { BrowserTab, css, wait }
 
+import ../helpers/farms { about_to_win }
 import ../helpers/flocks { black, ladder, leaders, loyal, plain, superstitious }
 import ../player {
   figures, fits_phone, go_to, open_farm, open_save, play_night, signs, start_new_game, swap_farm,
 }
-import ../rules/farm { Farm, about_to_win, farm_with, on_night, stocked, with_news }
+import ../rules/farm { Farm, farm_with, on_night, stocked, with_news }
 import ../rules/street { House }
 
 with test_tabs

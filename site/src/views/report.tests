@@ -1,11 +1,12 @@
 import test_tabs { BrowserTab, becomes_true, css, wait }
 
+import ../helpers/farms { about_to_win, three_sleepers }
 import ../helpers/flocks { ladder, leaders, plain }
 import ../player {
   Screen, figures, go_to, is_in_view, open_farm, open_on, phone, scroll_page_to, signs, stage,
   swap_farm, verdict,
 }
-import ../rules/farm { about_to_win, farm_with, on_night, with_news }
+import ../rules/farm { farm_with, on_night, with_news }
 
 with test_tabs
 
@@ -32,7 +33,7 @@ test "the count rises a jump at a time, and the client pays in the morning" {
 
 test "a slow screen shows every number of a quickening run" {
   set_time_limit(120s)
-  tab = open_farm(farm_with([ladder(8), ladder(16), ladder(30)], [1, 1, 1]))
+  tab = open_farm(three_sleepers())
   tab.click("Lights out")
   var seen = List<Text>()
   while not tab.is_visible("Start the next day") {

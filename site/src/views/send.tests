@@ -3,6 +3,7 @@ import test_tabs { BrowserTab, css, role }
 import ./book { tick }
 import ./stage { start_dragging_leader }
 import ./tools { offer }
+import ../helpers/farms { three_sleepers }
 import ../helpers/flocks { ladder }
 import ../player { click_sheep, go_to, open_farm, signs }
 import ../rules/farm { Farm, at_grass, farm_with }
@@ -16,8 +17,6 @@ fn entries(tab: BrowserTab, panel: Str) -> List<Text> {
 }
 
 fn warns_of_move(tab: BrowserTab) -> Bool { tab.has_text(css("body"), "Moving") }
-
-fn three_sleepers() -> Farm { farm_with([ladder(8), ladder(16), ladder(30)], [1, 1, 1]) }
 
 test "a move that wakes nobody brings no warning, and the dog offers to put it right" {
   tab = open_farm(Farm(1))

@@ -1,9 +1,9 @@
 import json
 import test_tabs { BrowserTab, css }
 
+import ../helpers/farms { spooked_farm }
 import ../helpers/flocks { black, ladder, plain, superstitious }
 import ../player { figures, go_to, open_farm, signs, stage, verdict }
-import ../rules/dog { spooked_farm }
 import ../rules/farm { Farm, at_grass, farm_with, on_night, with_news }
 import ../rules/street { House }
 

@@ -1,12 +1,13 @@
 import json
 import test_tabs { BrowserTab, css, open_tab, role, wait }
 
+import ../helpers/farms { about_to_win }
 import ../helpers/flocks { ladder }
 import ../player {
   Screen, figures, fits_phone, go_to, open_farm, open_on, phone, play_night, signs, start_new_game,
   swap_farm,
 }
-import ../rules/farm { Farm, about_to_win, farm_with, on_night, with_news }
+import ../rules/farm { Farm, farm_with, on_night, with_news }
 import ../rules/street { House, News }
 
 with test_tabs

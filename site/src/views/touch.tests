@@ -3,7 +3,8 @@ import json
 import random
 import test_tabs { BrowserTab, css, wait }
 
-import ../helpers/flocks { ladder, plain }
+import ../helpers/farms { two_clients }
+import ../helpers/flocks { ladder }
 import ../names
 import ../picture/crowd { Figure, lined_up, put_to_grass }
 import ../picture/pen { Point }
@@ -36,11 +37,6 @@ fn saved_farm(tab: BrowserTab) -> Farm { json.decode<Farm>(tab.stored(:local, "f
 fn after_move(take farm: Farm, id: Int, to: House?) -> Farm {
   farm.make(:move([id], to))
   farm
-}
-
-// Mrs Crumb's sheep stall at three, and Young Tobias has none. The leader's id is 0.
-fn two_clients() -> Farm {
-  on_night(farm_with([[0, 1, 2, 4, 4, 5, 6, 7].map(it => plain(it)), []], [1, 1]), 2)
 }
 
 test "a second finger doesn't change which sheep is dragged, or where she goes" {
