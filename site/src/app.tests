@@ -1,13 +1,15 @@
 import json
 import test_tabs { BrowserTab, css, in_row, open_blank_tab, open_tab, role, wait }
 
+import ./helpers/canvas { stage }
 import ./helpers/farms { countess_stalled }
 import ./helpers/flocks { ladder }
-import ./helpers/plain_player { played_until }
-import ./player {
-  figures, fits_phone, go_to, open_farm, open_save, play_night, signs, stage, start_new_game,
-  tells_of_lost_save, verdict,
+import ./helpers/page {
+  figures, go_to, open_farm, open_save, play_night, signs, start_new_game, tells_of_lost_save,
+  verdict,
 }
+import ./helpers/plain_player { played_until }
+import ./helpers/screens { fits, narrowest, resize_to }
 import ./rules/farm { Farm, farm_with }
 import ./rules/sheep { Nature }
 import ./rules/street { House }
@@ -77,9 +79,7 @@ test "when another tab starts over, the stage goes back to the first house, and 
   first = open_farm(farm_with([ladder(8), ladder(5)], [1, 1]))
   go_to(first, "Young Tobias")
   second = open_tab("/")
-  second.click("How to play")
-  second.click("New game")
-  second.click("Start over")
+  start_new_game(second)
   expect first.name_of(stage()) == "Mrs Crumb’s bedroom" and verdict(first)[0] == "Stalls at 3 of 8"
 
   first.click("Buy A bold leader")
@@ -96,7 +96,7 @@ test "the page fits a phone, with the main button in view" {
 
 test "Lights out is whole on the narrowest phone, beside a full purse" {
   tab = open_farm(farm_with([ladder(8)], [1], coins: 1234))
-  tab.resize(320, 568)
+  resize_to(tab, narrowest)
   button = tab.bounding_box("Lights out")
   expect button.x + button.width <= 320.0
 }
@@ -106,12 +106,12 @@ test "on the narrowest phone, each house has a name that fits its plot" {
   tab = open_farm(if each(true, false) { countess_stalled() } else { Farm(1) })
   expect tab.texts(css(".plot .short")).is_empty()
 
-  tab.resize(320, 568)
+  resize_to(tab, narrowest)
   names = ["Pasture", "Crumb", "Tobias", "Okafor", "Brine", "Amari", "Countess"]
   counts = tab.bounding_boxes(css(".plot b"))
   for at, name in names {
     label = css(".plot .short", text: name)
-    expect tab.is_visible(label) and fits_phone(tab, label)
+    expect tab.is_visible(label) and fits(tab, narrowest, label)
     expect tab.bounding_box(label).height >= 10.0
       and not tab.bounding_box(label).overlaps(counts[at])
   }
@@ -119,11 +119,14 @@ test "on the narrowest phone, each house has a name that fits its plot" {
   expect tab.name_of(css("button.plot:nth-child(2)")).starts_with("Mrs Crumb")
 }
 
+// A menu is animated as it opens, and has its full size by this time.
+const menu_opening = 400ms
+
 // Opens a panel's menu, with all of its six entries in view.
 fn expect_whole_menu(tab: BrowserTab, panel: Str) {
   tab.click(css("{panel} .send"))
-  wait(400ms)
-  expect fits_phone(tab, role(:menu)) and not tab.overflows_horizontally(css("html"))
+  wait(menu_opening)
+  expect fits(tab, narrowest, role(:menu)) and not tab.overflows_horizontally(css("html"))
   menu = tab.bounding_box(role(:menu))
   forecasts = tab.bounding_boxes(css("[role=menuitem] .effect"))
   expect forecasts.size == 6
@@ -136,9 +139,9 @@ test "on the narrowest phone, the round-up, a menu and the Tonight column are wh
   set_time_limit(120s)
   tab = open_farm(countess_stalled())
   go_to(tab, "The Countess")
-  tab.resize(320, 568)
+  resize_to(tab, narrowest)
   tab.hover("Round up the lane")
-  expect fits_phone(tab, "Round up the lane") and fits_phone(tab, css(".round-up small"))
+  expect fits(tab, narrowest, "Round up the lane") and fits(tab, narrowest, css(".round-up small"))
   expect_whole_menu(tab, ".sheep-card")
 
   tab.type(css(".book input[type=search]"), "Barbara IV")
@@ -147,7 +150,7 @@ test "on the narrowest phone, the round-up, a menu and the Tonight column are wh
   book = tab.bounding_box(css(".book .rows"))
   for cell in [css("th", text: "Tonight"), css("td", text: "closest to going")] {
     box = tab.bounding_box(cell)
-    expect fits_phone(tab, cell) and box.x + box.width <= book.x + book.width
+    expect fits(tab, narrowest, cell) and box.x + box.width <= book.x + book.width
   }
 
   expect_whole_menu(tab, ".book")
@@ -158,11 +161,11 @@ test "a long forecast wraps, so that its menu fits the narrowest phone" {
   groups = House.all.map(house => ladder(house.goal))
   tab = open_farm(farm_with([List<Nature>()] + groups[1..], [1, 1, 1, 1, 1, 1]))
   go_to(tab, "The Countess")
-  tab.resize(320, 568)
+  resize_to(tab, narrowest)
   tab.click("Select all rows shown")
   tab.click(css(".book .send"))
   expect tab.texts(role(:menuitem))[1] == "Mrs Crumb Count 0 → 8, asleep, settles 4 others"
-  expect fits_phone(tab, role(:menu)) and fits_phone(tab, role(:menuitem, "Mrs Crumb"))
+  expect fits(tab, narrowest, role(:menu)) and fits(tab, narrowest, role(:menuitem, "Mrs Crumb"))
 }
 
 test "a damaged save gives way to a new game" {
@@ -278,9 +281,9 @@ test "a save that's damaged under an open tab is told of only if the page opens 
 
 test "word of a lost save is in view on the narrowest phone, with the news" {
   tab = open_save("baa")
-  tab.resize(320, 568)
+  resize_to(tab, narrowest)
   expect tells_of_lost_save(tab)
-  expect [css(".lost"), css(".news"), "Lights out"].all(it => fits_phone(tab, it))
+  expect [css(".lost"), css(".news"), "Lights out"].all(it => fits(tab, narrowest, it))
   expect not tab.overflows_horizontally(css("html"))
 }
 

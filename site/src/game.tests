@@ -3,8 +3,9 @@ import test_tabs { BrowserTab, css, in_row, open_blank_tab, open_tab, role, wait
 
 import ./helpers/farms { busy_farm }
 import ./helpers/flocks { ladder, plain }
-import ./player {
-  figures, go_to, open_farm, open_save, play_night, start_new_game, swap_farm, tells_of_lost_save,
+import ./helpers/page {
+  figures, go_to, open_farm, open_save, play_night, saved_farm, start_new_game, swap_farm,
+  tells_of_lost_save,
 }
 import ./rules/farm { Farm, farm_with }
 
@@ -34,7 +35,7 @@ test "no control changes a game that the tab isn't showing, and the tab catches 
   tab = open_farm(busy_farm())
   tab.store(:local, "farm", json.encode(newer), is_heard: false)
   tab.click(control)
-  expect json.decode<Farm>(tab.stored(:local, "farm") else "") == newer
+  expect saved_farm(tab) == newer
   expect figures(tab) == ["{newer.night}", "{newer.flock.size}", "{newer.coins}"]
   expect tab.is_visible("Another tab has played on, so that wasn’t done.")
 }
@@ -72,9 +73,7 @@ test "a new game looks as it would in a fresh tab, whichever tab starts it" {
   tab.click(in_row(leader, role(:checkbox)))
 
   starter = if each(true, false) { tab } else { open_tab("/") }
-  starter.click("How to play")
-  starter.click("New game")
-  starter.click("Start over")
+  start_new_game(starter)
   wait(1s)
   afterward = (tab.screen(), tab.value(css(".book input[type=search]")))
   tab.reload()
@@ -161,7 +160,7 @@ test "however a day was reached, every tab and every reload offers the lots that
 // Makes a deal, so that the game is saved.
 fn seed_played(tab: BrowserTab) -> u32 {
   tab.click(css(".train"))
-  json.decode<Farm>(tab.stored(:local, "farm") else "").seed
+  saved_farm(tab).seed
 }
 
 test "no game is a replay, whether it follows a lost save or New game, or is another browser's" {

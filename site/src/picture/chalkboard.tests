@@ -1,9 +1,10 @@
 // Reads the chalkboard's caption and marker back from the pixels of the page.
-import test_tabs { BrowserTab, wait }
+import test_tabs { BrowserTab }
 
+import ../helpers/canvas { color }
 import ../helpers/farms { countess_stalled }
 import ../helpers/flocks { black, ladder, loyal, plain, superstitious }
-import ../player { color, go_to, open_farm, swap_farm, verdict }
+import ../helpers/page { go_to, open_farm, swap_farm, verdict, wait_two_frames }
 import ../rules/farm { Farm, farm_with }
 import ../rules/sheep { Nature }
 
@@ -39,7 +40,7 @@ test "the caption is the same for stalls with the same cause, and differs for an
 
 // Where there's an arrow under the bars, to the nearest four units.
 fn arrows(tab: BrowserTab) -> List<Int> {
-  wait(400ms)
+  wait_two_frames()
   List.filled_by(75, at => 44 + 4 * at).filter(x => color(tab, F64(x), 339.5) == "#ffffff")
 }
 

@@ -1,12 +1,13 @@
 // Reads sheep back from the pixels of the page, as a player would see them.
-import test_tabs { BrowserTab, TestColor, css, wait }
+import test_tabs { BrowserTab, TestColor, css }
 
 import ./bubble { Bubble }
 import ./crowd { Grid, beyond_fence, lined_up, put_to_grass }
 import ./pen { Point }
+import ../helpers/canvas { click_at, click_sheep, color, in_pixels, stage }
 import ../helpers/farms { countess_alone, countess_stalled }
 import ../helpers/flocks { black, ids, ladder, plain, superstitious }
-import ../player { click_sheep, color, go_to, in_pixels, open_farm, stage, swap_farm, verdict }
+import ../helpers/page { go_to, open_farm, swap_farm, verdict, wait_two_frames }
 import ../rules/farm { Farm, farm_with, stocked, with_news }
 import ../rules/market { Lot }
 
@@ -74,7 +75,7 @@ fn open_closely(farm: Farm) -> BrowserTab {
   tab = open_farm(farm)
   tab.set_reduced_motion(true)
   tab.resize(1280, 800, pixel_ratio: 2.5)
-  wait(400ms)
+  wait_two_frames()
   tab
 }
 
@@ -102,7 +103,7 @@ test "small sheep, who are stamped, keep their own coats, marks and tags" {
   tab = open_closely(farm)
   tab.click("Lights out")
   tab.click("Skip to morning")
-  wait(400ms)
+  wait_two_frames()
   for turn, id in ids(run.tally.jumpers) {
     landed = on_stage(tab, Grid(beyond_fence, 8).place(turn), size)
     expect landed.looks(tab) == sampler[id].1 and landed.paint(tab, -10.0, -44.0) == "willing"
@@ -130,7 +131,7 @@ fn is_tag_hidden(figure: Figure, crowd: [Figure]) -> Bool {
 
 // The ids of the sheep whose tags should be in plain view, and aren't.
 fn missing(tab: BrowserTab, crowd: [Figure]) -> List<Int> {
-  wait(400ms)
+  wait_two_frames()
   in_view = crowd.filter(it => not is_tag_hidden(it, crowd))
   expect in_view.size > crowd.size / 2
   in_view
@@ -203,11 +204,8 @@ fn overpainted(tab: BrowserTab, figure: Figure) -> List<(F64, F64)> {
 
 // The ring is the bubble's color, so this moves it to a sheep who's out of the way.
 fn move_ring(tab: BrowserTab, figure: Figure) {
-  at = in_pixels(tab, figure.middle())
-  tab.point_at(stage(), at.x, at.y)
-  tab.pointer_down()
-  tab.pointer_up()
-  wait(400ms)
+  click_at(tab, figure.middle())
+  wait_two_frames()
 }
 
 test "the bubble covers neither the charm of the sheep who speaks, nor any number" {

@@ -1,9 +1,10 @@
 // Reads the houses back from the pixels of the page.
-import test_tabs { BrowserTab, wait }
+import test_tabs { BrowserTab }
 
+import ../helpers/canvas { color }
 import ../helpers/farms { countess_alone }
 import ../helpers/flocks { leaders }
-import ../player { color, go_to, open_farm, signs }
+import ../helpers/page { go_to, open_farm, signs, wait_two_frames }
 import ../rules/farm { farm_with }
 
 with test_tabs
@@ -25,7 +26,7 @@ fn look_at(tab: BrowserTab, house: House) -> Text {
 }
 
 fn houses(tab: BrowserTab) -> List<Text> {
-  wait(400ms)
+  wait_two_frames()
   House.all.map(house => look_at(tab, house))
 }
 

@@ -1,13 +1,12 @@
 import test_tabs { BrowserTab, css, in_row, role }
 
+import ../helpers/canvas { click_sheep }
 import ../helpers/flocks { ladder, loyal, plain }
-import ../player { click_sheep, figures, go_to, open_farm, signs }
+import ../helpers/page { figures, go_to, open_farm, signs, start_new_game, tick }
 import ../rules/farm { Farm, farm_with, on_night }
 import ../rules/sheep { Nature }
 
 with test_tabs
-
-pub fn tick(tab: BrowserTab, name: Str) { tab.click(in_row(name, role(:checkbox))) }
 
 test "the book lists the bedroom's sheep, with their conditions at its fence" {
   loyal_and_black = Nature { ..loyal(10), is_black: true }
@@ -50,9 +49,7 @@ test "a tick doesn't follow a sheep to another bedroom" {
 test "a tick doesn't carry over to the sheep with the same id in a new game" {
   tab = open_farm(Farm(1))
   tick(tab, "Agnes")
-  tab.click("How to play")
-  tab.click("New game")
-  tab.click("Start over")
+  start_new_game(tab)
   expect tab.texts(css(".dealings b")) == ["Tick sheep to deal in them together"]
 }
 

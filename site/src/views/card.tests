@@ -1,9 +1,10 @@
 import test_tabs { css, role }
 
+import ../helpers/canvas { click_at, click_sheep }
 import ../helpers/farms { three_sleepers }
 import ../helpers/flocks { ladder, plain }
+import ../helpers/page { figures, go_to, open_farm, signs, verdict }
 import ../picture/crowd { put_to_grass }
-import ../player { click_sheep, figures, go_to, in_pixels, open_farm, signs, stage, verdict }
 import ../rules/farm { Farm, farm_with, with_news }
 
 with test_tabs
@@ -111,10 +112,7 @@ test "in the pasture, a sheep's number is for the lowest fence, whatever the wea
   farm.make(:move([0], none))
   tab = open_farm(farm)
   go_to(tab, "Pasture")
-  at = in_pixels(tab, put_to_grass(farm.flock)[0].middle())
-  tab.point_at(stage(), at.x, at.y)
-  tab.pointer_down()
-  tab.pointer_up()
+  click_at(tab, put_to_grass(farm.flock)[0].middle())
   expect tab.texts(css(".conditions, .book tbody tr"))
     == ["Must see 20 others jump.", "Agnes 20 rests plain white red 3"]
 }

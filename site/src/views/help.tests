@@ -1,6 +1,6 @@
 import test_tabs { BrowserTab, css, open_tab, wait }
 
-import ../player { figures, go_to, open_farm, play_night }
+import ../helpers/page { figures, go_to, open_farm, play_night }
 import ../rules/farm { Farm }
 
 with test_tabs

@@ -3,9 +3,10 @@ import test_tabs { BrowserTab, css, wait }
 
 import ../helpers/farms { about_to_win }
 import ../helpers/flocks { black, ladder, leaders, loyal, plain, superstitious }
-import ../player {
-  figures, fits_phone, go_to, open_farm, open_save, play_night, signs, start_new_game, swap_farm,
+import ../helpers/page {
+  figures, go_to, open_farm, open_save, play_night, signs, start_new_game, swap_farm,
 }
+import ../helpers/screens { fits, narrowest, resize_to }
 import ../rules/farm { Farm, farm_with, on_night, stocked, with_news }
 import ../rules/street { House }
 
@@ -279,11 +280,11 @@ test "on the narrowest phone, the fair's line, both prices and the button are wh
   set_time_limit(120s)
   keen = Lot.of(:keen, List.filled(23, plain(10)) + List.filled(4, plain(20)))
   tab = open_farm(on_night(stocked(farm_with([], List.filled(6, 1), coins: 600), [keen]), 20))
-  tab.resize(320, 568)
+  resize_to(tab, narrowest)
   tab.hover("Buy 27 keen sheep")
   expect prices(tab) == ["for 159"] and struck(tab) == ["198"]
   parts = [css(".fair"), css(".market s"), css(".market .price"), "Buy 27 keen sheep"]
-  expect parts.all(it => fits_phone(tab, it)) and not tab.overflows_horizontally(css("html"))
+  expect parts.all(it => fits(tab, narrowest, it)) and not tab.overflows_horizontally(css("html"))
 
   usual = tab.bounding_box(css(".market s"))
   for neighbour in [css(".market li div"), "Buy 27 keen sheep"] {

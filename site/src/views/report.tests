@@ -1,11 +1,10 @@
 import test_tabs { BrowserTab, becomes_true, css, wait }
 
+import ../helpers/canvas { stage }
 import ../helpers/farms { about_to_win, three_sleepers }
 import ../helpers/flocks { ladder, leaders, plain }
-import ../player {
-  Screen, figures, go_to, is_in_view, open_farm, open_on, phone, scroll_page_to, signs, stage,
-  swap_farm, verdict,
-}
+import ../helpers/page { figures, go_to, open_farm, signs, swap_farm, verdict, wait_two_frames }
+import ../helpers/screens { Screen, is_in_view, phone, scroll_page_to }
 import ../rules/farm { farm_with, on_night, with_news }
 
 with test_tabs
@@ -69,7 +68,7 @@ test "a hidden tab's night waits for the player" {
   tab.hide()
   wait(1m)
   tab.show()
-  wait(400ms)
+  wait_two_frames()
   expect signs(tab)[1] == "0/8"
 }
 
@@ -103,14 +102,11 @@ test "no ending is shown before its time, and lights out leaves the pasture for 
 
 test "Lights out brings the whole picture into view, and Enter leads on to the next day" {
   set_time_limit(240s)
-  screen = each(phone(844, 390), phone(568, 320), phone(375, 553), Screen {
-    width: 960,
-    height: 600,
-    has_touch: false,
-  })
+  screen =
+    each(phone(844, 390), phone(568, 320), phone(375, 553), Screen { width: 960, height: 600 })
 
   farm = on_night(farm_with([ladder(8)], List.filled(each(1, 6), 1)), 2)
-  tab = open_on(screen, farm)
+  tab = open_farm(farm, screen)
   if each(false, true) { tab.hover(css(".market h2")) }
   tab.click("Lights out")
   wait(1s)
@@ -128,7 +124,7 @@ fn victory() -> Text { css("h2", text: "The whole lane slept!") }
 test "the win is in view in the morning, whether its night was watched or skipped" {
   set_time_limit(240s)
   screen = each(phone(320, 568), phone(375, 553), phone(390, 664), phone(844, 390))
-  tab = open_on(screen, about_to_win(21))
+  tab = open_farm(about_to_win(21), screen)
   tab.click("Lights out")
   if each(true, false) { tab.click("Skip to morning") }
   expect becomes_true(2m, () => tab.is_visible("The morning after"))
@@ -144,7 +140,7 @@ test "on any screen, from anywhere on the page, the night shows its picture and 
 
   // The bottom bar goes at 980 pixels, and the page stops growing at 1,320.
   (width, has_touch) = (each(320, 640, 979, 980, 1400), each(true, false))
-  tab = open_on(Screen { width, height: 320, has_touch }, about_to_win(21))
+  tab = open_farm(about_to_win(21), Screen { width, height: 320, has_touch })
   for height in [320, 480, 700] {
     screen = Screen { width, height, has_touch }
     tab.resize(width, height)

@@ -1,11 +1,11 @@
 import test_tabs { BrowserTab, css, role }
 
-import ./book { tick }
-import ./stage { start_dragging_leader }
-import ./tools { offer }
+import ../helpers/canvas {
+  click_sheep, over_crumb, over_pasture, over_tobias, start_dragging_leader,
+}
 import ../helpers/farms { three_sleepers }
 import ../helpers/flocks { ladder }
-import ../player { click_sheep, go_to, open_farm, signs }
+import ../helpers/page { go_to, offer, open_farm, signs, tick }
 import ../rules/farm { Farm, at_grass, farm_with }
 
 with test_tabs
@@ -39,7 +39,7 @@ test "each entry forecasts its own bedroom, and a drag that wakes the street is 
   expect tab.count(css("[role=menuitem] .effect.worse")) == 3
   tab.press("escape")
 
-  start_dragging_leader(tab, three_sleepers(), 340.0, 90.0)
+  start_dragging_leader(tab, three_sleepers(), over_tobias)
   tab.pointer_up()
   expect tab.is_visible("Moving Agnes leaves 3 clients awake.") and warns_of_move(tab)
   expect signs(tab) == ["0", "0/8", "17/20", "30/38"]
@@ -59,11 +59,11 @@ test "each entry forecasts its own bedroom, and a drag that wakes the street is 
 
 test "a drag to the pasture is warned of too, and a drop on her own house isn't" {
   tab = open_farm(three_sleepers())
-  start_dragging_leader(tab, three_sleepers(), 200.0, 90.0)
+  start_dragging_leader(tab, three_sleepers(), over_crumb)
   tab.pointer_up()
   expect not warns_of_move(tab)
 
-  start_dragging_leader(tab, three_sleepers(), 60.0, 90.0)
+  start_dragging_leader(tab, three_sleepers(), over_pasture)
   tab.pointer_up()
   expect tab.is_visible("Moving Agnes leaves 3 clients awake.")
 }

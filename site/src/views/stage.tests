@@ -1,21 +1,21 @@
 import test_tabs { BrowserTab, becomes_true, css, open_blank_tab, wait }
 
+import ../helpers/canvas {
+  black_fleece, click_sheep, color, in_pixels, over_crumb, over_okafor, over_pasture, over_tobias,
+  stage, start_dragging_leader, white_fleece,
+}
 import ../helpers/flocks { black, ladder, loyal, plain }
+import ../helpers/page { open_farm, open_save, signs, swap_farm, wait_two_frames }
+import ../helpers/screens { Screen }
 import ../picture/crowd { Grid, beyond_fence, lined_up }
 import ../picture/pen { Point }
-import ../player {
-  click_sheep, color, in_pixels, open_farm, point_at_sheep, signs, stage, swap_farm,
-}
 import ../rules/farm { Farm, farm_with, with_news }
 
 with test_tabs
 
-const fleece = "#fbf6ea"
-const black_fleece = "#26222f"
-
 test "each sheep's tag shows whether she'll go, and the closest stands out" {
   tab = open_farm(Farm(1))
-  wait(400ms)
+  wait_two_frames()
   tags = lined_up(Farm(1).tonight().bedrooms[0].run)
     .map(it => color(tab, it.at.x - 0.22 * it.size, it.at.y - 0.42 * it.size))
   (green, amber, red) = ("#1f7a55", "#b85c00", "#a83a52")
@@ -24,7 +24,7 @@ test "each sheep's tag shows whether she'll go, and the closest stands out" {
 
 // With eight columns, each is 37 wide and a step is 14 high. An empty one is -1.
 fn bar_heights(tab: BrowserTab) -> List<Int> {
-  wait(400ms)
+  wait_two_frames()
   var heights = List<Int>()
   for column in 0..8 {
     chalked =
@@ -52,7 +52,7 @@ fn is_above_stairs(tab: BrowserTab, column: Int) -> Bool {
 
 test "the chalkboard shows a gap at the very last sheep" {
   tab = open_farm(farm_with([ladder(7) + [plain(30)]], [1]))
-  wait(400ms)
+  wait_two_frames()
   expect is_above_stairs(tab, 7)
 }
 
@@ -69,30 +69,23 @@ test "a bar is above its stair just when she must see more sheep than stand befo
 
 test "by morning, only the wakeful have their windows lit" {
   tab = open_farm(farm_with([ladder(8), ladder(3)], [1, 1]))
-  wait(400ms)
+  wait_two_frames()
   expect [color(tab, 188.0, 102.0), color(tab, 329.0, 103.0)] == ["#ffd678", "#ffd678"]
   tab.click("Lights out")
   tab.click("Skip to morning")
-  wait(400ms)
+  wait_two_frames()
   expect [color(tab, 188.0, 102.0), color(tab, 329.0, 103.0)] == ["#161736", "#ffd678"]
-}
-
-pub fn start_dragging_leader(tab: BrowserTab, farm: Farm, x: F64, y: F64) {
-  point_at_sheep(tab, farm, 0)
-  tab.pointer_down()
-  to = in_pixels(tab, Point { x, y })
-  tab.point_at(stage(), to.x, to.y)
 }
 
 test "a sheep that's dropped on a client's house or the pasture goes there" {
   farm = farm_with([ladder(8), []], [1, 1])
   tab = open_farm(farm)
-  start_dragging_leader(tab, farm, 340.0, 90.0)
+  start_dragging_leader(tab, farm, over_tobias)
   tab.pointer_up()
   expect signs(tab) == ["0", "0/8", "1/20"]
 
   tab.click("Undo")
-  start_dragging_leader(tab, farm, 60.0, 90.0)
+  start_dragging_leader(tab, farm, over_pasture)
   tab.pointer_up()
   expect signs(tab) == ["1", "0/8", "0/20"]
 }
@@ -100,8 +93,10 @@ test "a sheep that's dropped on a client's house or the pasture goes there" {
 test "a sheep that's dropped anywhere else stays where she was" {
   farm = farm_with([ladder(8), []], [1, 1])
   tab = open_farm(farm)
-  for (x, y) in [(340.0, 300.0), (340.0, -20.0), (200.0, 90.0), (480.0, 90.0)] {
-    start_dragging_leader(tab, farm, x, y)
+  (below_house, above_house) =
+    (Point { ..over_tobias, y: 300.0 }, Point { ..over_tobias, y: -20.0 })
+  for spot in [below_house, above_house, over_crumb, over_okafor] {
+    start_dragging_leader(tab, farm, spot)
     tab.pointer_up()
     expect signs(tab) == ["0", "8/8", "0/16"] and tab.is_disabled("Undo")
   }
@@ -112,7 +107,7 @@ test "a sheep that's dropped anywhere else stays where she was" {
 test "a drag that's overtaken by lights out can't move a sheep in the night" {
   farm = farm_with([ladder(8), []], [1, 1])
   tab = open_farm(farm)
-  start_dragging_leader(tab, farm, 340.0, 90.0)
+  start_dragging_leader(tab, farm, over_tobias)
   tab.press_in("Lights out", "enter")
   tab.pointer_up()
   tab.click("Skip to morning")
@@ -124,14 +119,14 @@ test "a finger can drag a sheep, and a drag that's interrupted moves nobody" {
   farm = farm_with([ladder(8), []], [1, 1])
   tab = open_farm(farm)
   leader = in_pixels(tab, lined_up(farm.tonight().bedrooms[0].run)[0].middle())
-  house = in_pixels(tab, Point { x: 340.0, y: 90.0 })
+  house = in_pixels(tab, over_tobias)
   tab.finger_down(stage(), leader.x, leader.y)
   tab.finger_move(stage(), house.x, house.y)
-  wait(400ms)
-  expect color(tab, 340.0, 78.0) == fleece
+  wait_two_frames()
+  expect color(tab, 340.0, 78.0) == white_fleece
   tab.cancel_touch()
-  wait(400ms)
-  expect color(tab, 340.0, 78.0) != fleece and signs(tab) == ["0", "8/8", "0/16"]
+  wait_two_frames()
+  expect color(tab, 340.0, 78.0) != white_fleece and signs(tab) == ["0", "8/8", "0/16"]
 
   tab.finger_down(stage(), leader.x, leader.y)
   tab.finger_move(stage(), house.x, house.y)
@@ -141,7 +136,7 @@ test "a finger can drag a sheep, and a drag that's interrupted moves nobody" {
 
 // Looks for each rail halfway between the front post and the middle one.
 fn rails_drawn(tab: BrowserTab) -> Int {
-  wait(400ms)
+  wait_two_frames()
   [1.0, 2.0, 3.0, 4.0, 5.0].count(
     rail => color(tab, 538.0, 549.5 - 0.95 * (20.0 + 15.0 * rail)) == "#e0b57e"
   )
@@ -158,14 +153,14 @@ test "the sheep that jumped end up beyond the fence, and the rest stay behind" {
   tab = open_farm(Farm(1))
   tab.click("Lights out")
   tab.click("Skip to morning")
-  wait(400ms)
+  wait_two_frames()
   beds = Grid(beyond_fence, 3)
   for turn in 0..3 {
-    expect color(tab, beds.place(turn).x, beds.place(turn).y - 0.65 * beds.size) == fleece
+    expect color(tab, beds.place(turn).x, beds.place(turn).y - 0.65 * beds.size) == white_fleece
   }
 
   stayed = lined_up(Farm(1).tonight().bedrooms[0].run)
-    .map(it => color(tab, it.at.x - 0.06 * it.size, it.at.y - 0.63 * it.size) == fleece)
+    .map(it => color(tab, it.at.x - 0.06 * it.size, it.at.y - 0.63 * it.size) == white_fleece)
   expect stayed == [false, false, false, true, true, true, true, true]
 }
 
@@ -193,7 +188,7 @@ test "the wariest sheep is still in her place halfway through the run, and is th
   beds = Grid(beyond_fence, 8)
   for turn in 0..8 {
     coat = color(tab, beds.place(turn).x, beds.place(turn).y - 0.65 * beds.size)
-    expect coat == if turn == 7 { black_fleece } else { fleece }
+    expect coat == if turn == 7 { black_fleece } else { white_fleece }
   }
 }
 
@@ -228,7 +223,7 @@ test "the count in the client's thought bubble is the number of jumps so far" {
 
 // The sheep in the first bedroom who have the tip of a speech bubble over their heads.
 fn speakers(tab: BrowserTab, farm: Farm) -> List<Int> {
-  wait(400ms)
+  wait_two_frames()
   lined_up(farm.tonight().bedrooms[0].run)
     .filter(it => color(tab, it.at.x + 0.1 * it.size, it.at.y - 0.7 * it.size - 1.0) == "#ffd678")
     .map(it => it.sheep.id)
@@ -256,7 +251,7 @@ test "a sheep who isn't needed makes no excuse" {
 }
 
 fn has_open_eyes(tab: BrowserTab) -> Bool {
-  wait(400ms)
+  wait_two_frames()
   at = in_pixels(tab, Point { x: 884.0, y: 335.0 })
   tab.color_at(stage(), at.x, at.y).b > 165
 }
@@ -272,7 +267,7 @@ test "the client's eyes close only if the count is reached" {
 
 // The skirting board is a thin line near the bottom of the wall, so any stretch moves it.
 fn is_drawn_to_scale(tab: BrowserTab) -> Bool {
-  wait(400ms)
+  wait_two_frames()
   color(tab, 560.0, 386.0) == "#cdbfb0"
 }
 
@@ -288,10 +283,7 @@ test "the picture and the top bar's buttons fit each screen that the page opens 
   set_time_limit(240s)
   (width, pixel_ratio) =
     each((320, 2.0), (322, 1.0), (360, 3.0), (400, 1.0), (979, 1.0), (980, 1.0))
-  tab = open_blank_tab()
-  tab.resize(width, 700, pixel_ratio)
-  tab.set_frame_rate(5)
-  tab.visit("/")
+  tab = open_save(none, Screen { width, height: 700, pixel_ratio })
   expect is_drawn_to_scale(tab)
 
   for coins in [0, 1234, 99_999] {

@@ -1,9 +1,10 @@
 import json
 import test_tabs { BrowserTab, css }
 
+import ../helpers/canvas { stage }
 import ../helpers/farms { spooked_farm }
-import ../helpers/flocks { black, ladder, plain, superstitious }
-import ../player { figures, go_to, open_farm, signs, stage, verdict }
+import ../helpers/flocks { black, ids, ladder, plain, superstitious }
+import ../helpers/page { figures, go_to, offer, open_farm, saved_farm, signs, verdict }
 import ../rules/farm { Farm, at_grass, farm_with, on_night, with_news }
 import ../rules/street { House }
 
@@ -11,17 +12,9 @@ with test_tabs
 
 const button = "Round up the lane"
 
-// What's written beside the button, which is enabled just when that's a gain.
-pub fn offer(tab: BrowserTab) -> Text {
-  text = tab.texts(css(".round-up small")).join("|")
-  expect tab.is_disabled(button) == (text == "The dog can’t do better")
-  text
-}
-
 // The ids of the sheep in one place, as they were saved.
 fn saved_in(tab: BrowserTab, place: House?) -> List<Int> {
-  farm = json.try_decode<Farm>(tab.stored(:local, "farm") else "") else panic("nothing's saved")
-  farm.flock.filter(it => it.bedroom == place).map(it => it.id)
+  ids(saved_farm(tab).flock.filter(it => it.bedroom == place))
 }
 
 fn ids_from(first: Int, size: Size) -> List<Int> { List.filled_by(size, at => first + at) }

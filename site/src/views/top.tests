@@ -3,10 +3,8 @@ import test_tabs { BrowserTab, css, open_tab, role, wait }
 
 import ../helpers/farms { about_to_win }
 import ../helpers/flocks { ladder }
-import ../player {
-  Screen, figures, fits_phone, go_to, open_farm, open_on, phone, play_night, signs, start_new_game,
-  swap_farm,
-}
+import ../helpers/page { figures, go_to, open_farm, play_night, signs, start_new_game, swap_farm }
+import ../helpers/screens { Screen, fits, narrowest, phone, resize_to }
 import ../rules/farm { Farm, farm_with, on_night, with_news }
 import ../rules/street { House, News }
 
@@ -49,9 +47,7 @@ test "a quiet street wins the game once, and sets a record to beat" {
   tab.click("Skip to morning")
   expect tab.count(css(".victory")) == 0
 
-  tab.click("How to play")
-  tab.click("New game")
-  tab.click("Start over")
+  start_new_game(tab)
   expect tab.is_visible("Lights out") and figures(tab) == ["1", "8", "45"]
   tab.click("How to play")
   expect tab.is_visible("Your best is 1 night.")
@@ -127,8 +123,8 @@ test "a win is told beside an older record, fits a phone, and goes with a new ga
   play_night(tab)
   expect talk_of_winning(tab) == ["Won in 20 nights. Your best is 15 nights."]
 
-  tab.resize(320, 568)
-  expect fits_phone(tab, css(".won")) and fits_phone(tab, "Lights out")
+  resize_to(tab, narrowest)
+  expect fits(tab, narrowest, css(".won")) and fits(tab, narrowest, "Lights out")
   expect not tab.overflows_horizontally(css("html"))
 
   start_new_game(tab)
@@ -255,15 +251,15 @@ fn expect_whole_bar(tab: BrowserTab, width: Int) {
 test "the purse and all four buttons are whole on the narrowest touch screen" {
   set_time_limit(120s)
   (coins, figure) = each((600, "600"), (1234, "1,234"), (12_345, "12,345"), (999_999, "999,999"))
-  tab = open_on(phone(320, 568), on_night(farm_with([ladder(8)], [1], coins), 2))
+  tab = open_farm(on_night(farm_with([ladder(8)], [1], coins), 2), phone(320, 568))
   expect figures(tab)[2] == figure
-  expect ["Mute", "How to play", "Undo", "Lights out"].all(it => fits_phone(tab, it))
+  expect ["Mute", "How to play", "Undo", "Lights out"].all(it => fits(tab, narrowest, it))
   expect_whole_bar(tab, 320)
 }
 
 test "the bar is whole at any width, by touch or mouse, with any purse below a million" {
   set_time_limit(240s)
-  tab = open_on(Screen { width: 320, height: 568, has_touch: each(true, false) }, Farm(1))
+  tab = open_farm(Farm(1), Screen { width: 320, height: 568, has_touch: each(true, false) })
   for coins in [0, 9999, 999_999] {
     swap_farm(tab, farm_with([ladder(8)], [1], coins))
 

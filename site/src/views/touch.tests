@@ -1,26 +1,22 @@
 // Fingers on the picture.
-import json
 import random
-import test_tabs { BrowserTab, css, wait }
+import test_tabs { BrowserTab, css }
 
+import ../helpers/canvas {
+  color, grass, in_pixels, over_crumb, over_pasture, over_tobias, place_of, stage, wall,
+  white_fleece,
+}
 import ../helpers/farms { two_clients }
 import ../helpers/flocks { ladder }
+import ../helpers/page { go_to, open_farm, saved_farm, signs, wait_two_frames }
+import ../helpers/screens { phone, scroll_of, scroll_page_to }
 import ../names
 import ../picture/crowd { Figure, lined_up, put_to_grass }
 import ../picture/pen { Point }
-import ../player {
-  color, go_to, in_pixels, open_on, phone, place_of, scroll_of, scroll_page_to, signs, stage,
-}
 import ../rules/farm { Farm, farm_with, on_night }
 import ../rules/street { House }
 
 with test_tabs
-
-const pasture = Point { x: 60.0, y: 90.0 }
-const crumb = Point { x: 200.0, y: 90.0 }
-const tobias = Point { x: 340.0, y: 90.0 }
-const wall = Point { x: 580.0, y: 340.0 }
-const grass = Point { x: 700.0, y: 480.0 }
 
 fn touch(tab: BrowserTab, point: Point, finger: Int = 1) {
   at = in_pixels(tab, point)
@@ -32,8 +28,6 @@ fn slide(tab: BrowserTab, point: Point, finger: Int = 1) {
   tab.finger_move(css(".stage"), at.x, at.y, finger)
 }
 
-fn saved_farm(tab: BrowserTab) -> Farm { json.decode<Farm>(tab.stored(:local, "farm") else "") }
-
 fn after_move(take farm: Farm, id: Int, to: House?) -> Farm {
   farm.make(:move([id], to))
   farm
@@ -42,11 +36,11 @@ fn after_move(take farm: Farm, id: Int, to: House?) -> Farm {
 test "a second finger doesn't change which sheep is dragged, or where she goes" {
   set_time_limit(240s)
   farm = two_clients()
-  tab = open_on(each(phone(1024, 768), phone(390, 844)), farm)
-  for resting_place in [place_of(farm, 0), wall, pasture] {
+  tab = open_farm(farm, each(phone(1024, 768), phone(390, 844)))
+  for resting_place in [place_of(farm, 0), wall, over_pasture] {
     for lifting_order in [[1, 2], [2, 1]] {
       touch(tab, place_of(farm, 7))
-      slide(tab, tobias)
+      slide(tab, over_tobias)
       touch(tab, resting_place, finger: 2)
       for finger in lifting_order { tab.finger_up(finger) }
       expect saved_farm(tab) == after_move(farm, 7, House.student)
@@ -61,12 +55,13 @@ test "a second finger doesn't change which sheep is dragged, or where she goes" 
 test "whatever other fingers do, a drag moves just its own sheep, to where its own finger lets go" {
   set_time_limit(240s)
   farm = two_clients()
-  tab = open_on(phone(390, 844), farm)
-  spots = [pasture, crumb, tobias, wall].list() + List.filled_by(8, id => place_of(farm, id))
+  tab = open_farm(farm, phone(390, 844))
+  spots = [over_pasture, over_crumb, over_tobias, wall].list()
+    + List.filled_by(8, id => place_of(farm, id))
   endings: List<(Point, House?)> = [
-    (pasture, none),
-    (tobias, House.student),
-    (crumb, House.baker),
+    (over_pasture, none),
+    (over_tobias, House.student),
+    (over_crumb, House.baker),
     (wall, House.baker),
   ]
 
@@ -102,7 +97,7 @@ test "whatever other fingers do, a drag moves just its own sheep, to where its o
   } else {
     tab.finger_up()
     for finger in others {
-      slide(tab, tobias, finger)
+      slide(tab, over_tobias, finger)
       tab.finger_up(finger)
     }
   }
@@ -114,18 +109,18 @@ test "whatever other fingers do, a drag moves just its own sheep, to where its o
 
 // Whether a sheep is being carried at this point.
 fn is_carried_at(tab: BrowserTab, point: Point) -> Bool {
-  wait(400ms)
-  color(tab, point.x, point.y - 12.0) == "#fbf6ea"
+  wait_two_frames()
+  color(tab, point.x, point.y - 12.0) == white_fleece
 }
 
 test "a second finger neither carries the sheep off, nor changes whose card is shown" {
   farm = two_clients()
-  tab = open_on(phone(1024, 768), farm)
+  tab = open_farm(farm, phone(1024, 768))
   touch(tab, place_of(farm, 7))
-  slide(tab, tobias)
+  slide(tab, over_tobias)
   touch(tab, each(wall, place_of(farm, 0)), finger: 2)
-  slide(tab, pasture, finger: 2)
-  expect is_carried_at(tab, tobias) and not is_carried_at(tab, pasture)
+  slide(tab, over_pasture, finger: 2)
+  expect is_carried_at(tab, over_tobias) and not is_carried_at(tab, over_pasture)
 
   slide(tab, wall)
   tab.finger_up()
@@ -135,9 +130,9 @@ test "a second finger neither carries the sheep off, nor changes whose card is s
 
 test "a finger that fidgets outside the picture doesn't call a drag off" {
   farm = two_clients()
-  tab = open_on(phone(390, 844), farm)
+  tab = open_farm(farm, phone(390, 844))
   touch(tab, place_of(farm, 7))
-  slide(tab, tobias)
+  slide(tab, over_tobias)
   tab.finger_down(css(".verdict"), 50.0, 20.0, finger: 2)
   tab.finger_move(css(".verdict"), 53.0, 22.0, finger: 2)
   tab.finger_up()
@@ -147,11 +142,11 @@ test "a finger that fidgets outside the picture doesn't call a drag off" {
 
 test "a pinch zooms the page and moves nobody, even if it begins on a sheep and ends on a house" {
   farm = two_clients()
-  tab = open_on(phone(390, 844), farm)
+  tab = open_farm(farm, phone(390, 844))
   width = tab.bounding_box(stage()).width
   touch(tab, place_of(farm, 2))
   touch(tab, place_of(farm, 0), finger: 2)
-  slide(tab, tobias)
+  slide(tab, over_tobias)
   expect tab.bounding_box(stage()).width > width
 
   tab.finger_up()
@@ -164,7 +159,7 @@ test "a pinch zooms the page and moves nobody, even if it begins on a sheep and 
 fn swipe_up(tab: BrowserTab, from: Point) -> F64 {
   touch(tab, from)
   before = scroll_of(tab)
-  slide(tab, Point { ..from, y: min(pasture.y, from.y - 100.0) })
+  slide(tab, Point { ..from, y: min(over_pasture.y, from.y - 100.0) })
   tab.finger_up()
   scroll_of(tab) - before
 }
@@ -174,7 +169,7 @@ fn one_sleeper() -> Farm { on_night(farm_with([ladder(8)], [1]), 2) }
 test "a swipe up from the wall or the grass scrolls the page, and makes no deal" {
   set_time_limit(120s)
   screen = each(phone(844, 390), phone(667, 375), phone(568, 320), phone(390, 844))
-  tab = open_on(screen, one_sleeper())
+  tab = open_farm(one_sleeper(), screen)
   expect swipe_up(tab, wall) > 0.0
   expect swipe_up(tab, grass) > 0.0
   expect signs(tab) == ["0", "8/8"] and tab.is_disabled("Undo")
@@ -183,10 +178,10 @@ test "a swipe up from the wall or the grass scrolls the page, and makes no deal"
 test "a touch that begins on a sheep drags her by day, and scrolls the page by night" {
   set_time_limit(120s)
   farm = one_sleeper()
-  tab = open_on(phone(844, 390), farm)
+  tab = open_farm(farm, phone(844, 390))
   touch(tab, place_of(farm, 6))
   scrolled = scroll_of(tab)
-  slide(tab, pasture)
+  slide(tab, over_pasture)
   expect scroll_of(tab) == scrolled
   tab.finger_up()
   expect scroll_of(tab) == scrolled and signs(tab) == ["1", "6/8"]
@@ -204,7 +199,7 @@ test "a swipe from anywhere but a sheep by day scrolls the page, and changes not
   set_time_limit(240s)
   var farm = on_night(farm_with([ladder(12), ladder(5)], [1, 1]), 2)
   farm.make(:move([12, 13, 14, 15, 16], none))
-  tab = open_on(phone(568, 320), farm)
+  tab = open_farm(farm, phone(568, 320))
   sight = each(Sight.all)
   holdable: List<Figure> = match sight {
     :bedroom => lined_up(farm.tonight().bedrooms[0].run)
@@ -236,7 +231,7 @@ test "a swipe from anywhere but a sheep by day scrolls the page, and changes not
 
 test "a tap on a sheep shows her card, and a tap beside her goes back to the closest" {
   farm = two_clients()
-  tab = open_on(phone(390, 844), farm)
+  tab = open_farm(farm, phone(390, 844))
   for (spot, name) in [(place_of(farm, 7), "Gertie"), (grass, "Mabel")] {
     touch(tab, spot)
     tab.finger_up()
