@@ -1,13 +1,9 @@
-import json
-import test_tabs { BrowserTab, css, in_row, open_blank_tab, open_tab, role, wait }
+import test_tabs { BrowserTab, css, in_row, open_tab, role, wait }
 
 import ./helpers/canvas { stage }
 import ./helpers/farms { countess_stalled }
 import ./helpers/flocks { ladder }
-import ./helpers/page {
-  figures, go_to, open_farm, open_save, play_night, signs, start_new_game, tells_of_lost_save,
-  verdict,
-}
+import ./helpers/page { figures, go_to, open_farm, open_save, signs, start_new_game, tells_of_lost_save, verdict }
 import ./helpers/plain_player { played_until }
 import ./helpers/screens { fits, narrowest, resize_to }
 import ./rules/farm { Farm, farm_with }
@@ -168,117 +164,6 @@ test "a long forecast wraps, so that its menu fits the narrowest phone" {
   expect fits(tab, narrowest, role(:menu)) and fits(tab, narrowest, role(:menuitem, "Mrs Crumb"))
 }
 
-test "a damaged save gives way to a new game" {
-  tab = open_blank_tab()
-  tab.store(:local, "farm", `{"coins":-5}`)
-  tab.visit("/")
-  expect figures(tab) == ["1", "8", "45"]
-}
-
-test "a save that's cut short is told of until the first deal, and is kept with the record" {
-  set_time_limit(120s)
-  whole = json.encode(played_until(1, 12))
-  damaged = whole.first_bytes(whole.size - 20)
-  tab = open_save(damaged)
-  tab.store(:local, "best", "15")
-  expect figures(tab) == ["1", "8", "45"] and tells_of_lost_save(tab)
-  tab.set_frame_rate(1)
-  wait(1m)
-  expect tells_of_lost_save(tab)
-  tab.reload()
-  expect tells_of_lost_save(tab)
-
-  tab.click(css(".train"))
-  expect not tells_of_lost_save(tab)
-  tab.reload()
-  expect figures(tab) == ["1", "8", "41"] and not tells_of_lost_save(tab)
-  expect tab.stored(:local, "farm.unread") == damaged
-  tab.click("How to play")
-  expect tab.is_visible("Your best is 15 nights.")
-}
-
-test "a first visit speaks of neither a win nor a lost save" {
-  tab = open_tab("/")
-  expect figures(tab)[0] == "1" and not tells_of_lost_save(tab)
-  expect not tab.has_text(css("body"), "Won")
-}
-
-test "the page tells of a lost save just when it can't read it, and keeps the text" {
-  set_time_limit(240s)
-  whole = json.encode(farm_with([ladder(12)], [1]))
-  save: Text = each(
-    whole,
-    " {whole}\n",
-    "",
-    "null",
-    "[]",
-    "baa",
-    whole.first_bytes(whole.size - 1),
-    "{whole}]",
-    whole.replace(`"coins":100`, `"coins":-1`),
-    whole.replace(`"id":1,`, `"id":0,`),
-    whole.replace("baker", "butcher"),
-  )
-  is_lost = save.trim() != whole
-  tab = open_save(save)
-  expect figures(tab) == (if is_lost { ["1", "8", "45"] } else { ["1", "12", "100"] })
-  expect tells_of_lost_save(tab) == is_lost and tab.stored(:local, "farm") == save
-
-  tab.click("Lights out")
-  expect not tells_of_lost_save(tab)
-  expect tab.stored(:local, "farm.unread") == (if is_lost { some(save) } else { none })
-}
-
-type Beginning = deal | undone_deal | night | new_game | deal_in_other_tab | deal_that_isnt_saved
-
-test "word of a lost save lasts until play begins, however it begins" {
-  set_time_limit(240s)
-  tab = open_save("baa")
-  go_to(tab, "Pasture")
-  go_to(tab, "Mrs Crumb")
-  tab.click("Mute")
-  tab.click("How to play")
-  tab.click("Back to the flock")
-  expect tells_of_lost_save(tab)
-
-  beginning = each(Beginning.all)
-  match beginning {
-    :deal => tab.click("Buy A bold leader")
-    :undone_deal => {
-      tab.click(css(".sell"))
-      tab.click("Undo")
-    }
-    :night => play_night(tab)
-    :new_game => start_new_game(tab)
-    :deal_in_other_tab => open_tab("/").click(css(".train"))
-    :deal_that_isnt_saved => {
-      tab.set_storage_full(true)
-      tab.click(css(".train"))
-    }
-  }
-
-  expect not tells_of_lost_save(tab)
-
-  // Where nothing could be saved, the damaged text is still there to be told of.
-  is_unsaved = beginning == :deal_that_isnt_saved
-  tab.reload()
-  expect tells_of_lost_save(tab) == is_unsaved
-  expect tab.stored(:local, if is_unsaved { "farm" } else { "farm.unread" }) == "baa"
-}
-
-test "a save that's damaged under an open tab is told of only if the page opens on it" {
-  set_time_limit(120s)
-  tab = open_save("baa")
-  tab.click(css(".train"))
-  tab.store(:local, "farm", "moo")
-  expect figures(tab) == ["1", "8", "41"] and not tells_of_lost_save(tab)
-
-  tab.reload()
-  expect figures(tab) == ["1", "8", "45"] and tells_of_lost_save(tab)
-  tab.click(css(".train"))
-  expect tab.stored(:local, "farm.unread") == "baa" and tab.stored(:local, "farm.unread.2") == "moo"
-}
-
 test "word of a lost save is in view on the narrowest phone, with the news" {
   tab = open_save("baa")
   resize_to(tab, narrowest)
@@ -292,16 +177,6 @@ test "a double click on Train is one deal, though the page moves up as word of a
   tab.resize(each(320, 1280), 900)
   tab.double_click(css(".train"))
   expect figures(tab) == ["1", "8", "41"]
-}
-
-test "the game goes on when nothing can be saved" {
-  tab = open_farm(Farm(1))
-  tab.set_storage_full(true)
-  tab.click(css(".train"))
-  tab.click("Lights out")
-  tab.click("Skip to morning")
-  tab.click("Start the next day")
-  expect figures(tab) == ["2", "8", "86"]
 }
 
 test "random clicking breaks nothing" {

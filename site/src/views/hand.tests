@@ -1,5 +1,6 @@
 // A mouse on the picture.
 import test_tabs
+
 import ../helpers/canvas { click_sheep, over_tobias, place_of, point_at, stage, wall }
 import ../helpers/farms { two_clients }
 import ../helpers/page { is_on_card, open_farm, signs }

@@ -3,9 +3,7 @@ import test_tabs { BrowserTab, css, wait }
 
 import ../helpers/farms { about_to_win }
 import ../helpers/flocks { black, ladder, leaders, loyal, plain, superstitious }
-import ../helpers/page {
-  figures, go_to, open_farm, open_save, play_night, signs, start_new_game, swap_farm,
-}
+import ../helpers/page { figures, go_to, open_farm, open_save, play_night, signs, start_new_game, swap_farm }
 import ../helpers/screens { fits, narrowest, resize_to }
 import ../rules/farm { Farm, farm_with, on_night, stocked, with_news }
 import ../rules/street { House }

@@ -1,9 +1,6 @@
 import test_tabs { BrowserTab, becomes_true, css, open_blank_tab, wait }
 
-import ../helpers/canvas {
-  black_fleece, click_sheep, color, in_pixels, over_crumb, over_okafor, over_pasture, over_tobias,
-  stage, start_dragging_leader, white_fleece,
-}
+import ../helpers/canvas { black_fleece, click_sheep, color, in_pixels, over_crumb, over_okafor, over_pasture, over_tobias, stage, start_dragging_leader, white_fleece }
 import ../helpers/flocks { black, ladder, loyal, plain }
 import ../helpers/page { open_farm, open_save, signs, swap_farm, wait_two_frames }
 import ../helpers/screens { Screen }
