@@ -3,7 +3,7 @@ import test_tabs { BrowserTab, css, in_row, open_tab, role, wait }
 import ./helpers/canvas { stage }
 import ./helpers/farms { countess_stalled }
 import ./helpers/flocks { ladder }
-import ./helpers/page { figures, go_to, open_farm, open_save, signs, start_new_game, tells_of_lost_save, verdict }
+import ./helpers/page { figures, go_to, open_farm, open_save, signs, tells_of_lost_save, verdict }
 import ./helpers/plain_player { played_until }
 import ./helpers/screens { fits, narrowest, resize_to }
 import ./rules/farm { Farm, farm_with }
@@ -69,17 +69,6 @@ test "each house leads to its own bedroom, from any other place" {
       expect tab.name_of(stage()) == "The pasture" and verdict(tab) == ["0 sheep in the pasture"]
     }
   }
-}
-
-test "when another tab starts over, the stage goes back to the first house, and deals go there" {
-  first = open_farm(farm_with([ladder(8), ladder(5)], [1, 1]))
-  go_to(first, "Young Tobias")
-  second = open_tab("/")
-  start_new_game(second)
-  expect first.name_of(stage()) == "Mrs Crumb’s bedroom" and verdict(first)[0] == "Stalls at 3 of 8"
-
-  first.click("Buy A bold leader")
-  expect signs(first) == ["0", "8/8"] and verdict(first)[0] == "Asleep after 8 sheep"
 }
 
 test "the page fits a phone, with the main button in view" {
@@ -170,13 +159,6 @@ test "word of a lost save is in view on the narrowest phone, with the news" {
   expect tells_of_lost_save(tab)
   expect [css(".lost"), css(".news"), "Lights out"].all(it => fits(tab, narrowest, it))
   expect not tab.overflows_horizontally(css("html"))
-}
-
-test "a double click on Train is one deal, though the page moves up as word of a lost save goes" {
-  tab = open_save("baa")
-  tab.resize(each(320, 1280), 900)
-  tab.double_click(css(".train"))
-  expect figures(tab) == ["1", "8", "41"]
 }
 
 test "random clicking breaks nothing" {

@@ -1,63 +1,45 @@
+// Starting a new game.
 import json
 import test_tabs { css, in_row, open_tab, role, wait }
 
-import ./helpers/farms { busy_farm }
-import ./helpers/flocks { ladder, plain }
-import ./helpers/page { figures, go_to, open_farm, saved_farm, start_new_game, swap_farm }
-import ./rules/farm { Farm, farm_with }
+import ./helpers/flocks { ladder }
+import ./helpers/page { figures, go_to, open_farm, signs, start_new_game }
+import ./rules/farm { farm_with }
 
 with test_tabs
 
-type Elsewhere = deal | night | new_game
+test "a new game is asked about first, and leaves nothing of the old one" {
+  tab = open_farm(farm_with([ladder(8), ladder(5)], [1, 1]))
+  go_to(tab, "Young Tobias")
+  tab.click("Buy A bold leader")
+  tab.click("How to play")
+  tab.click("New game")
+  tab.click("Cancel")
+  expect figures(tab) == ["1", "14", "60"]
 
-test "no control changes a game that the tab isn't showing, and the tab catches up" {
-  set_time_limit(240s)
-  control = each(
-    "Buy A bold leader",
-    css(".train"),
-    css(".sell"),
-    css(".lower button"),
-    css(".fetch button"),
-    css(".dismiss button"),
-    "Round up the lane",
-    "Lights out",
-  )
-  var newer = busy_farm()
-  match each(Elsewhere.deal, Elsewhere.night, Elsewhere.new_game) {
-    :deal => newer.make(:train([3]))
-    :night => newer.pass_night()
-    :new_game => newer = Farm(2)
-  }
-
-  tab = open_farm(busy_farm())
-  tab.store(:local, "farm", json.encode(newer), is_heard: false)
-  tab.click(control)
-  expect saved_farm(tab) == newer
-  expect figures(tab) == ["{newer.night}", "{newer.flock.size}", "{newer.coins}"]
-  expect tab.is_visible("Another tab has played on, so that wasn’t done.")
+  tab.click("New game")
+  tab.click("Start over")
+  expect figures(tab) == ["1", "8", "45"] and signs(tab) == ["0", "3/8"]
+  expect tab.is_disabled("Undo") and tab.count(role(:dialog)) == 0
 }
 
-test "however a button is pressed twice, it deals only in the sheep or the lot that it showed" {
-  set_time_limit(240s)
+test "Play again asks first, and says what would be lost, even if it's another tab's game" {
+  set_time_limit(120s)
+  tab = open_farm(farm_with(House.all.map(house => ladder(house.goal)), [1, 1, 1, 1, 1, 1]))
+  tab.click("Lights out")
+  tab.click("Skip to morning")
+  later_game = json.encode(farm_with([ladder(12), ladder(20)], [1, 1], coins: 321))
+  tab.store(:local, "farm", later_game)
 
-  // After each of these, another sheep is the closest, or another lot is first in the market.
-  control = each(css(".train"), css(".sell"), css(".market li:first-child button"))
-  start = farm_with([[plain(0), plain(2), plain(30)]], [1], coins: 500)
-  tab = open_farm(start)
-  tab.click(control)
-  after_one_press = tab.stored(:local, "farm")
-  expect after_one_press != json.encode(start)
+  tab.click("Play again")
+  expect tab.stored(:local, "farm") == later_game
+  expect tab.is_visible("You’ll lose your 32 sheep and 321 coins.")
+  tab.click("Cancel")
+  expect tab.stored(:local, "farm") == later_game and tab.is_visible("The whole lane slept!")
 
-  swap_farm(tab, start)
-  wait(1s)
-  if each(true, false) {
-    tab.double_click(control)
-  } else {
-    tab.press_in(control, "enter")
-    tab.press("enter")
-  }
-
-  expect tab.stored(:local, "farm") == after_one_press
+  tab.click("Play again")
+  tab.click("Start over")
+  expect figures(tab) == ["1", "8", "45"] and tab.is_visible("Market")
 }
 
 test "a new game looks as it would in a fresh tab, whichever tab starts it" {

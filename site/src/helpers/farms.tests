@@ -1,8 +1,9 @@
 // Farms that several files of tests start from.
 import random
 
-import ./flocks { black, ladder, leaders, plain, superstitious }
-import ../rules/farm { Farm, at_grass, farm_with, on_night, with_news }
+import ./flocks { black, ladder, leaders, loyal, plain, superstitious }
+import ../rules/farm { Farm, at_grass, farm_with, on_night, stocked, with_news }
+import ../rules/market { Lot }
 import ../rules/sheep { Nature, Quirk, Ribbon }
 import ../rules/street { House, Rails }
 
@@ -68,4 +69,17 @@ pub fn busy_farm() -> Farm {
   var busy = farm_with([ladder(3) + [plain(9), plain(3)]], [2], coins: 500)
   busy.make(:move([4], none)) catch _ { panic("the pasture is always open") }
   busy
+}
+
+pub const family_of_two = Lot.of(:family, [1, 4].map(it => loyal(it)))
+
+// Mrs Crumb's sheep lack only a leader, and Young Tobias has none, behind a fence of three rails.
+pub fn shopper(coins: Size) -> Farm {
+  farm = farm_with([ladder(8)[1..].list(), []], [1, 3], coins)
+  stocked(farm, [Lot.of(:leader, [plain(0)]), Lot.of(:timid, [plain(20), plain(50)]), family_of_two])
+}
+
+// A round-up settles Mrs Crumb and Nurse Okafor, but Young Tobias's fence is too high.
+pub fn tobias_passed_over() -> Farm {
+  at_grass(ladder(8) + ladder(38) + [plain(50), plain(60)], [1, 2, 1])
 }

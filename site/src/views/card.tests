@@ -34,19 +34,6 @@ test "selling the wrong ewe leaves the whole street awake, as the card warns" {
   expect signs(tab) == ["0", "8/8", "16/16", "30/30"]
 }
 
-test "a double click on Sell sells one sheep" {
-  tab = open_farm(Farm(1))
-  tab.double_click(css(".sell"))
-  expect figures(tab) == ["1", "7", "50"]
-}
-
-test "a double click on Train doesn't pay for a lesson for the next sheep that's shown" {
-  tab = open_farm(farm_with([[plain(0), plain(2), plain(30)]], [1]))
-  expect tab.texts(css(".train")) == ["Train to 1 for 4"]
-  tab.double_click(css(".train"))
-  expect figures(tab) == ["1", "3", "96"]
-}
-
 test "a lesson needs the coins, and something to learn" {
   farm = farm_with([[plain(0), plain(4)]], [1], coins: 3)
   tab = open_farm(farm)

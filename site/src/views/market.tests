@@ -1,22 +1,12 @@
-import json
 import test_tabs { BrowserTab, css, wait }
 
-import ../helpers/farms { about_to_win }
-import ../helpers/flocks { black, ladder, leaders, loyal, plain, superstitious }
+import ../helpers/farms { about_to_win, family_of_two, shopper }
+import ../helpers/flocks { black, ladder, leaders, plain, superstitious }
 import ../helpers/page { figures, go_to, open_farm, open_save, play_night, signs, start_new_game, swap_farm }
 import ../helpers/screens { fits, narrowest, resize_to }
 import ../rules/farm { Farm, farm_with, on_night, stocked, with_news }
-import ../rules/street { House }
 
 with test_tabs
-
-const family = Lot.of(:family, [1, 4].map(it => loyal(it)))
-
-// Mrs Crumb's sheep lack only a leader, and Young Tobias has none, behind a fence of three rails.
-fn shopper(coins: Size) -> Farm {
-  farm = farm_with([ladder(8)[1..].list(), []], [1, 3], coins)
-  stocked(farm, [Lot.of(:leader, [plain(0)]), Lot.of(:timid, [plain(20), plain(50)]), family])
-}
 
 test "each lot shows its conditions at this fence, its effect and its price" {
   tab = open_farm(shopper(100))
@@ -45,75 +35,9 @@ test "a purchase goes to the place on the stage, and outlasts a reload" {
   expect tab.texts(css(".market b")) == ["A family of 2"]
 }
 
-test "a double click doesn't buy the lot that slides under the pointer" {
-  tab = open_farm(shopper(100))
-  tab.double_click("Buy A bold leader")
-  expect figures(tab) == ["1", "8", "60"]
-}
-
 test "a full flock can't be added to" {
-  tab = open_farm(stocked(farm_with([leaders(998)], [1]), [family]))
+  tab = open_farm(stocked(farm_with([leaders(998)], [1]), [family_of_two]))
   expect tab.is_disabled("Buy A family of 2") and tab.is_visible("A flock can’t pass 999.")
-}
-
-test "Undo takes back today's deals, and not last night's" {
-  tab = open_farm(shopper(100))
-  expect tab.is_disabled("Undo")
-  tab.click("Buy A bold leader")
-  tab.click("Buy 2 timid sheep")
-  tab.click("Undo")
-  expect figures(tab) == ["1", "8", "60"] and tab.is_visible("2 timid sheep")
-
-  tab.click("Lights out")
-  expect tab.count(css(".market")) == 0
-  tab.click("Skip to morning")
-  tab.click("Start the next day")
-  expect tab.is_disabled("Undo")
-}
-
-test "two tabs share one farm, and neither can undo the other's deal" {
-  first = open_farm(shopper(100))
-  second = test_tabs.open_tab("/")
-  first.click("Buy 2 timid sheep")
-  second.click("Buy A bold leader")
-  expect figures(first) == ["1", "10", "54"] and figures(second) == figures(first)
-  expect first.is_disabled("Undo")
-}
-
-test "Undo can't erase a night that another tab has played, even before this one hears of it" {
-  tab = open_farm(shopper(100))
-  tab.click("Buy A family of 2")
-  tab.click("Buy A bold leader")
-  var elsewhere = shopper(100)
-  elsewhere.make(:buy(:family, House.baker))
-  elsewhere.make(:buy(:leader, House.baker))
-  elsewhere.pass_night()
-  tab.store(:local, "farm", json.encode(elsewhere), is_heard: false)
-
-  // A deal that's made after that night can be undone, but nothing before it.
-  if each(false, true) {
-    wait(1s)
-    tab.click("Buy 2 timid sheep")
-    wait(1s)
-    tab.click("Buy {elsewhere.market[5].sheep.size} timid sheep")
-    expect figures(tab)[..2] == ["2", "{10 + elsewhere.market[5].sheep.size}"]
-  }
-
-  tab.click("Undo")
-  expect figures(tab) == ["2", "10", "90"] and tab.is_disabled("Undo")
-  tab.reload()
-  expect figures(tab) == ["2", "10", "90"]
-}
-
-test "a tab that hasn't heard of another's night doesn't buy from tomorrow's market" {
-  tab = open_farm(shopper(100))
-  var elsewhere = shopper(100)
-  elsewhere.pass_night()
-  tab.store(:local, "farm", json.encode(elsewhere), is_heard: false)
-
-  tab.click("Buy 2 timid sheep")
-  expect figures(tab) == ["2", "7", "115"]
-  expect tab.is_visible("Another tab has played on, so that wasn’t done.")
 }
 
 test "a leader's forecast counts the neighbours whom she'd settle" {

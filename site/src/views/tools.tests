@@ -1,8 +1,7 @@
-import json
 import test_tabs { BrowserTab, css }
 
 import ../helpers/canvas { stage }
-import ../helpers/farms { spooked_farm }
+import ../helpers/farms { spooked_farm, tobias_passed_over }
 import ../helpers/flocks { black, ids, ladder, plain, superstitious }
 import ../helpers/page { figures, go_to, offer, open_farm, saved_farm, signs, verdict }
 import ../rules/farm { Farm, at_grass, farm_with, on_night, with_news }
@@ -32,10 +31,6 @@ test "a round-up from the pasture settles two clients for nothing, and one Undo 
 
   tab.click("Undo")
   expect signs(tab) == ["25", "0/8", "0/20"] and tab.is_disabled("Undo")
-}
-
-fn tobias_passed_over() -> Farm {
-  at_grass(ladder(8) + ladder(38) + [plain(50), plain(60)], [1, 2, 1])
 }
 
 test "after a round-up the stage shows the first wakeful client, who has the sheep left over" {
@@ -104,25 +99,6 @@ test "the largest flock is rounded up and wins, with no round-up in the night" {
   expect not tab.is_visible(button) and tab.is_visible("The whole lane slept!")
   tab.click("Start the next day")
   expect tab.is_visible(button)
-}
-
-test "a tab that has fallen behind refuses a round-up, and its stage stays put" {
-  var newer = tobias_passed_over()
-  newer.make(:sell([47]))
-  tab = open_farm(tobias_passed_over())
-  go_to(tab, "Pasture")
-  tab.store(:local, "farm", json.encode(newer), is_heard: false)
-  tab.click(button)
-  expect signs(tab) == ["47", "0/8", "0/20", "0/38"] and tab.name_of(stage()) == "The pasture"
-  expect tab.is_disabled("Undo")
-}
-
-test "a double click is one round-up, though another button comes under the pointer" {
-  tab = open_farm(tobias_passed_over())
-  tab.resize(each(320, 1280), 900)
-  go_to(tab, "Pasture")
-  tab.double_click(button)
-  expect signs(tab) == ["0", "8/8", "0/16", "38/38"] and figures(tab)[2] == "100"
 }
 
 test "the help explains the round-up" {

@@ -1,4 +1,3 @@
-import json
 import test_tabs { BrowserTab, css, open_tab, role, wait }
 
 import ../helpers/farms { about_to_win }
@@ -16,21 +15,6 @@ test "the news says what's different tonight, and the client's terms follow it" 
     == ["Mrs Crumb had an espresso: 2 more sheep tonight, for double the fee."]
   expect tab.texts(css(".terms"))
     == ["Mrs Crumb pays 90 coins for a run of 10. The fence is as low as it goes."]
-}
-
-test "a new game is asked about first, and leaves nothing of the old one" {
-  tab = open_farm(farm_with([ladder(8), ladder(5)], [1, 1]))
-  go_to(tab, "Young Tobias")
-  tab.click("Buy A bold leader")
-  tab.click("How to play")
-  tab.click("New game")
-  tab.click("Cancel")
-  expect figures(tab) == ["1", "14", "60"]
-
-  tab.click("New game")
-  tab.click("Start over")
-  expect figures(tab) == ["1", "8", "45"] and signs(tab) == ["0", "3/8"]
-  expect tab.is_disabled("Undo") and tab.count(role(:dialog)) == 0
 }
 
 test "a quiet street wins the game once, and sets a record to beat" {
@@ -51,25 +35,6 @@ test "a quiet street wins the game once, and sets a record to beat" {
   expect tab.is_visible("Lights out") and figures(tab) == ["1", "8", "45"]
   tab.click("How to play")
   expect tab.is_visible("Your best is 1 night.")
-}
-
-test "Play again asks first, and says what would be lost, even if it's another tab's game" {
-  set_time_limit(120s)
-  tab = open_farm(farm_with(House.all.map(house => ladder(house.goal)), [1, 1, 1, 1, 1, 1]))
-  tab.click("Lights out")
-  tab.click("Skip to morning")
-  later_game = json.encode(farm_with([ladder(12), ladder(20)], [1, 1], coins: 321))
-  tab.store(:local, "farm", later_game)
-
-  tab.click("Play again")
-  expect tab.stored(:local, "farm") == later_game
-  expect tab.is_visible("You’ll lose your 32 sheep and 321 coins.")
-  tab.click("Cancel")
-  expect tab.stored(:local, "farm") == later_game and tab.is_visible("The whole lane slept!")
-
-  tab.click("Play again")
-  tab.click("Start over")
-  expect figures(tab) == ["1", "8", "45"] and tab.is_visible("Market")
 }
 
 test "the page stays muted after a reload" {
