@@ -25,9 +25,9 @@ pub fn start(take evening: Evening) { @playback = Playback { evening } }
 
 pub fn stop() { @playback = none }
 
-pub fn skip_to_morning() { go_to(@night_ms) }
+pub fn skip_to_morning() { move_clock_to(@night_ms) }
 
-fn go_to(moment: Int) {
+fn move_clock_to(moment: Int) {
   if edit @playback is some(playback) { playback.played_ms = moment }
 }
 
@@ -41,7 +41,7 @@ task play {
   loop {
     now = await Window.next_frame()
     frame_ms = (now - last_frame).round().to_int_clamped(0, longest_frame)
-    go_to(next_moment(game.night, @elapsed else return, frame_ms))
+    move_clock_to(next_moment(game.night, @elapsed else return, frame_ms))
     last_frame = now
   }
 }

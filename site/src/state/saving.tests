@@ -16,7 +16,7 @@ test "a first visit speaks of neither a win nor a lost save" {
   expect not tab.has_text(css("body"), "Won")
 }
 
-test "a save that's cut short is told of until the first deal, and is kept with the record" {
+test "a save that's cut short is told of until the first deal, and is kept with the best" {
   set_time_limit(120s)
   whole = json.encode(played_until(1, 12))
   damaged = whole.first_bytes(whole.size - 20)

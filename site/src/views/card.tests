@@ -1,8 +1,8 @@
-import test_tabs { css, role }
+import test_tabs { css }
 
 import ../helpers/canvas { click_at, click_sheep }
 import ../helpers/farms { three_sleepers }
-import ../helpers/flocks { ladder, plain }
+import ../helpers/flocks { plain }
 import ../helpers/page { figures, go_to, open_farm, signs, verdict }
 import ../picture/crowd { put_to_grass }
 import ../rules/farm { Farm, farm_with, with_news }
@@ -40,46 +40,6 @@ test "a lesson needs the coins, and something to learn" {
   expect tab.is_disabled(css(".train"))
   click_sheep(tab, farm, 0)
   expect tab.is_visible("She has nothing to learn.")
-}
-
-test "a sheep that's sent next door works there instead" {
-  farm = farm_with([ladder(8), []], [1, 2])
-  tab = open_farm(farm)
-  click_sheep(tab, farm, 0)
-  tab.click(css(".sheep-card .send"))
-  expect tab.texts(role(:menuitem))
-    == ["The pasture Count 8 → 0, wakes 1 client", "Young Tobias Count 0 → 1, wakes 1 client"]
-  tab.click(role(:menuitem, "Young Tobias"))
-  expect signs(tab) == ["0", "0/8", "1/20"]
-}
-
-test "a sheep that's sent to the pasture works nowhere" {
-  farm = farm_with([ladder(8), []], [1, 2])
-  tab = open_farm(farm)
-  click_sheep(tab, farm, 5)
-  tab.click(css(".sheep-card .send"))
-  tab.click(role(:menuitem, "The pasture"))
-  expect signs(tab) == ["1", "5/8", "0/20"]
-}
-
-test "spare sheep go out to pasture, and the dog fetches those that help" {
-  tab = open_farm(farm_with([ladder(12), ladder(8)], [1, 1]))
-  tab.click("Put 4 out to pasture")
-  expect signs(tab) == ["4", "8/8", "8/16"] and tab.is_disabled("Fetch from the pasture")
-
-  go_to(tab, "Young Tobias")
-  expect tab.texts(css(".fetch .effect")) == ["Count 8 → 12"]
-  tab.click("Fetch 4 from the pasture")
-  expect signs(tab) == ["0", "8/8", "12/16"]
-}
-
-test "one rail off the fence releases a cascade" {
-  tab = open_farm(farm_with([ladder(8), ladder(16)], [1, 2]))
-  go_to(tab, "Young Tobias")
-  expect tab.texts(css(".lower .price, .lower .effect")) == ["for 28", "Count 5 → 16, asleep"]
-  tab.click(css(".lower button"))
-  expect signs(tab)[2] == "16/16" and figures(tab)[2] == "72"
-  expect tab.is_disabled(css(".lower button"))
 }
 
 test "the card's numbers allow for the fence and the weather" {

@@ -13,3 +13,9 @@ test "the help explains the fair, and where its discount stops" {
       + "lot, though he never asks less than its sheep would sell for.",
   ]
 }
+
+test "the help explains the round-up" {
+  tab = open_farm(Farm(1))
+  tab.click("How to play")
+  expect tab.has_text(css(".help"), "Round up the lane, and the dog divides the whole flock")
+}

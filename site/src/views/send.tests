@@ -1,6 +1,8 @@
 import test_tabs { BrowserTab, css, role }
 
-import ../helpers/canvas { click_sheep, over_crumb, over_pasture, over_tobias, start_dragging_leader }
+import ../helpers/canvas {
+  click_sheep, over_crumb, over_pasture, over_tobias, start_dragging_leader,
+}
 import ../helpers/farms { three_sleepers }
 import ../helpers/flocks { ladder }
 import ../helpers/page { go_to, offer, open_farm, signs, tick }
@@ -81,4 +83,24 @@ test "from the pasture, each house's entry has its forecast" {
   go_to(tab, "Pasture")
   tab.click("Select all rows shown")
   expect entries(tab, ".book") == ["Mrs Crumb Count 0 → 8, asleep", "Young Tobias Count 0 → 5"]
+}
+
+test "a sheep that's sent next door works there instead" {
+  farm = farm_with([ladder(8), []], [1, 2])
+  tab = open_farm(farm)
+  click_sheep(tab, farm, 0)
+  tab.click(css(".sheep-card .send"))
+  expect tab.texts(role(:menuitem))
+    == ["The pasture Count 8 → 0, wakes 1 client", "Young Tobias Count 0 → 1, wakes 1 client"]
+  tab.click(role(:menuitem, "Young Tobias"))
+  expect signs(tab) == ["0", "0/8", "1/20"]
+}
+
+test "a sheep that's sent to the pasture works nowhere" {
+  farm = farm_with([ladder(8), []], [1, 2])
+  tab = open_farm(farm)
+  click_sheep(tab, farm, 5)
+  tab.click(css(".sheep-card .send"))
+  tab.click(role(:menuitem, "The pasture"))
+  expect signs(tab) == ["1", "5/8", "0/20"]
 }

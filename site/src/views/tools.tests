@@ -9,6 +9,40 @@ import ../rules/street { House }
 
 with test_tabs
 
+test "one rail off the fence releases a cascade" {
+  tab = open_farm(farm_with([ladder(8), ladder(16)], [1, 2]))
+  go_to(tab, "Young Tobias")
+  expect tab.texts(css(".lower .price, .lower .effect")) == ["for 28", "Count 5 → 16, asleep"]
+  tab.click(css(".lower button"))
+  expect signs(tab)[2] == "16/16" and figures(tab)[2] == "72"
+  expect tab.is_disabled(css(".lower button"))
+}
+
+test "spare sheep go out to pasture, and the dog fetches those that help" {
+  tab = open_farm(farm_with([ladder(12), ladder(8)], [1, 1]))
+  tab.click("Put 4 out to pasture")
+  expect signs(tab) == ["4", "8/8", "8/16"] and tab.is_disabled("Fetch from the pasture")
+
+  go_to(tab, "Young Tobias")
+  expect tab.texts(css(".fetch .effect")) == ["Count 8 → 12"]
+  tab.click("Fetch 4 from the pasture")
+  expect signs(tab) == ["0", "8/8", "12/16"]
+}
+
+test "the dog fetches a black sheep with the leader, though she then spooks the rest" {
+  spooked = List.filled(7, superstitious(1))
+  var farm = on_night(farm_with([[black(1)] + spooked + [plain(0)]], [1]), 2)
+  farm.make(:move([0, 8], none))
+  tab = open_farm(farm)
+  expect tab.texts(css(".fetch .effect")) == ["Count 0 → 2"]
+  expect offer(tab) == "Mrs Crumb’s count 0 → 2" and tab.count(css(".round-up .better")) == 1
+
+  tab.click("Fetch 2 from the pasture")
+  expect signs(tab)[1] == "2/8"
+  expect verdict(tab)[1]
+    == "Bramble is closest to going. She has seen enough, but the last to jump was a black sheep."
+}
+
 const button = "Round up the lane"
 
 // The ids of the sheep in one place, as they were saved.
@@ -99,24 +133,4 @@ test "the largest flock is rounded up and wins, with no round-up in the night" {
   expect not tab.is_visible(button) and tab.is_visible("The whole lane slept!")
   tab.click("Start the next day")
   expect tab.is_visible(button)
-}
-
-test "the help explains the round-up" {
-  tab = open_farm(Farm(1))
-  tab.click("How to play")
-  expect tab.has_text(css(".help"), "Round up the lane, and the dog divides the whole flock")
-}
-
-test "the dog fetches a black sheep with the leader, though she then spooks the rest" {
-  spooked = List.filled(7, superstitious(1))
-  var farm = on_night(farm_with([[black(1)] + spooked + [plain(0)]], [1]), 2)
-  farm.make(:move([0, 8], none))
-  tab = open_farm(farm)
-  expect tab.texts(css(".fetch .effect")) == ["Count 0 → 2"]
-  expect offer(tab) == "Mrs Crumb’s count 0 → 2" and tab.count(css(".round-up .better")) == 1
-
-  tab.click("Fetch 2 from the pasture")
-  expect signs(tab)[1] == "2/8"
-  expect verdict(tab)[1]
-    == "Bramble is closest to going. She has seen enough, but the last to jump was a black sheep."
 }
