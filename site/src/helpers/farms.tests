@@ -83,3 +83,8 @@ pub fn shopper(coins: Size) -> Farm {
 pub fn tobias_passed_over() -> Farm {
   at_grass(ladder(8) + ladder(38) + [plain(50), plain(60)], [1, 2, 1])
 }
+
+// Only Mrs Crumb has signed on, and her sheep lack only a leader.
+pub fn market_day(night: Int, lots: List<Lot>, coins: Size = 100) -> Farm {
+  on_night(stocked(farm_with([ladder(8)[1..].list()], [1], coins), lots), night)
+}

@@ -46,6 +46,11 @@ pub fn signs(tab: BrowserTab) -> List<Text> { tab.texts(css("button.plot b")) }
 
 pub fn verdict(tab: BrowserTab) -> List<Text> { tab.texts(css(".verdict h2, .explanation")) }
 
+// What each lot costs today, and the usual prices that are struck through.
+pub fn prices(tab: BrowserTab) -> List<Text> { tab.texts(css(".market button .price")) }
+
+pub fn struck(tab: BrowserTab) -> List<Text> { tab.texts(css(".market s")) }
+
 // What's written beside the round-up's button, which is enabled just when that's a gain.
 pub fn offer(tab: BrowserTab) -> Text {
   text = tab.texts(css(".round-up small")).join("|")

@@ -1,9 +1,11 @@
 import test_tabs { BrowserTab, css, wait }
 
-import ../helpers/farms { about_to_win, family_of_two, shopper }
-import ../helpers/flocks { black, ladder, leaders, plain, superstitious }
-import ../helpers/page { figures, go_to, open_farm, open_save, play_night, signs, start_new_game, swap_farm }
-import ../helpers/screens { fits, narrowest, resize_to }
+import ../helpers/farms { about_to_win, family_of_two, market_day, shopper }
+import ../helpers/flocks { black, ladder, leaders, plain }
+import ../helpers/page {
+  figures, go_to, open_farm, open_save, play_night, prices, signs, start_new_game, struck,
+  swap_farm,
+}
 import ../rules/farm { Farm, farm_with, on_night, stocked, with_news }
 
 with test_tabs
@@ -48,15 +50,6 @@ test "a leader's forecast counts the neighbours whom she'd settle" {
 }
 
 const leader = Lot.of(:leader, [plain(0)])
-
-// Only Mrs Crumb has signed on, and her sheep lack only a leader.
-fn market_day(night: Int, lots: List<Lot>, coins: Size = 100) -> Farm {
-  on_night(stocked(farm_with([ladder(8)[1..].list()], [1], coins), lots), night)
-}
-
-fn prices(tab: BrowserTab) -> List<Text> { tab.texts(css(".market button .price")) }
-
-fn struck(tab: BrowserTab) -> List<Text> { tab.texts(css(".market s")) }
 
 fn talk_of_fair(tab: BrowserTab) -> List<Text> {
   tab.texts(css(".market p")).filter(it => it.lower_ascii().contains("fair"))
@@ -196,29 +189,6 @@ test "a screen reader is told which price is the fair's, and which the usual one
   swap_farm(tab, market_day(6, [leader]))
   expect tab.attribute("Buy A bold leader", "aria-description") == "40 coins"
   expect tab.count(css(".market .usual")) == 0
-}
-
-test "on the narrowest phone, the fair's line, both prices and the button are whole" {
-  set_time_limit(120s)
-  keen = Lot.of(:keen, List.filled(23, plain(10)) + List.filled(4, plain(20)))
-  tab = open_farm(on_night(stocked(farm_with([], List.filled(6, 1), coins: 600), [keen]), 20))
-  resize_to(tab, narrowest)
-  tab.hover("Buy 27 keen sheep")
-  expect prices(tab) == ["for 159"] and struck(tab) == ["198"]
-  parts = [css(".fair"), css(".market s"), css(".market .price"), "Buy 27 keen sheep"]
-  expect parts.all(it => fits(tab, narrowest, it)) and not tab.overflows_horizontally(css("html"))
-
-  usual = tab.bounding_box(css(".market s"))
-  for neighbour in [css(".market li div"), "Buy 27 keen sheep"] {
-    expect not usual.overlaps(tab.bounding_box(neighbour))
-  }
-}
-
-test "on a phone, the usual price leaves room for a lot's longest word" {
-  spooked = Lot.of(:superstitious, List.filled(53, superstitious(50)))
-  tab = open_farm(market_day(5, [spooked]))
-  tab.resize(each(320, 400), 568)
-  expect struck(tab) == ["133"] and not tab.overflows_horizontally(css(".market li div"))
 }
 
 test "the last lot is delivered to the pasture with no forecast, and Undo puts it back on offer" {

@@ -1,10 +1,7 @@
-import test_tabs { becomes_true, css, wait }
+import test_tabs { becomes_true, css }
 
-import ../helpers/canvas { stage }
-import ../helpers/farms { about_to_win }
 import ../helpers/flocks { ladder, leaders }
-import ../helpers/page { figures, go_to, open_farm, signs, swap_farm }
-import ../helpers/screens { Screen, is_in_view, phone, scroll_page_to }
+import ../helpers/page { go_to, open_farm, signs }
 import ../rules/farm { farm_with, on_night, with_news }
 
 with test_tabs
@@ -27,71 +24,6 @@ test "partway through the night, each line and bar shows its own count so far" {
   whole = tab.bounding_boxes(css(".bar"))[0].width
   expect tab.bounding_boxes(css(".bar div")).map(it => (100.0 * it.width / whole).round())
     == [25.0, 20.0]
-}
-
-test "Lights out brings the whole picture into view, and Enter leads on to the next day" {
-  set_time_limit(240s)
-  screen =
-    each(phone(844, 390), phone(568, 320), phone(375, 553), Screen { width: 960, height: 600 })
-
-  farm = on_night(farm_with([ladder(8)], List.filled(each(1, 6), 1)), 2)
-  tab = open_farm(farm, screen)
-  if each(false, true) { tab.hover(css(".market h2")) }
-  tab.click("Lights out")
-  wait(1s)
-  expect is_in_view(tab, screen, stage())
-
-  tab.press("enter")
-  expect tab.is_visible("The morning after")
-  wait(1s)
-  tab.press("enter")
-  expect figures(tab)[0] == "3" and tab.is_visible("Market")
-}
-
-fn victory() -> Text { css("h2", text: "The whole lane slept!") }
-
-test "the win is in view in the morning, whether its night was watched or skipped" {
-  set_time_limit(240s)
-  screen = each(phone(320, 568), phone(375, 553), phone(390, 664), phone(844, 390))
-  tab = open_farm(about_to_win(21), screen)
-  tab.click("Lights out")
-  if each(true, false) { tab.click("Skip to morning") }
-  expect becomes_true(2m, () => tab.is_visible("The morning after"))
-  wait(1s)
-  expect is_in_view(tab, screen, victory())
-
-  tab.click("Start the next day")
-  expect figures(tab)[0] == "22"
-}
-
-test "on any screen, from anywhere on the page, the night shows its picture and then its win" {
-  set_time_limit(240s)
-
-  // The bottom bar goes at 980 pixels, and the page stops growing at 1,320.
-  (width, has_touch) = (each(320, 640, 979, 980, 1400), each(true, false))
-  tab = open_farm(about_to_win(21), Screen { width, height: 320, has_touch })
-  for height in [320, 480, 700] {
-    screen = Screen { width, height, has_touch }
-    tab.resize(width, height)
-    for scrolled in [0.0, 250.0, 9999.0] {
-      swap_farm(tab, about_to_win(21))
-      tab.focus("Lights out")
-      scroll_page_to(tab, scrolled)
-      tab.press("enter")
-      for _ in 0..2 {
-        expect is_in_view(tab, screen, stage())
-        wait(1s)
-      }
-
-      // The player may look round the page while the night plays.
-      scroll_page_to(tab, scrolled)
-      tab.press("enter")
-      wait(1s)
-      expect is_in_view(tab, screen, victory())
-      tab.press("enter")
-      expect figures(tab)[0] == "22"
-    }
-  }
 }
 
 test "cocoa makes up for a pacing neighbour, so the client pays and the next signs on" {

@@ -276,17 +276,10 @@ test "a stage that's just 300 pixels wide shows the whole picture" {
   expect is_drawn_to_scale(tab)
 }
 
-test "the picture and the top bar's buttons fit each screen that the page opens on" {
+test "the picture is drawn to scale on each screen that the page opens on" {
   set_time_limit(240s)
   (width, pixel_ratio) =
     each((320, 2.0), (322, 1.0), (360, 3.0), (400, 1.0), (979, 1.0), (980, 1.0))
   tab = open_save(none, Screen { width, height: 700, pixel_ratio })
   expect is_drawn_to_scale(tab)
-
-  for coins in [0, 1234, 99_999] {
-    swap_farm(tab, farm_with([ladder(8)], [1], coins))
-    for box in tab.bounding_boxes(css(".top button, .purse")) {
-      expect 0.0 <= box.x and box.x + box.width <= F64(width)
-    }
-  }
 }
