@@ -1,4 +1,4 @@
-// Reads the chalkboard's caption and marker back from the pixels of the page.
+// Reads the chalkboard's caption, marker and bars back from the pixels of the page.
 import test_tabs { BrowserTab }
 
 import ../helpers/canvas { color }
@@ -63,5 +63,50 @@ test "a bar as tall as the board is marked too, and none is where no sheep is cl
   for size in [5, 9] {
     swap_farm(tab, farm_with([ladder(size)], [1]))
     expect arrows(tab).is_empty()
+  }
+}
+
+// With eight columns, each is 37 wide and a step is 14 high. An empty one is -1.
+fn bar_heights(tab: BrowserTab) -> List<Int> {
+  wait_two_frames()
+  var heights = List<Int>()
+  for column in 0..8 {
+    chalked =
+      List.filled_by(8, step => color(tab, 62.0 + 37.0 * F64(column), 329.0 - 14.0 * F64(step)))
+    heights.push(chalked.count(it => it is "#7fe0b0" | "#ff9db0" | "#ffd678") - 1)
+  }
+
+  heights
+}
+
+test "the chalkboard has a bar for each sheep, as tall as her number" {
+  tab = open_farm(Farm(1))
+  expect bar_heights(tab) == [0, 1, 2, 4, 4, 5, 6, 7]
+  expect color(tab, 173.0, 329.0) == "#ffd678"
+
+  swap_farm(tab, farm_with([ladder(5)], [4]))
+  expect bar_heights(tab) == [0, 1, 3, 4, 6, -1, -1, -1]
+}
+
+// Whether there's chalk just above this column's stair, on a board of eight.
+fn is_above_stairs(tab: BrowserTab, column: Int) -> Bool {
+  color(tab, 62.0 + 37.0 * F64(column), 318.5 - 14.0 * F64(column)) is "#7fe0b0" | "#ff9db0"
+    | "#ffd678"
+}
+
+test "the chalkboard shows a gap at the very last sheep" {
+  tab = open_farm(farm_with([ladder(7) + [plain(30)]], [1]))
+  wait_two_frames()
+  expect is_above_stairs(tab, 7)
+}
+
+test "a bar is above its stair just when she must see more sheep than stand before her" {
+  set_time_limit(120s)
+  gap = each(0, 1, 30)
+  tab = open_farm(Farm(1))
+  for gap_at in 0..8 {
+    needs = List.filled_by(8, column => if column < gap_at { column } else { gap_at + gap })
+    swap_farm(tab, farm_with([needs.map(it => plain(it))], [1]))
+    for column, need in needs { expect is_above_stairs(tab, column) == (need > column) }
   }
 }

@@ -58,6 +58,15 @@ fn Sighting.looks(self, tab: BrowserTab) -> Text {
   "{@paint(tab, -6.0, -65.0)}, {ribbon} {worn_as}{charm}{crown}"
 }
 
+test "each sheep's tag shows whether she'll go, and the closest stands out" {
+  tab = open_farm(Farm(1))
+  wait_two_frames()
+  tags = lined_up(Farm(1).tonight().bedrooms[0].run)
+    .map(it => color(tab, it.at.x - 0.22 * it.size, it.at.y - 0.42 * it.size))
+  (green, amber, red) = ("#1f7a55", "#b85c00", "#a83a52")
+  expect tags == [green, green, green, amber, red, red, red, red]
+}
+
 // These all jump at the lowest fence, and are listed from the boldest, as they line up.
 const sampler: List<(Nature, Text)> = [
   (Nature { wariness: 0, ribbon: :blue }, "white, blue bow, crown"),

@@ -3,7 +3,7 @@ import test_tabs { BrowserTab }
 
 import ../helpers/canvas { color }
 import ../helpers/farms { countess_alone }
-import ../helpers/flocks { leaders }
+import ../helpers/flocks { ladder, leaders }
 import ../helpers/page { go_to, open_farm, signs, wait_two_frames }
 import ../rules/farm { farm_with }
 
@@ -56,4 +56,14 @@ test "each house is drawn as a stranger's, then lit, and dark once its client sl
   tab.click("Lights out")
   tab.click("Skip to morning")
   expect houses(tab) == sleeps.map(it => Text(if it { "dark" } else { "lit" })) + strangers
+}
+
+test "by morning, only the wakeful have their windows lit" {
+  tab = open_farm(farm_with([ladder(8), ladder(3)], [1, 1]))
+  wait_two_frames()
+  expect [color(tab, 188.0, 102.0), color(tab, 329.0, 103.0)] == ["#ffd678", "#ffd678"]
+  tab.click("Lights out")
+  tab.click("Skip to morning")
+  wait_two_frames()
+  expect [color(tab, 188.0, 102.0), color(tab, 329.0, 103.0)] == ["#161736", "#ffd678"]
 }

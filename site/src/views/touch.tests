@@ -30,6 +30,27 @@ fn after_move(take farm: Farm, id: Int, to: House?) -> Farm {
   farm
 }
 
+// Whether a sheep is being carried at this point.
+fn is_carried_at(tab: BrowserTab, point: Point) -> Bool {
+  wait_two_frames()
+  color(tab, point.x, point.y - 12.0) == white_fleece
+}
+
+test "a finger can drag a sheep, and a drag that's interrupted moves nobody" {
+  farm = farm_with([ladder(8), []], [1, 1])
+  tab = open_farm(farm)
+  touch(tab, place_of(farm, 0))
+  slide(tab, over_tobias)
+  expect is_carried_at(tab, over_tobias)
+  tab.cancel_touch()
+  expect not is_carried_at(tab, over_tobias) and signs(tab) == ["0", "8/8", "0/16"]
+
+  touch(tab, place_of(farm, 0))
+  slide(tab, over_tobias)
+  tab.finger_up()
+  expect signs(tab) == ["0", "0/8", "1/20"]
+}
+
 test "a second finger doesn't change which sheep is dragged, or where she goes" {
   set_time_limit(240s)
   farm = two_clients()
@@ -102,12 +123,6 @@ test "whatever other fingers do, a drag moves just its own sheep, to where its o
   expect saved_farm(tab) == if is_interrupted { farm } else { after_move(farm, id, bedroom) }
   if saved_farm(tab) != farm { tab.click("Undo") }
   expect saved_farm(tab) == farm and tab.is_disabled("Undo")
-}
-
-// Whether a sheep is being carried at this point.
-fn is_carried_at(tab: BrowserTab, point: Point) -> Bool {
-  wait_two_frames()
-  color(tab, point.x, point.y - 12.0) == white_fleece
 }
 
 test "a second finger neither carries the sheep off, nor changes whose card is shown" {
