@@ -4,7 +4,9 @@ import test_tabs { BrowserTab, becomes_true, css, in_row, role, wait }
 import ./helpers/canvas { stage }
 import ./helpers/farms { about_to_win, countess_stalled, market_day }
 import ./helpers/flocks { ladder, plain, superstitious }
-import ./helpers/page { figures, go_to, open_farm, open_save, prices, struck, swap_farm, tells_of_lost_save }
+import ./helpers/page {
+  figures, go_to, open_farm, open_save, prices, struck, swap_farm, tells_of_lost_save,
+}
 import ./helpers/plain_player { played_until }
 import ./helpers/screens { Screen, fits, is_in_view, narrowest, phone, resize_to, scroll_page_to }
 import ./rules/farm { Farm, farm_with, on_night, stocked }

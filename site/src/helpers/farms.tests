@@ -76,7 +76,11 @@ pub const family_of_two = Lot.of(:family, [1, 4].map(it => loyal(it)))
 // Mrs Crumb's sheep lack only a leader, and Young Tobias has none, behind a fence of three rails.
 pub fn shopper(coins: Size) -> Farm {
   farm = farm_with([ladder(8)[1..].list(), []], [1, 3], coins)
-  stocked(farm, [Lot.of(:leader, [plain(0)]), Lot.of(:timid, [plain(20), plain(50)]), family_of_two])
+  stocked(farm, [
+    Lot.of(:leader, [plain(0)]),
+    Lot.of(:timid, [plain(20), plain(50)]),
+    family_of_two,
+  ])
 }
 
 // A round-up settles Mrs Crumb and Nurse Okafor, but Young Tobias's fence is too high.

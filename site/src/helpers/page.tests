@@ -27,7 +27,7 @@ pub fn open_save(text: Str?, screen: Screen? = none) -> BrowserTab {
   tab
 }
 
-// The canvas shows a change only at its next frame, and the first frame just starts its clock.
+// The canvas shows a change only at its next frame, and a new page paints nothing in its first.
 pub fn wait_two_frames() { wait(2s / frames_a_second) }
 
 // Puts another game in an open tab. Chromium smooths letters differently from one tab to the next,

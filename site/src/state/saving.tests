@@ -4,7 +4,9 @@ import test_tabs { BrowserTab, css, open_blank_tab, open_tab, role, wait }
 
 import ../helpers/farms { busy_farm }
 import ../helpers/flocks { ladder }
-import ../helpers/page { figures, go_to, open_farm, open_save, play_night, saved_farm, start_new_game, tells_of_lost_save }
+import ../helpers/page {
+  figures, go_to, open_farm, open_save, play_night, saved_farm, start_new_game, tells_of_lost_save,
+}
 import ../helpers/plain_player { played_until }
 import ../rules/farm { farm_with }
 

@@ -2,7 +2,10 @@ import test_tabs { BrowserTab, css, wait }
 
 import ../helpers/farms { about_to_win, family_of_two, market_day, shopper }
 import ../helpers/flocks { black, ladder, leaders, plain }
-import ../helpers/page { figures, go_to, open_farm, open_save, play_night, prices, signs, start_new_game, struck, swap_farm }
+import ../helpers/page {
+  figures, go_to, open_farm, open_save, play_night, prices, signs, start_new_game, struck,
+  swap_farm,
+}
 import ../rules/farm { Farm, farm_with, on_night, stocked, with_news }
 
 with test_tabs

@@ -1,6 +1,8 @@
 import test_tabs { BrowserTab, css, role }
 
-import ../helpers/canvas { click_sheep, over_crumb, over_pasture, over_tobias, start_dragging_leader }
+import ../helpers/canvas {
+  click_sheep, over_crumb, over_pasture, over_tobias, start_dragging_leader,
+}
 import ../helpers/farms { three_sleepers }
 import ../helpers/flocks { ladder }
 import ../helpers/page { go_to, offer, open_farm, signs, tick }

@@ -2,7 +2,10 @@
 import random
 import test_tabs { BrowserTab, css }
 
-import ../helpers/canvas { color, grass, in_pixels, over_crumb, over_pasture, over_tobias, place_of, stage, wall, white_fleece }
+import ../helpers/canvas {
+  color, grass, in_pixels, over_crumb, over_pasture, over_tobias, place_of, stage, wall,
+  white_fleece,
+}
 import ../helpers/farms { two_clients }
 import ../helpers/flocks { ladder }
 import ../helpers/page { go_to, open_farm, saved_farm, signs, wait_two_frames }
