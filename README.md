@@ -36,7 +36,7 @@ Chromium.
 ## How to play
 
 By day you make deals. A deal is a purchase, a sale, a lesson, a move, a lower fence or a round-up.
-The page forecasts each one, so you can see what it would do before you make it.
+A forecast beside a deal's button says what it would do for tonight, before you make it.
 
 - Click a house or the pasture to put it on the stage, which is the large picture. What you buy at
   the market is delivered there.
